@@ -1,0 +1,137 @@
+// Reads and writes a CSV file that has a header. No cell is ever trimmed or converted.
+import csv
+
+const byte_order_mark = "\u{feff}"
+const usual_separators: List<csv.Separator> = [',', ';', '\t', '|']
+
+// How a file is written, apart from what its cells hold.
+pub data Style {
+  separator: csv.Separator = ',',
+  line_ending: csv.LineEnding = :lf,
+  has_byte_order_mark: Bool = false,
+}
+
+pub type Sheet {
+  pub readonly names: List<Text>,
+  pub readonly rows: List<List<Text>>,
+  pub readonly lines: List<Size>,  // The line of the file on which each row starts.
+  pub readonly style: Style,
+}
+
+pub type Unreadable =
+  | not_utf8
+  | malformed(csv.ParseError)
+  | no_header
+  | repeated_name(Text)
+  | wrong_width(line: Size, found: Size, expected: Size)
+
+pub fn Unreadable.message(self) -> Text {
+  match self {
+    :not_utf8 => "it isn't UTF-8 text. Save it as \"CSV UTF-8\""
+    :malformed(error) => "line {error.line}: {error.kind.message()}"
+    :no_header => "it has no header row"
+    :repeated_name(name) => "two columns are named \"{name}\""
+    :wrong_width(line, found, expected) =>
+      "line {line}: the row has {found.with_noun("cell", "cells")}, but the header has {expected}"
+  }
+}
+
+// Spreadsheets save stray empty rows, and empty columns with no name. Both are left out.
+pub fn parse(bytes: [u8]) -> Sheet fails Unreadable {
+  text = bytes.utf8() else fail Unreadable.not_utf8
+  style = style_of(text)
+  var reader = csv.reader(text, style.separator)
+  if not next_filled_row(edit reader) { fail Unreadable.no_header }
+
+  var names = copy reader.row, rows = List<List<Text>>(), lines = List<Size>()
+  while next_filled_row(edit reader) {
+    if reader.row.size != names.size {
+      fail Unreadable.wrong_width(reader.line, reader.row.size, names.size)
+    }
+
+    rows.push(reader.row)
+    lines.push(reader.line)
+  }
+
+  drop_unused_columns(edit names, edit rows)
+  if first_repeated(names) is some(name) { fail Unreadable.repeated_name(name) }
+  Sheet { names, rows, lines, style }
+}
+
+fn next_filled_row(edit reader: csv.Reader) -> Bool fails Unreadable {
+  loop {
+    has_row = reader.next() catch error { fail Unreadable.malformed(error) }
+    if not has_row { return false }
+    if reader.row.any(cell => not cell.is_empty()) { return true }
+  }
+}
+
+fn drop_unused_columns(edit names: List<Text>, edit rows: List<List<Text>>) {
+  used = indexes_where(names.size, at => names[at] != "" or rows.any(row => row[at] != ""))
+  if used.size == names.size { return }
+  names = used.map(at => copy names[at])
+  for edit row in rows { row = used.map(at => copy row[at]) }
+}
+
+// The numbers from 0 up to `size` that pass the test, in order.
+pub fn indexes_where(size: Size, passes: fn(Size) -> Bool) -> List<Size> {
+  var found = List<Size>()
+  for at in 0..size {
+    if passes(at) { found.push(at) }
+  }
+
+  found
+}
+
+pub fn first_repeated(names: [Text]) -> Text? {
+  var seen = Set<Text>()
+  for name in names {
+    if seen.has(name) { return name }
+    seen.add(name)
+  }
+
+  none
+}
+
+// Only the header decides the style, so that sorting the rows can't change how they're read.
+fn style_of(text: Str) -> Style {
+  Style {
+    separator: usual_separators.min_by(separator => -header_width(text, separator))
+      else panic("there are separators"),
+    line_ending: first_line_ending(text),
+    has_byte_order_mark: text.starts_with(byte_order_mark),
+  }
+}
+
+// This is 0 if the header can't be read with that separator.
+fn header_width(text: Str, separator: csv.Separator) -> Size {
+  var reader = csv.reader(text, separator)
+  has_header = next_filled_row(edit reader) catch _ { false }
+  if has_header { reader.row.size } else { 0 }
+}
+
+fn first_line_ending(text: Str) -> csv.LineEnding {
+  var is_quoted = false
+  for byte in text.bytes {
+    match byte {
+      '"' => is_quoted = not is_quoted
+      '\r' if not is_quoted => return :crlf
+      '\n' if not is_quoted => return :lf
+      else => {}
+    }
+  }
+
+  :lf
+}
+
+// What a file in this style has before its first row.
+pub fn Style.prefix(self) -> Str {
+  if @has_byte_order_mark { byte_order_mark } else { "" }
+}
+
+// Returns a file of these rows, the first of which is the header.
+pub fn Style.format(self, rows: [List<Text>]) -> Text {
+  var writer = csv.Writer.for_programs(@separator, @line_ending)
+  for row in rows { writer.write_row(row) }
+  @prefix() + writer.take_text()
+}
