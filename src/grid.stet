@@ -1,0 +1,89 @@
+// Lines up the three tables, so that each row, column and cell can be compared with itself.
+import ./keyed { Table }
+
+pub type Side = ours | theirs
+
+pub fn Side.other(self) -> Side {
+  match self {
+    :ours => :theirs
+    :theirs => :ours
+  }
+}
+
+// One row or one column, with its position in each table that has it. A row's label is its key,
+// and a column's is its name.
+pub data Line { label: Text, original: Size?, ours: Size?, theirs: Size? }
+
+pub fn Line.on(self, side: Side) -> Size? {
+  match side {
+    :ours => @ours
+    :theirs => @theirs
+  }
+}
+
+pub fn Line.is_deleted_by(self, side: Side) -> Bool { @original is not none and @on(side) is none }
+
+// Every row and every column that any of the tables has.
+pub type Grid {
+  pub readonly original: Table,
+  pub readonly ours: Table,
+  pub readonly theirs: Table,
+  pub readonly rows: List<Line>,
+  pub readonly columns: List<Line>,
+}
+
+pub fn Grid.new(take original: Table, take ours: Table, take theirs: Table) -> Grid {
+  rows = line_up(original.row_of, ours.row_of, theirs.row_of)
+  columns = line_up(
+    positions(original.sheet.names),
+    positions(ours.sheet.names),
+    positions(theirs.sheet.names),
+  )
+
+  Grid { original, ours, theirs, rows, columns }
+}
+
+fn positions(labels: [Text]) -> Map<Text, Size> {
+  var found = Map<Text, Size>()
+  for at, label in labels { found[label] = at }
+  found
+}
+
+// The original's lines come first, in its order. The new ones are sorted, so that the order of a
+// copy can't show in the result.
+fn line_up(
+  original: Map<Text, Size>,
+  ours: Map<Text, Size>,
+  theirs: Map<Text, Size>,
+) -> List<Line> {
+  added = ours.keys().filter(label => not original.has(label))
+    + theirs.keys().filter(label => not original.has(label) and not ours.has(label))
+  (original.keys() + added.sorted()).map(label => Line {
+    label,
+    original: original.get(label),
+    ours: ours.get(label),
+    theirs: theirs.get(label),
+  })
+}
+
+pub fn Grid.copy_of(self, side: Side) -> read Table {
+  match side {
+    :ours => @ours
+    :theirs => @theirs
+  }
+}
+
+// A cell of a new row or column counts as having been empty.
+pub fn Grid.original_text(self, row: Line, column: Line) -> Str {
+  if row.original is some(r) and column.original is some(c) {
+    @original.sheet.rows[r][c]
+  } else {
+    ""
+  }
+}
+
+// The text that this side wrote in a cell. It's none if they left the cell alone, or don't have it.
+pub fn Grid.edited_text(self, side: Side, row: Line, column: Line) -> Str? {
+  text = @copy_of(side).sheet.rows[try row.on(side)][try column.on(side)][..]
+  if text == @original_text(row, column) { none } else { text }
+}
