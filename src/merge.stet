@@ -1,0 +1,73 @@
+// The rules of the merge: which changes combine, and which collide.
+import ./grid { Grid, Line, Side }
+import ./sheet { indexes_where }
+
+// The numbers are positions in the grid's rows and columns.
+pub type Conflict =
+  | column(Size)                   // One side deleted the column, and the other changed it.
+  | row(Size)                      // One side deleted the row, and the other changed it.
+  | cell(row: Size, column: Size)  // The two sides changed the cell in different ways.
+
+type Fate = kept | deleted | disputed
+
+fn fate(line: Line, is_changed_by: fn(Side) -> Bool) -> Fate {
+  if line.is_deleted_by(:ours) {
+    if is_changed_by(:theirs) { :disputed } else { :deleted }
+  } else if line.is_deleted_by(:theirs) {
+    if is_changed_by(:ours) { :disputed } else { :deleted }
+  } else {
+    :kept
+  }
+}
+
+fn row_fate(grid: Grid, row: Line) -> Fate {
+  fate(row, side => grid.columns.any(column => grid.edited_text(side, row, column) is not none))
+}
+
+fn column_fate(grid: Grid, column: Line) -> Fate {
+  fate(column, side => grid.rows.any(row => grid.edited_text(side, row, column) is not none))
+}
+
+// Returns the text that has both sides' edits, or none if they collide.
+fn combine(original: Str, ours: Str?, theirs: Str?) -> Str? {
+  if ours is some(mine) and theirs is some(other) and mine != other { return none }
+  ours else theirs else original
+}
+
+fn combined_cell(grid: Grid, row: Line, column: Line) -> Str? {
+  combine(
+    grid.original_text(row, column),
+    grid.edited_text(:ours, row, column),
+    grid.edited_text(:theirs, row, column),
+  )
+}
+
+pub fn conflicts(grid: Grid) -> List<Conflict> {
+  var found = List<Conflict>()
+  for c, column in grid.columns {
+    if column_fate(grid, column) == :disputed { found.push(:column(c)) }
+  }
+
+  for r, row in grid.rows {
+    if row_fate(grid, row) == :disputed { found.push(:row(r)) }
+    for c, column in grid.columns {
+      if combined_cell(grid, row, column) is none { found.push(:cell(r, c)) }
+    }
+  }
+
+  found
+}
+
+// Returns the merged table, with its header first. A disputed row or column stays, and a disputed
+// cell keeps the original's text.
+pub fn merged(grid: Grid) -> List<List<Text>> {
+  rows = indexes_where(grid.rows.size, r => row_fate(grid, grid.rows[r]) != :deleted)
+  columns = indexes_where(grid.columns.size, c => column_fate(grid, grid.columns[c]) != :deleted)
+  header = columns.map(c => copy grid.columns[c].label)
+  [header] + rows.map(r => columns.map(c => merged_cell(grid, r, c)))
+}
+
+fn merged_cell(grid: Grid, r: Size, c: Size) -> Text {
+  combined_cell(grid, grid.rows[r], grid.columns[c])
+    else grid.original_text(grid.rows[r], grid.columns[c])
+}

@@ -1,0 +1,71 @@
+import ./samples { grid_of }
+
+// The merged table and its conflicts, which have to be the same whichever copy is called ours.
+fn outcome(original: Str, one: Str, other: Str) -> (Text, List<Conflict>) {
+  grid = grid_of(original, one, other)
+  mirrored = grid_of(original, other, one)
+  expect merged(grid) == merged(mirrored) and conflicts(grid) == conflicts(mirrored)
+  (merged(grid).map(row => row.join(",")).join("/"), conflicts(grid))
+}
+
+const list = "sku,name,price/a,Pen,1/b,Ink,2"
+
+test "reordering isn't an edit" {
+  expect outcome(list, "price,sku,name/2,b,Ink/1,a,Pen", list) == (list, [])
+  expect outcome(list, "price,sku,name/2,b,Ink/1,a,Pen", "sku,name/a,Pen") == ("sku,name/a,Pen", [])
+}
+
+test "edits to different cells of a row combine, with their exact text" {
+  expect outcome(list, "sku,name,price/a, pen ,1/b,,2", "sku,name,price/b,Ink,2/a,Pen,1.0")
+    == ("sku,name,price/a, pen ,1.0/b,,2", [])
+}
+
+test "two edits to one cell collide unless they're the same" {
+  expect outcome(list, "sku,name,price/a,Pen,5/b,Ink,6", "sku,name,price/a,Pen,5/b,Ink,")
+    == ("sku,name,price/a,Pen,5/b,Ink,2", [:cell(1, 2)])
+}
+
+test "a row that both added is merged cell by cell" {
+  expect outcome(list, "{list}/c,Pad,/d,Cap,4", "{list}/d,Cap,5/c,,3")
+    == ("{list}/c,Pad,3/d,Cap,", [:cell(3, 2)])
+}
+
+test "a column that both added is merged cell by cell" {
+  expect outcome("sku/a/b", "sku,note/a,x/b,y", "sku,note/a,/b,z")
+    == ("sku,note/a,x/b,", [:cell(1, 1)])
+}
+
+test "a deleted row goes if the other side left it alone or deleted it too" {
+  without_b = "sku,name,price/a,Pen,1"
+  expect outcome(list, without_b, list) == (without_b, [])
+  expect outcome(list, without_b, without_b) == (without_b, [])
+  expect outcome(list, without_b, "sku,name,price,note/a,Pen,1,x/b,Ink,2,")
+    == ("sku,name,price,note/a,Pen,1,x", [])
+}
+
+test "a deleted row conflicts with any change to it" {
+  changed = each(
+    "sku,name,price/a,Pen,1/b,Ink,3",
+    "sku,name,price/a,Pen,1/b,,2",
+    "sku,name,price/a,Pen,1/b,Ink ,2",
+    "sku,name,price,note/a,Pen,1,/b,Ink,2,x",
+  )
+
+  expect outcome(list, "sku,name,price/a,Pen,1", changed) == (changed, [:row(1)])
+}
+
+test "a deleted row conflicts even with a change in a column that was deleted with it" {
+  changed = "sku,name,price/a,Pen,1/b,Ink,3"
+  expect outcome(list, "sku,name/a,Pen", changed) == (changed, [:column(2), :row(1)])
+}
+
+test "a deleted column conflicts with a new row that fills it in" {
+  without_price = "sku,name/a,Pen/b,Ink"
+  expect outcome(list, without_price, "{list}/c,Pad,3") == ("{list}/c,Pad,3", [:column(2)])
+  expect outcome(list, without_price, "{list}/c,Pad,") == ("{without_price}/c,Pad", [])
+}
+
+test "tables with no rows merge" {
+  expect outcome("sku,name", "sku,name/a,Pen", "sku,name") == ("sku,name/a,Pen", [])
+  expect outcome(list, "sku,name,price", list) == ("sku,name,price", [])
+}
