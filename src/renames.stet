@@ -1,0 +1,149 @@
+// Recognizes a copy's renamed columns from their contents.
+//
+// A rename that's missed looks like a deleted column and a new one, and the other person's edits
+// to it become a conflict. A rename that's imagined sends those edits to the wrong column. So
+// wherever the contents leave a doubt, these rules find no rename.
+import ./keyed { Table }
+import ./sheet { Sheet, indexes_where }
+
+// Returns the copy's columns that could be the key column. If it has a column of that name, that's
+// the only one. Otherwise they're the columns with new names that hold the original's keys.
+pub fn key_candidates(original: Table, edited: Sheet) -> List<Size> {
+  key_name = original.sheet.names[original.key_column]
+  if edited.names.has(key_name) {
+    return indexes_where(edited.names.size, at => edited.names[at] == key_name)
+  }
+
+  indexes_where(
+    edited.names.size,
+    at => not original.sheet.names.has(edited.names[at]) and holds_keys(original, edited, at),
+  )
+}
+
+// True if the column has the keys of more than half of the shorter table's rows.
+fn holds_keys(original: Table, edited: Sheet, column: Size) -> Bool {
+  var found = Set<Size>()
+  for row in edited.rows {
+    if original.row_of.get(row[column]) is some(at) { found.add(at) }
+  }
+
+  2 * found.size > min(original.sheet.rows.size, edited.rows.size)
+}
+
+// A column's cells in the rows that both tables have, in the original's order.
+type Contents { column: Size, cells: List<Str>, counts: Map<Str, Int> }
+
+fn contents(sheet: Sheet, rows: [Size], column: Size) -> Contents {
+  cells = rows.map(row => sheet.rows[row][column][..])
+  var counts = Map<Str, Int>()
+  for cell in cells { counts.increment(cell) }
+  Contents { column, cells, counts }
+}
+
+// Returns the number of rows in which two columns agree, or none if they aren't alike.
+//
+// They're alike if they share some text, and differ at most half as often within a row as they do
+// between two different rows. For columns of unique values, that's agreeing in half of the rows.
+// Columns that mostly say "no", or nothing, agree by chance, so they have to do better.
+fn likeness(before: Contents, after: Contents) -> Int? {
+  rows = before.cells.size
+  var differing = 0, shares_text = false
+  for at, cell in before.cells {
+    if cell != after.cells[at] {
+      differing += 1
+      if 2 * differing > rows { return none }
+    } else if cell != "" {
+      shares_text = true
+    }
+  }
+
+  var equal_pairs = 0
+  for text, count in before.counts { equal_pairs += count * (after.counts.get(text) else 0) }
+  differing_across_rows = rows * rows - equal_pairs - differing
+  is_alike = shares_text and 2 * differing * (rows - 1) <= differing_across_rows
+  if is_alike { rows - differing } else { none }
+}
+
+// A column of the original, and the column of the copy that it may have become.
+data Pairing { before: Size, after: Size, likeness: Int }
+
+// Returns the original's name for each of the copy's columns. A new column keeps its own name.
+// The original's columns in `not_renamed` are only matched by name.
+pub fn original_names(original: Table, edited: Table, not_renamed: [Text]) -> List<Text> {
+  pairings = clear_winners(alike_columns(original, edited, not_renamed))
+  var names = copy edited.sheet.names
+  names[edited.key_column] = original.sheet.names[original.key_column]
+  for pairing in without_namesakes(pairings, original.sheet.names, edited.sheet.names) {
+    names[pairing.after] = original.sheet.names[pairing.before]
+  }
+
+  names
+}
+
+// Compares every column whose name doesn't already account for its contents.
+fn alike_columns(original: Table, edited: Table, not_renamed: [Text]) -> List<Pairing> {
+  shared_rows = original.row_of.filter_map((key, at) => (at, try edited.row_of.get(key)))
+  original_rows = shared_rows.map(pair => pair.0)
+  edited_rows = shared_rows.map(pair => pair.1)
+
+  var unexplained = List<Contents>(), explained = Set.of([edited.key_column])
+  for column, name in original.sheet.names {
+    if column == original.key_column { continue }
+    before = contents(original.sheet, original_rows, column)
+    if edited.sheet.names.find(name) is some(namesake)
+        and likeness(before, contents(edited.sheet, edited_rows, namesake)) is not none {
+      explained.add(namesake)
+    } else if not not_renamed.has(name) {
+      unexplained.push(before)
+    }
+  }
+
+  var pairings = List<Pairing>()
+  for column in 0..edited.sheet.names.size {
+    if explained.has(column) { continue }
+    after = contents(edited.sheet, edited_rows, column)
+    for before in unexplained {
+      if likeness(before, after) is some(agreeing) {
+        pairings.push(Pairing { before: before.column, after: column, likeness: agreeing })
+      }
+    }
+  }
+
+  pairings
+}
+
+// Keeps a pairing only if it beats every other one for both of its columns. Breaking a tie by
+// position would let the order of the columns decide.
+fn clear_winners(pairings: [Pairing]) -> List<Pairing> {
+  best_for_after = Set.of(sole_best(pairings.group_by(pairing => pairing.after)))
+  sole_best(pairings.group_by(pairing => pairing.before))
+    .filter(pairing => best_for_after.has(pairing))
+}
+
+fn sole_best(groups: Map<Size, List<Pairing>>) -> List<Pairing> {
+  groups.filter_map((_, rivals) => {
+    best = try rivals.max_by(rival => rival.likeness)
+    if rivals.count(rival => rival.likeness == best.likeness) == 1 { copy best } else { none }
+  })
+}
+
+// A name that both tables have means the same column, unless both of the columns with that name
+// are paired with others, as when two headings were swapped. Dropping one pairing can leave the
+// next with such a namesake, so this repeats.
+fn without_namesakes(take pairings: List<Pairing>, before: [Text], after: [Text]) -> List<Pairing> {
+  in_original = Set.of(before)
+  in_copy = Set.of(after)
+  loop {
+    count = pairings.size
+    old_names = Set.of(pairings.map(pairing => copy before[pairing.before]))
+    new_names = Set.of(pairings.map(pairing => copy after[pairing.after]))
+    pairings.retain(pairing => {
+      old_name = before[pairing.before]
+      new_name = after[pairing.after]
+      (new_names.has(old_name) or not in_copy.has(old_name))
+        and (old_names.has(new_name) or not in_original.has(new_name))
+    })
+
+    if pairings.size == count { return pairings }
+  }
+}

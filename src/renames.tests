@@ -1,0 +1,81 @@
+import ./samples { table_of }
+import ./sheet
+
+// The original's names for the copy's columns.
+fn names(original: Str, edited: Str) -> Text {
+  original_names(table_of(original), table_of(edited), []).join(",")
+}
+
+// A table with one column beside its key, which has a row for each letter. A dot is an empty cell.
+fn column(name: Str, letters: Str) -> Text {
+  var text = "sku,{name}"
+  for at, letter in letters.char_list() { text.add("/{at},{letter}".replace(".", "")) }
+  text
+}
+
+fn is_renamed(before: Str, after: Str) -> Bool {
+  names(column("old", before), column("new", after)) == "sku,old"
+}
+
+test is_renamed {
+  "a", "a"                   => true
+  "a", "b"                   => false
+  "abcd", "abcd"             => true
+  "abcd", "abXY"             => true
+  "abcde", "abXYZ"           => false
+  "abcd", "bcda"             => false
+  "yyyy", "yyyy"             => true
+  "yyynn", "yyyyn"           => true
+  "ynnnnnnnnn", "nnnnnnnnny" => false
+  "ynynynyn", "yynnyynn"     => false
+  "ab........", "abc......." => true
+  "ab........", "........cd" => false
+  "....", "...."             => false
+  "", ""                     => false
+}
+
+const list = "sku,name,price/a,Pen,1/b,Ink,2/c,Pad,3"
+
+test "a rename is found among sorted, edited, added and deleted rows" {
+  expect names(list, "cost,sku,title/9,d,Cap/3,c,Pads/1,a,Pen") == "price,sku,name"
+}
+
+test "a column that keeps its name is the same column, even if it's rewritten" {
+  expect names(list, "sku,name,price/a,Pen,7/b,Ink,8/c,Pad,9") == "sku,name,price"
+  expect names(list, "sku,backup,price/a,1,1/b,2,2/c,3,9") == "sku,backup,price"
+  expect names(list, "sku,backup,price/a,1,7/b,2,8/c,3,9") == "sku,backup,price"
+  expect names(list, "sku,name/a,1/b,2/c,3") == "sku,name"
+}
+
+test "swapped and passed-on names follow the contents" {
+  expect names(list, list.replace("name,price", "price,name")) == "sku,name,price"
+  expect names(list, list.replace("name,price", "title,name")) == "sku,name,price"
+}
+
+test "a chain of names that ends in a new column isn't followed" {
+  expect names(list, "sku,title,name,price/a,Pen,1,x/b,Ink,2,y/c,Pad,3,z") == "sku,title,name,price"
+}
+
+test "similar columns each get their best match, and a tie gets none" {
+  prices = "sku,net,gross/a,1,1/b,2,2/c,3,4"
+  expect names(prices, "sku,G,N/a,1,1/b,2,2/c,4,3") == "sku,gross,net"
+  expect names(prices, "sku,X/a,1/b,2/c,9") == "sku,X"
+  expect names(list, "sku,X,Y/a,1,1/b,2,2/c,3,3") == "sku,X,Y"
+}
+
+test "a column can be ruled out as renamed" {
+  edited = table_of(list.replace("name,price", "title,cost"))
+  expect original_names(table_of(list), edited, ["price"]) == ["sku", "name", "cost"]
+}
+
+fn keys(edited: Str) -> List<Size> {
+  key_candidates(table_of(list), sheet.parse(edited.replace("/", "\n")))
+}
+
+test "the key column is found by its name, or else by its keys" {
+  expect keys("code,sku/a,x/b,y") == [1]
+  expect keys("title,code/Pad,c/Cap,d/Pen,a") == [1]
+  expect keys("code,again/a,a/b,b") == [0, 1]
+  expect keys("code/a/x/y") == []
+  expect keys("name/a/b/c") == []
+}
