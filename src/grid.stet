@@ -1,5 +1,6 @@
 // Lines up the three tables, so that each row, column and cell can be compared with itself.
 import ./keyed { Table }
+import ./renames
 
 pub type Side = ours | theirs
 
@@ -11,7 +12,7 @@ pub fn Side.other(self) -> Side {
 }
 
 // One row or one column, with its position in each table that has it. A row's label is its key,
-// and a column's is its name.
+// and a column's is its name in the original, or the name that it was added with.
 pub data Line { label: Text, original: Size?, ours: Size?, theirs: Size? }
 
 pub fn Line.on(self, side: Side) -> Size? {
@@ -32,12 +33,18 @@ pub type Grid {
   pub readonly columns: List<Line>,
 }
 
-pub fn Grid.new(take original: Table, take ours: Table, take theirs: Table) -> Grid {
+// The original's columns in `not_renamed` are only matched by name.
+pub fn Grid.new(
+  take original: Table,
+  take ours: Table,
+  take theirs: Table,
+  not_renamed: [Text] = [],
+) -> Grid {
   rows = line_up(original.row_of, ours.row_of, theirs.row_of)
   columns = line_up(
     positions(original.sheet.names),
-    positions(ours.sheet.names),
-    positions(theirs.sheet.names),
+    positions(renames.original_names(original, ours, not_renamed)),
+    positions(renames.original_names(original, theirs, not_renamed)),
   )
 
   Grid { original, ours, theirs, rows, columns }
@@ -45,7 +52,14 @@ pub fn Grid.new(take original: Table, take ours: Table, take theirs: Table) -> G
 
 fn positions(labels: [Text]) -> Map<Text, Size> {
   var found = Map<Text, Size>()
-  for at, label in labels { found[label] = at }
+  for at, label in labels {
+    if found.has(label) {
+      panic("two columns of a table were matched with one another")
+    }
+
+    found[label] = at
+  }
+
   found
 }
 
@@ -86,4 +100,10 @@ pub fn Grid.original_text(self, row: Line, column: Line) -> Str {
 pub fn Grid.edited_text(self, side: Side, row: Line, column: Line) -> Str? {
   text = @copy_of(side).sheet.rows[try row.on(side)][try column.on(side)][..]
   if text == @original_text(row, column) { none } else { text }
+}
+
+// The name that this side gave a column. It's none if they left the name alone, or don't have it.
+pub fn Grid.edited_name(self, side: Side, column: Line) -> Str? {
+  name = @copy_of(side).sheet.names[try column.on(side)][..]
+  if name == column.label { none } else { name }
 }

@@ -5,15 +5,17 @@ import system
 import ./grid { Grid }
 import ./keyed { Table }
 import ./merge
+import ./renames
 import ./sheet { Sheet }
 
 // Merges two edited copies of a CSV file, cell by cell.
 data Options {
-  original: cli.File,  // the table that both copies started from
-  ours: cli.File,      // one edited copy
-  theirs: cli.File,    // the other edited copy
-  key: Text,           // the original's column that tells rows apart
-  out: cli.File,       // where to write the merged table
+  original: cli.File,       // the table that both copies started from
+  ours: cli.File,           // one edited copy
+  theirs: cli.File,         // the other edited copy
+  key: Text,                // the original's column that tells rows apart
+  out: cli.File,            // where to write the merged table
+  not_renamed: List<Text>,  // match this column of the original only by its name
 }
 
 Options is cli.Cli {
@@ -21,7 +23,8 @@ Options is cli.Cli {
   ours as "OURS",
   theirs as "THEIRS",
   key as "-k --key COLUMN",
-  out as "-o --out FILE"
+  out as "-o --out FILE",
+  not_renamed as "--not-renamed COLUMN"
 }
 
 const exit_finished: u8 = 0
@@ -39,9 +42,36 @@ fn read_sheet(file: cli.File) -> Sheet {
   sheet.parse(bytes) catch problem { fail refusal(file, problem.message()) }
 }
 
-fn read_table(file: cli.File, key_name: Str) -> Table {
+fn read_original(options: Options) -> Table {
+  parsed = read_sheet(options.original)
+  if options.not_renamed.first_where(name => not parsed.names.has(name)) is some(unknown) {
+    fail refusal(options.original, "there's no column \"{unknown}\", which --not-renamed names")
+  }
+
+  keyed.by_name(parsed, options.key) catch problem {
+    fail refusal(options.original, problem.message())
+  }
+}
+
+fn read_copy(file: cli.File, original: Table, options: Options) -> Table {
   parsed = read_sheet(file)
-  keyed.by_name(parsed, key_name) catch problem { fail refusal(file, problem.message()) }
+  may_be_renamed = not options.not_renamed.has(options.key)
+  {
+    if may_be_renamed and renames.key_candidates(original, parsed) is [key_column] {
+      keyed.by_position(parsed, key_column)
+    } else {
+      keyed.by_name(parsed, options.key)
+    }
+  } catch problem {
+    fail refusal(file, problem.message())
+  }
+}
+
+fn read_grid(options: Options) -> Grid {
+  original = read_original(options)
+  ours = read_copy(options.ours, original, options)
+  theirs = read_copy(options.theirs, original, options)
+  Grid(original, ours, theirs, options.not_renamed)
 }
 
 fn refuse_to_overwrite(output: cli.File, other: cli.File) {
@@ -59,12 +89,7 @@ fn refuse_to_overwrite_tables(output: cli.File, options: Options) {
 // Returns the number of conflicts that are still open.
 fn run(options: Options) -> Size {
   refuse_to_overwrite_tables(options.out, options)
-  grid = Grid(
-    read_table(options.original, options.key),
-    read_table(options.ours, options.key),
-    read_table(options.theirs, options.key),
-  )
-
+  grid = read_grid(options)
   io.save(options.out.path(), grid.original.sheet.style.format(merge.merged(grid)))
   merge.conflicts(grid).size
 }

@@ -44,3 +44,24 @@ test "an input is never overwritten" with scenarios {
       == refused("./{input}: writing it would overwrite {input}")
   })
 }
+
+test "the key column can be renamed too" with scenarios {
+  with_copies(original.replace("sku", "code"), original.replace("Ink", "Nib"), () => {
+    expect run_command(command).exit_code == 0
+    expect read_file("merged.csv") == "code,name,price\na,Pen,1\nb,Nib,2\nc,Pad,3\n"
+    expect run_command("{command} --not-renamed sku")
+      == refused(`ours.csv: there's no column "sku". It has "code", "name", "price"`)
+    write_file("ours.csv", "code,again\na,a\nb,b\n")
+    expect run_command(command)
+      == refused(`ours.csv: there's no column "sku". It has "code", "again"`)
+  })
+}
+
+test "a rename can be ruled out" with scenarios {
+  with_copies(original.replace("price", "rank"), original.replace("2", "9"), () => {
+    expect run_command("{command} --not-renamed price").exit_code == 1
+    expect read_file("merged.csv") == "sku,name,price,rank\na,Pen,1,1\nb,Ink,9,2\nc,Pad,3,3\n"
+    expect run_command("{command} --not-renamed rank")
+      == refused(`original.csv: there's no column "rank", which --not-renamed names`)
+  })
+}

@@ -5,6 +5,7 @@ import ./sheet { indexes_where }
 // The numbers are positions in the grid's rows and columns.
 pub type Conflict =
   | column(Size)                   // One side deleted the column, and the other changed it.
+  | name(Size)                     // The column has two new names, or one that's taken.
   | row(Size)                      // One side deleted the row, and the other changed it.
   | cell(row: Size, column: Size)  // The two sides changed the cell in different ways.
 
@@ -25,7 +26,10 @@ fn row_fate(grid: Grid, row: Line) -> Fate {
 }
 
 fn column_fate(grid: Grid, column: Line) -> Fate {
-  fate(column, side => grid.rows.any(row => grid.edited_text(side, row, column) is not none))
+  fate(column, side => {
+    grid.edited_name(side, column) is not none
+      or grid.rows.any(row => grid.edited_text(side, row, column) is not none)
+  })
 }
 
 // Returns the text that has both sides' edits, or none if they collide.
@@ -42,10 +46,36 @@ fn combined_cell(grid: Grid, row: Line, column: Line) -> Str? {
   )
 }
 
+// Returns each column's name, or none if that's disputed. A disputed column goes by its label for
+// now, which may take that name from another column in turn.
+fn combined_names(grid: Grid) -> List<Str?> {
+  var names = grid.columns.map(
+    column => combine(
+      column.label,
+      grid.edited_name(:ours, column),
+      grid.edited_name(:theirs, column),
+    )
+  )
+
+  loop {
+    var uses = Map<Text, Int>()
+    for c, column in grid.columns { uses.increment(names[c] else column.label) }
+    taken = indexes_where(
+      names.size,
+      c => names[c] is some(name) and name != grid.columns[c].label and uses[name] > 1,
+    )
+
+    if taken.is_empty() { return names }
+    for c in taken { names[c] = none }
+  }
+}
+
 pub fn conflicts(grid: Grid) -> List<Conflict> {
+  names = combined_names(grid)
   var found = List<Conflict>()
   for c, column in grid.columns {
     if column_fate(grid, column) == :disputed { found.push(:column(c)) }
+    if names[c] is none { found.push(:name(c)) }
   }
 
   for r, row in grid.rows {
@@ -59,11 +89,12 @@ pub fn conflicts(grid: Grid) -> List<Conflict> {
 }
 
 // Returns the merged table, with its header first. A disputed row or column stays, and a disputed
-// cell keeps the original's text.
+// cell or name keeps the original's text.
 pub fn merged(grid: Grid) -> List<List<Text>> {
   rows = indexes_where(grid.rows.size, r => row_fate(grid, grid.rows[r]) != :deleted)
   columns = indexes_where(grid.columns.size, c => column_fate(grid, grid.columns[c]) != :deleted)
-  header = columns.map(c => copy grid.columns[c].label)
+  names = combined_names(grid)
+  header: List<Text> = columns.map(c => names[c] else grid.columns[c].label)
   [header] + rows.map(r => columns.map(c => merged_cell(grid, r, c)))
 }
 

@@ -69,3 +69,30 @@ test "tables with no rows merge" {
   expect outcome("sku,name", "sku,name/a,Pen", "sku,name") == ("sku,name/a,Pen", [])
   expect outcome(list, "sku,name,price", list) == ("sku,name,price", [])
 }
+
+test "an edit follows its column to a new name" {
+  expect outcome(list, "cost,sku,name/2,b,Ink/1,a,Pen", "sku,name,price/a,Pen,5/b,Ink,2/c,Pad,3")
+    == ("sku,name,cost/a,Pen,5/b,Ink,2/c,Pad,3", [])
+}
+
+fn renamed(header: Str) -> Text { list.replace("sku,name,price", header) }
+
+test "two new names collide unless they're the same" {
+  expect outcome(list, renamed("sku,title,cost"), renamed("sku,title,eur"))
+    == (renamed("sku,title,price"), [:name(2)])
+}
+
+test "a deleted column conflicts with renaming it, but a deleted row doesn't" {
+  cost = renamed("sku,name,cost")
+  expect outcome(list, "sku,name/a,Pen/b,Ink", cost) == (cost, [:column(2)])
+  expect outcome(list, "sku,name,price/a,Pen,1", cost) == ("sku,name,cost/a,Pen,1", [])
+}
+
+test "two columns never get the same name" {
+  expect outcome(list, renamed("sku,x,price"), renamed("sku,name,x"))
+    == (list, [:name(1), :name(2)])
+  expect outcome(list, renamed("sku,price,name"), renamed("sku,title,price"))
+    == (list, [:name(1), :name(2)])
+  with_cost = "sku,name,price,cost/a,Pen,1,7/b,Ink,2,8"
+  expect outcome(list, renamed("sku,name,cost"), with_cost) == (with_cost, [:name(2)])
+}
