@@ -1,0 +1,130 @@
+// Puts each conflict in words, for the person who has to settle it.
+import codec
+import csv
+import sha256
+import ./grid { Grid, Line, Side }
+import ./merge { Conflict }
+
+// A column may have thousands of edits, which wouldn't fit in a spreadsheet's cell.
+const max_edits_shown = 10
+const id_bytes = 8
+
+pub data Question {
+  conflict: Conflict,
+  id: Text,  // A hash of all that's in dispute, so that an answer can't outlive its conflict.
+  facts: Facts,
+}
+
+pub data Facts {
+  problem: Text,
+  key: Text = "",
+  column: Text = "",
+  original: Text = "",
+  ours: Text,
+  theirs: Text,
+}
+
+pub fn all(grid: Grid) -> List<Question> {
+  merge.conflicts(grid).map(conflict => match conflict {
+    :cell(r, c) => question(conflict, cell_facts(grid, grid.rows[r], grid.columns[c]))
+    :name(c) => question(conflict, name_facts(grid, grid.columns[c]))
+    :row(r) => {
+      row = grid.rows[r]
+      edits = row_edits(grid, row)
+      question(conflict, Facts { ..deletion_facts("row", row, edits), key: row.label }, edits)
+    }
+    :column(c) => {
+      column = grid.columns[c]
+      edits = column_edits(grid, column)
+      facts = Facts { ..deletion_facts("column", column, edits), column: column.label }
+      question(conflict, facts, edits)
+    }
+  })
+}
+
+fn question(conflict: Conflict, take facts: Facts, edits: [Edit] = []) -> Question {
+  Question { conflict, id: id_of(facts, edits), facts }
+}
+
+pub fn Facts.cells(self) -> List<Text> { [@problem, @key, @column, @original, @ours, @theirs] }
+
+// The id begins with a word, since a spreadsheet would turn 12e3 into a number.
+fn id_of(facts: Facts, edits: [Edit]) -> Text {
+  var text = ""
+  csv.add_exact_row(edit text, facts.cells(), ',')
+  for change in edits {
+    csv.add_exact_row(edit text, [change.place, change.before, change.after], ',')
+  }
+
+  "id-{codec.hex(sha256.sha256(text)[..id_bytes])}"
+}
+
+fn cell_facts(grid: Grid, row: Line, column: Line) -> Facts {
+  Facts {
+    problem: "cell changed by both",
+    key: row.label,
+    column: column.label,
+    original: grid.original_text(row, column),
+    ours: grid.edited_text(:ours, row, column) else panic("both sides edited the cell"),
+    theirs: grid.edited_text(:theirs, row, column) else panic("both sides edited the cell"),
+  }
+}
+
+fn name_facts(grid: Grid, column: Line) -> Facts {
+  ours = grid.edited_name(:ours, column)
+  theirs = grid.edited_name(:theirs, column)
+  has_two_names = ours is not none and theirs is not none and ours != theirs
+  Facts {
+    problem: if has_two_names { "column renamed by both" } else { "column's new name is taken" },
+    column: column.label,
+    original: column.label,
+    ours: ours else column.label,
+    theirs: theirs else column.label,
+  }
+}
+
+// A change that would be lost with a deleted row or column.
+data Edit { place: Text, before: Text, after: Text }
+
+// The side that didn't delete a disputed row or column.
+pub fn keeper(line: Line) -> Side {
+  if line.is_deleted_by(:ours) { :theirs } else { :ours }
+}
+
+fn row_edits(grid: Grid, row: Line) -> List<Edit> {
+  grid.columns.filter_map(column => {
+    after = try grid.edited_text(keeper(row), row, column)
+    Edit { place: column.label, before: grid.original_text(row, column), after }
+  })
+}
+
+fn column_edits(grid: Grid, column: Line) -> List<Edit> {
+  var edits = List<Edit>()
+  if grid.edited_name(keeper(column), column) is some(name) {
+    edits.push(Edit { place: "(heading)", before: column.label, after: name })
+  }
+
+  for row in grid.rows {
+    after = grid.edited_text(keeper(column), row, column) else continue
+    edits.push(Edit { place: row.label, before: grid.original_text(row, column), after })
+  }
+
+  edits
+}
+
+fn deletion_facts(noun: Str, line: Line, edits: [Edit]) -> Facts {
+  var changes = edits.first_items(max_edits_shown)
+    .map(change => "{change.place}: {or_empty(change.before)} -> {or_empty(change.after)}")
+    .join("; ")
+  if edits.size > max_edits_shown { changes.add("; and {edits.size - max_edits_shown} more") }
+
+  problem = "{noun} deleted and changed"
+  match keeper(line) {
+    :ours => Facts { problem, ours: changes, theirs: "(deleted)" }
+    :theirs => Facts { problem, ours: "(deleted)", theirs: changes }
+  }
+}
+
+fn or_empty(text: Str) -> Str {
+  if text.is_empty() { "(empty)" } else { text }
+}
