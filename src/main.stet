@@ -90,7 +90,11 @@ fn refuse_to_overwrite_tables(output: cli.File, options: Options) {
 fn run(options: Options) -> Size {
   refuse_to_overwrite_tables(options.out, options)
   grid = read_grid(options)
-  io.save(options.out.path(), grid.original.sheet.style.format(merge.merged(grid)))
+  rows = merge.merged(grid, Map()) catch repeated {
+    fail Refusal { message: "with these answers, two columns would be named \"{repeated.name}\"" }
+  }
+
+  io.save(options.out.path(), grid.original.sheet.style.format(rows))
   merge.conflicts(grid).size
 }
 

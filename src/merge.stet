@@ -1,6 +1,6 @@
 // The rules of the merge: which changes combine, and which collide.
 import ./grid { Grid, Line, Side }
-import ./sheet { indexes_where }
+import ./sheet { first_repeated, indexes_where }
 
 // The numbers are positions in the grid's rows and columns.
 pub type Conflict =
@@ -88,17 +88,43 @@ pub fn conflicts(grid: Grid) -> List<Conflict> {
   found
 }
 
-// Returns the merged table, with its header first. A disputed row or column stays, and a disputed
-// cell or name keeps the original's text.
-pub fn merged(grid: Grid) -> List<List<Text>> {
-  rows = indexes_where(grid.rows.size, r => row_fate(grid, grid.rows[r]) != :deleted)
-  columns = indexes_where(grid.columns.size, c => column_fate(grid, grid.columns[c]) != :deleted)
+// A row or a column is answered by `keep` or `delete`, and a cell or a name by its text.
+pub type Answer = keep | delete | text(Text)
+pub type Answers = Map<Conflict, Answer>
+
+pub type RepeatedName { pub name: Text }
+
+// Returns the merged table, with its header first. Until it's answered, a disputed row or column
+// stays, and a disputed cell or name keeps the original's text.
+pub fn merged(grid: Grid, answers: Answers) -> List<List<Text>> fails RepeatedName {
+  rows =
+    indexes_where(grid.rows.size, r => survives(row_fate(grid, grid.rows[r]), answers, :row(r)))
+  columns = indexes_where(
+    grid.columns.size,
+    c => survives(column_fate(grid, grid.columns[c]), answers, :column(c)),
+  )
+
   names = combined_names(grid)
-  header: List<Text> = columns.map(c => names[c] else grid.columns[c].label)
-  [header] + rows.map(r => columns.map(c => merged_cell(grid, r, c)))
+  header = columns.map(c => settle(names[c], answers, :name(c), grid.columns[c].label))
+  if first_repeated(header) is some(name) { fail RepeatedName { name } }
+  [header] + rows.map(r => columns.map(c => merged_cell(grid, answers, r, c)))
 }
 
-fn merged_cell(grid: Grid, r: Size, c: Size) -> Text {
-  combined_cell(grid, grid.rows[r], grid.columns[c])
-    else grid.original_text(grid.rows[r], grid.columns[c])
+fn survives(outcome: Fate, answers: Answers, conflict: Conflict) -> Bool {
+  match outcome {
+    :kept => true
+    :deleted => false
+    :disputed => answers.get(conflict) is not some(:delete)
+  }
+}
+
+fn merged_cell(grid: Grid, answers: Answers, r: Size, c: Size) -> Text {
+  row = grid.rows[r]
+  column = grid.columns[c]
+  settle(combined_cell(grid, row, column), answers, :cell(r, c), grid.original_text(row, column))
+}
+
+fn settle(combined: Str?, answers: Answers, conflict: Conflict, original: Str) -> Text {
+  if combined is some(text) { return text }
+  if answers.get(conflict) is some(:text(text)) { text } else { original }
 }

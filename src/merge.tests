@@ -4,8 +4,12 @@ import ./samples { grid_of }
 fn outcome(original: Str, one: Str, other: Str) -> (Text, List<Conflict>) {
   grid = grid_of(original, one, other)
   mirrored = grid_of(original, other, one)
-  expect merged(grid) == merged(mirrored) and conflicts(grid) == conflicts(mirrored)
-  (merged(grid).map(row => row.join(",")).join("/"), conflicts(grid))
+  expect answered(grid, []) == answered(mirrored, []) and conflicts(grid) == conflicts(mirrored)
+  (answered(grid, []), conflicts(grid))
+}
+
+fn answered(grid: Grid, answers: [(Conflict, Answer)]) -> Text {
+  merged(grid, Map.of_pairs(answers)).map(row => row.join(",")).join("/")
 }
 
 const list = "sku,name,price/a,Pen,1/b,Ink,2"
@@ -95,4 +99,25 @@ test "two columns never get the same name" {
     == (list, [:name(1), :name(2)])
   with_cost = "sku,name,price,cost/a,Pen,1,7/b,Ink,2,8"
   expect outcome(list, renamed("sku,name,cost"), with_cost) == (with_cost, [:name(2)])
+}
+
+test "an answer settles a row or a column" {
+  changed = "sku,name,price/a,Pen,1/b,Ink,3"
+  grid = grid_of(list, "sku,name/a,Pen", changed)
+  expect answered(grid, [(:row(1), :keep), (:column(2), :keep)]) == changed
+  expect answered(grid, [(:row(1), :delete)]) == "sku,name,price/a,Pen,1"
+  expect answered(grid, [(:column(2), :delete)]) == "sku,name/a,Pen/b,Ink"
+}
+
+test "an answer settles a cell or a name" {
+  grid = grid_of(list, "sku,name,x/a,Pen,5/b,Ink,2", "sku,name,y/a,Pen,6/b,Ink,2")
+  expect answered(grid, [(:cell(0, 2), :text("")), (:name(2), :text("z"))])
+    == "sku,name,z/a,Pen,/b,Ink,2"
+  expect answered(grid, [(:name(2), :text("name"))]) fails RepeatedName { name: "name" }
+}
+
+test "an answer can't change what isn't in dispute" {
+  grid = grid_of(list, list, "sku,name,price/a,Pen,5")
+  expect answered(grid, [(:row(0), :delete), (:row(1), :keep), (:cell(0, 2), :text("9"))])
+    == "sku,name,price/a,Pen,5"
 }
