@@ -1,6 +1,7 @@
 // Lines up the three tables, so that each row, column and cell can be compared with itself.
 import ./keyed { Table }
 import ./renames
+import ./sheet { positions }
 
 pub type Side = ours | theirs
 
@@ -48,19 +49,6 @@ pub fn Grid.new(
   )
 
   Grid { original, ours, theirs, rows, columns }
-}
-
-fn positions(labels: [Text]) -> Map<Text, Size> {
-  var found = Map<Text, Size>()
-  for at, label in labels {
-    if found.has(label) {
-      panic("two columns of a table were matched with one another")
-    }
-
-    found[label] = at
-  }
-
-  found
 }
 
 // The original's lines come first, in its order. The new ones are sorted, so that the order of a

@@ -83,6 +83,16 @@ pub fn indexes_where(size: Size, passes: fn(Size) -> Bool) -> List<Size> {
   found
 }
 
+pub fn positions(labels: [Text]) -> Map<Text, Size> {
+  var found = Map<Text, Size>()
+  for at, label in labels {
+    if found.has(label) { panic("the labels are all different") }
+    found[label] = at
+  }
+
+  found
+}
+
 pub fn first_repeated(names: [Text]) -> Text? {
   var seen = Set<Text>()
   for name in names {

@@ -1,0 +1,137 @@
+// The conflict file, which has a line for each question and two columns for its answer.
+import csv
+import ./grid { Grid, Line, Side }
+import ./keyed
+import ./merge { Answer, Answers, Conflict }
+import ./questions { Question, keeper }
+import ./sheet { Style }
+
+const header: List<Text> = [
+  "id", "conflict", "key", "column", "original", "ours", "theirs", "options", "choice", "custom",
+]
+
+// What the user typed on one line.
+pub data Reply { line: Size, choice: Text, custom: Text }
+
+// The file's lines, by their ids.
+pub type Replies = Map<Text, Reply>
+
+pub type Problem { pub message: Text }
+
+fn Reply.problem(self, reason: Str) -> Problem { Problem { message: "line {@line}: {reason}" } }
+
+// Only three columns are read, so it doesn't matter what a spreadsheet does to the others.
+pub fn parse(bytes: [u8]) -> Replies fails Problem {
+  if bytes.is_empty() { return Map() }
+  parsed = sheet.parse(bytes) catch problem { fail Problem { message: problem.message() } }
+  id = find_column(parsed.names, "id")
+  choice = find_column(parsed.names, "choice")
+  custom = find_column(parsed.names, "custom")
+  file = keyed.by_position(parsed, id) catch problem { fail Problem { message: problem.message() } }
+
+  var replies = Replies()
+  for at, row in file.sheet.rows {
+    replies[row[id]] = Reply {
+      line: file.sheet.lines[at],
+      choice: row[choice],
+      custom: row[custom],
+    }
+  }
+
+  replies
+}
+
+fn find_column(names: [Text], name: Str) -> Size fails Problem {
+  names.find(name)
+    else fail Problem { message: "it isn't a conflict file, since it has no column \"{name}\"" }
+}
+
+// Returns a file that asks these questions, and keeps what has been typed for them so far.
+pub fn format(asked: [Question], replies: Replies, style: Style) -> Text {
+  var text = style.format([header])
+  for question in asked {
+    // The tables' cells are guarded against running as formulas. The reply's aren't, since it has
+    // to read back exactly.
+    var guarded = csv.Writer.for_people(style.separator, line_ending: :lf)
+    guarded.write_row([copy question.id] + question.facts.cells() + [options(question.conflict)])
+    text.add(guarded.take_text().trim_suffix("\n"))
+    text.push(style.separator)
+    typed: List<Text> = if replies.get(question.id) is some(reply) {
+      [reply.choice, reply.custom]
+    } else {
+      ["", ""]
+    }
+
+    csv.add_exact_row(edit text, typed, style.separator, style.line_ending)
+  }
+
+  text
+}
+
+pub fn lists_exactly(replies: Replies, asked: [Question]) -> Bool {
+  replies.size == asked.size and asked.all(question => replies.has(question.id))
+}
+
+fn options(conflict: Conflict) -> Text {
+  match conflict {
+    :row(_) | :column(_) => "keep/delete"
+    :cell(_, _) | :name(_) => "ours/theirs/original/custom"
+  }
+}
+
+// Fails if a reply can't be understood, or if its conflict has changed or gone. So nothing that
+// was typed is ever passed over.
+pub fn answers(grid: Grid, asked: [Question], replies: Replies) -> Answers fails Problem {
+  position_of = sheet.positions(asked.map(question => copy question.id))
+  var found = Answers()
+  for id, reply in replies {
+    if reply.choice.is_blank() and reply.custom.is_empty() { continue }
+    at = position_of.get(id) else fail reply.problem(
+      "this answer is for a conflict that has changed or gone. Delete the line, and run this again"
+    )
+
+    found[asked[at].conflict] = answer(grid, asked[at], reply)
+  }
+
+  found
+}
+
+fn answer(grid: Grid, question: Question, reply: Reply) -> Answer fails Problem {
+  choice = reply.choice.trim().lower_ascii()
+  if choice != "custom" and not reply.custom.is_empty() {
+    fail reply.problem("there's a custom text, but the choice isn't \"custom\"")
+  }
+
+  if question.conflict is :name(_) and choice == "custom" and reply.custom.is_blank() {
+    fail reply.problem("a column's name can't be blank")
+  }
+
+  understood = match question.conflict {
+    :row(r) => deletion_answer(grid.rows[r], choice)
+    :column(c) => deletion_answer(grid.columns[c], choice)
+    :cell(_, _) | :name(_) => text_answer(question, choice, reply.custom)
+  }
+
+  understood else fail reply.problem(
+    "the choice is \"{reply.choice}\", but it has to be one of {options(question.conflict)}"
+  )
+}
+
+// Naming a side does what that side did.
+fn deletion_answer(line: Line, choice: Str) -> Answer? {
+  match choice {
+    "keep" => :keep
+    "delete" => :delete
+    else => if try Side.from_name(choice) == keeper(line) { :keep } else { :delete }
+  }
+}
+
+fn text_answer(question: Question, choice: Str, custom: Str) -> Answer? {
+  match choice {
+    "ours" => :text(question.facts.ours)
+    "theirs" => :text(question.facts.theirs)
+    "original" => :text(question.facts.original)
+    "custom" => :text(custom)
+    else => none
+  }
+}

@@ -1,0 +1,79 @@
+import ./questions
+import ./samples { grid_of }
+
+// This has a conflict over a name, one over a cell and one over a row, in that order.
+fn disputed() -> Grid {
+  grid_of("sku,price/a,1/b,2/c,3/d,4", "sku,x/a,=5/c,3/d,4", "sku,y/a,007/b,9/c,3/d,4")
+}
+
+// Fills in one line of the file, and reads the file back.
+fn fill(at: Size, choice: Str, custom: Str = "") -> List<Answer> {
+  grid = disputed()
+  asked = questions.all(grid)
+  typed = Map.of_pairs([(copy asked[at].id, Reply { line: 0, choice, custom })])
+  answers(grid, asked, parse(format(asked, typed, Style {}))).values()
+}
+
+test "a new file has no answers, and guards the tables' formulas" {
+  grid = disputed()
+  asked = questions.all(grid)
+  text = format(asked, Map(), Style {})
+  expect csv.rows(text, ',')[2][1..] == [
+    "cell changed by both",
+    "a",
+    "price",
+    "1",
+    "'=5",
+    "007",
+    "ours/theirs/original/custom",
+    "",
+    "",
+  ]
+  expect lists_exactly(parse(text), asked) and not lists_exactly(parse(text), asked[1..])
+  expect answers(grid, asked, parse(text)).is_empty()
+}
+
+test "each choice gives its exact text" {
+  expect fill(0, "theirs") == [:text("y")]
+  expect fill(1, "ours") == [:text("=5")]
+  expect fill(1, " Theirs ") == [:text("007")]
+  expect fill(1, "original") == [:text("1")]
+  expect fill(1, "custom") == [:text("")]
+  expect fill(1, "custom", "'90s") == [:text("'90s")]
+}
+
+test "any custom text survives the file's being written again" (custom: Text) {
+  expect fill(1, "custom", custom) == [:text(custom)]
+}
+
+test "a deletion is answered by what to do, or by whose side to take" {
+  expect fill(2, each("keep", "theirs")) == [:keep]
+  expect fill(2, each("delete", "ours")) == [:delete]
+}
+
+test "an unclear answer is refused" {
+  expect fill(1, "keep") fails Problem {
+    message: `line 3: the choice is "keep", but it has to be one of ours/theirs/original/custom`,
+  }
+
+  expect fill(2, "original") fails Problem {
+    message: `line 4: the choice is "original", but it has to be one of keep/delete`,
+  }
+
+  expect fill(1, each("", "ours"), "6") fails Problem {
+    message: `line 3: there's a custom text, but the choice isn't "custom"`,
+  }
+
+  expect fill(0, "custom", " ") fails Problem { message: "line 2: a column's name can't be blank" }
+}
+
+test "a line for another conflict is refused only if it has an answer" {
+  grid = disputed()
+  asked = questions.all(grid)
+  expect answers(grid, asked, parse("custom;choice;id\n;;id-0\n")).is_empty()
+  expect answers(grid, asked, parse("custom;choice;id\n;ours;id-0\n")) fails Problem { .. }
+}
+
+test "two answers to one conflict are refused" {
+  expect parse("id,choice,custom\nid-0,ours,\nid-0,theirs,\n") fails Problem { .. }
+}
