@@ -5,6 +5,7 @@ import ./keyed
 import ./merge { Answer, Answers, Conflict }
 import ./questions { Question, keeper }
 import ./sheet { Style }
+import ./lists
 
 const header: List<Text> = [
   "id", "conflict", "key", "column", "original", "ours", "theirs", "options", "choice", "custom",
@@ -82,7 +83,7 @@ fn options(conflict: Conflict) -> Text {
 // Fails if a reply can't be understood, or if its conflict has changed or gone. So nothing that
 // was typed is ever passed over.
 pub fn answers(grid: Grid, asked: [Question], replies: Replies) -> Answers fails Problem {
-  position_of = sheet.positions(asked.map(question => copy question.id))
+  position_of = lists.positions(asked.map(question => copy question.id))
   var found = Answers()
   for id, reply in replies {
     if reply.choice.is_blank() and reply.custom.is_empty() { continue }

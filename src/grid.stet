@@ -1,7 +1,7 @@
 // Lines up the three tables, so that each row, column and cell can be compared with itself.
 import ./keyed { Table }
 import ./renames
-import ./sheet { positions }
+import ./lists
 
 pub type Side = ours | theirs
 
@@ -43,9 +43,9 @@ pub fn Grid.new(
 ) -> Grid {
   rows = line_up(original.row_of, ours.row_of, theirs.row_of)
   columns = line_up(
-    positions(original.sheet.names),
-    positions(renames.original_names(original, ours, not_renamed)),
-    positions(renames.original_names(original, theirs, not_renamed)),
+    lists.positions(original.sheet.names),
+    lists.positions(renames.original_names(original, ours, not_renamed)),
+    lists.positions(renames.original_names(original, theirs, not_renamed)),
   )
 
   Grid { original, ours, theirs, rows, columns }

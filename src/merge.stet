@@ -1,6 +1,6 @@
 // The rules of the merge: which changes combine, and which collide.
 import ./grid { Grid, Line, Side }
-import ./sheet { first_repeated, indexes_where }
+import ./lists
 
 // The numbers are positions in the grid's rows and columns.
 pub type Conflict =
@@ -60,7 +60,7 @@ fn combined_names(grid: Grid) -> List<Str?> {
   loop {
     var uses = Map<Text, Int>()
     for c, column in grid.columns { uses.increment(names[c] else column.label) }
-    taken = indexes_where(
+    taken = lists.indexes_where(
       names.size,
       c => names[c] is some(name) and name != grid.columns[c].label and uses[name] > 1,
     )
@@ -97,16 +97,18 @@ pub type RepeatedName { pub name: Text }
 // Returns the merged table, with its header first. Until it's answered, a disputed row or column
 // stays, and a disputed cell or name keeps the original's text.
 pub fn merged(grid: Grid, answers: Answers) -> List<List<Text>> fails RepeatedName {
-  rows =
-    indexes_where(grid.rows.size, r => survives(row_fate(grid, grid.rows[r]), answers, :row(r)))
-  columns = indexes_where(
+  rows = lists.indexes_where(
+    grid.rows.size,
+    r => survives(row_fate(grid, grid.rows[r]), answers, :row(r)),
+  )
+  columns = lists.indexes_where(
     grid.columns.size,
     c => survives(column_fate(grid, grid.columns[c]), answers, :column(c)),
   )
 
   names = combined_names(grid)
   header = columns.map(c => settle(names[c], answers, :name(c), grid.columns[c].label))
-  if first_repeated(header) is some(name) { fail RepeatedName { name } }
+  if lists.first_repeated(header) is some(name) { fail RepeatedName { name } }
   [header] + rows.map(r => columns.map(c => merged_cell(grid, answers, r, c)))
 }
 

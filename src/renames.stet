@@ -4,17 +4,18 @@
 // to it become a conflict. A rename that's imagined sends those edits to the wrong column. So
 // wherever the contents leave a doubt, these rules find no rename.
 import ./keyed { Table }
-import ./sheet { Sheet, indexes_where }
+import ./sheet { Sheet }
+import ./lists
 
 // Returns the copy's columns that could be the key column. If it has a column of that name, that's
 // the only one. Otherwise they're the columns with new names that hold the original's keys.
 pub fn key_candidates(original: Table, edited: Sheet) -> List<Size> {
   key_name = original.sheet.names[original.key_column]
   if edited.names.has(key_name) {
-    return indexes_where(edited.names.size, at => edited.names[at] == key_name)
+    return lists.indexes_where(edited.names.size, at => edited.names[at] == key_name)
   }
 
-  indexes_where(
+  lists.indexes_where(
     edited.names.size,
     at => not original.sheet.names.has(edited.names[at]) and holds_keys(original, edited, at),
   )

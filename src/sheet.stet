@@ -1,5 +1,6 @@
 // Reads and writes a CSV file that has a header. No cell is ever trimmed or converted.
 import csv
+import ./lists
 
 const byte_order_mark = "\u{feff}"
 const usual_separators: List<csv.Separator> = [',', ';', '\t', '|']
@@ -54,7 +55,7 @@ pub fn parse(bytes: [u8]) -> Sheet fails Unreadable {
   }
 
   drop_unused_columns(edit names, edit rows)
-  if first_repeated(names) is some(name) { fail Unreadable.repeated_name(name) }
+  if lists.first_repeated(names) is some(name) { fail Unreadable.repeated_name(name) }
   Sheet { names, rows, lines, style }
 }
 
@@ -67,40 +68,10 @@ fn next_filled_row(edit reader: csv.Reader) -> Bool fails Unreadable {
 }
 
 fn drop_unused_columns(edit names: List<Text>, edit rows: List<List<Text>>) {
-  used = indexes_where(names.size, at => names[at] != "" or rows.any(row => row[at] != ""))
+  used = lists.indexes_where(names.size, at => names[at] != "" or rows.any(row => row[at] != ""))
   if used.size == names.size { return }
   names = used.map(at => copy names[at])
   for edit row in rows { row = used.map(at => copy row[at]) }
-}
-
-// The numbers from 0 up to `size` that pass the test, in order.
-pub fn indexes_where(size: Size, passes: fn(Size) -> Bool) -> List<Size> {
-  var found = List<Size>()
-  for at in 0..size {
-    if passes(at) { found.push(at) }
-  }
-
-  found
-}
-
-pub fn positions(labels: [Text]) -> Map<Text, Size> {
-  var found = Map<Text, Size>()
-  for at, label in labels {
-    if found.has(label) { panic("the labels are all different") }
-    found[label] = at
-  }
-
-  found
-}
-
-pub fn first_repeated(names: [Text]) -> Text? {
-  var seen = Set<Text>()
-  for name in names {
-    if seen.has(name) { return name }
-    seen.add(name)
-  }
-
-  none
 }
 
 // Only the header decides the style, so that sorting the rows can't change how they're read.
