@@ -1,10 +1,13 @@
 // The command line and the files. No other module reaches outside the program.
 import cli
+import file_changes
 import io
 import system
+import ./conflict_file
 import ./grid { Grid }
 import ./keyed { Table }
 import ./merge
+import ./questions
 import ./renames
 import ./sheet { Sheet }
 
@@ -15,6 +18,7 @@ data Options {
   theirs: cli.File,         // the other edited copy
   key: Text,                // the original's column that tells rows apart
   out: cli.File,            // where to write the merged table
+  conflicts: cli.File,      // the conflict file: fill it in, and run the same command again
   not_renamed: List<Text>,  // match this column of the original only by its name
 }
 
@@ -24,6 +28,7 @@ Options is cli.Cli {
   theirs as "THEIRS",
   key as "-k --key COLUMN",
   out as "-o --out FILE",
+  conflicts as "-c --conflicts FILE",
   not_renamed as "--not-renamed COLUMN"
 }
 
@@ -87,15 +92,35 @@ fn refuse_to_overwrite_tables(output: cli.File, options: Options) {
 }
 
 // Returns the number of conflicts that are still open.
-fn run(options: Options) -> Size {
+fn run(options: Options) -> Int {
   refuse_to_overwrite_tables(options.out, options)
+  refuse_to_overwrite_tables(options.conflicts, options)
   grid = read_grid(options)
-  rows = merge.merged(grid, Map()) catch repeated {
-    fail Refusal { message: "with these answers, two columns would be named \"{repeated.name}\"" }
+  style = grid.original.sheet.style
+  asked = questions.all(grid)
+
+  seen = file_changes.snapshot(options.conflicts.path())
+  replies = conflict_file.parse(seen.bytes else []) catch problem {
+    fail refusal(options.conflicts, problem.message)
   }
 
-  io.save(options.out.path(), grid.original.sheet.style.format(rows))
-  merge.conflicts(grid).size
+  answers = conflict_file.answers(grid, asked, replies) catch problem {
+    fail refusal(options.conflicts, problem.message)
+  }
+
+  rows = merge.merged(grid, answers) catch repeated {
+    fail refusal(options.conflicts, "these answers leave two columns named \"{repeated.name}\"")
+  }
+
+  // A file that already asks the right questions is left as the user arranged it.
+  if seen.bytes is none or not conflict_file.lists_exactly(replies, asked) {
+    seen.replace_if_unchanged(options.conflicts.path(), conflict_file.format(asked, replies, style))
+  }
+
+  // This check can't come earlier, since it only sees files that exist.
+  refuse_to_overwrite(options.out, options.conflicts)
+  io.save(options.out.path(), style.format(rows))
+  asked.size - answers.size
 }
 
 fn main() -> u8 {

@@ -1,8 +1,10 @@
 // These tests run the real main on a simulated machine.
-import server/scenarios { CommandResult, read_file, run_command, write_file }
+import server/scenarios {
+  CommandResult, check_all_or_nothing, check_concurrent, read_file, run_command, write_file,
+}
 
 const original = "sku,name,price\na,Pen,1\nb,Ink,2\nc,Pad,3\n"
-const command = "original.csv ours.csv theirs.csv -k sku -o merged.csv"
+const command = "original.csv ours.csv theirs.csv -k sku -o merged.csv -c conflicts.csv"
 
 fn with_copies(ours: Str, theirs: Str, scene: fn()) {
   scenarios.run(main, autostart: false, () => {
@@ -33,14 +35,15 @@ test "a table that can't be merged is refused, and nothing is written" with scen
       == refused("ours.csv: line 2: the row has 1 cell, but the header has 2")
     expect run_command(command.replace("original.csv", "gone.csv"))
       == refused("gone.csv: no such file or folder")
-    expect read_file("merged.csv") is none
+    expect read_file("merged.csv") is none and read_file("conflicts.csv") is none
   })
 }
 
 test "an input is never overwritten" with scenarios {
   input = each("original.csv", "ours.csv", "theirs.csv")
+  output = each("merged.csv", "conflicts.csv")
   with_copies(original, original, () => {
-    expect run_command(command.replace("merged.csv", "./{input}"))
+    expect run_command(command.replace(output, "./{input}"))
       == refused("./{input}: writing it would overwrite {input}")
   })
 }
@@ -63,5 +66,108 @@ test "a rename can be ruled out" with scenarios {
     expect read_file("merged.csv") == "sku,name,price,rank\na,Pen,1,1\nb,Ink,9,2\nc,Pad,3,3\n"
     expect run_command("{command} --not-renamed rank")
       == refused(`original.csv: there's no column "rank", which --not-renamed names`)
+  })
+}
+
+// These have a conflict over a's price, and one over the row b.
+const our_edits = "sku,name,price\nc,Pad,3\na,Pen,5\n"
+const their_edits = "sku,name,price\na,Biro,6\nb,Ink,7\nc,Pad,3\n"
+
+fn conflicts_text() -> Text {
+  read_file("conflicts.csv") else panic("there's a conflict file")
+}
+
+// Types a choice and a custom text on the line that offers these options.
+fn fill_in(options: Str, reply: Str) {
+  lines = conflicts_text().lines().map(line => {
+    if line.contains(options) { "{line.trim_suffix(",")}{reply}\n" } else { "{line}\n" }
+  })
+
+  write_file("conflicts.csv", lines.join(""))
+}
+
+test "filling in the conflict file finishes the merge" with scenarios {
+  with_copies(our_edits, their_edits, () => {
+    expect run_command(command).exit_code == 1
+    expect read_file("merged.csv") == "sku,name,price\na,Biro,1\nb,Ink,7\nc,Pad,3\n"
+
+    fill_in("keep/delete", "delete,")
+    expect run_command(command).exit_code == 1
+    expect read_file("merged.csv") == "sku,name,price\na,Biro,1\nc,Pad,3\n"
+
+    fill_in("original/custom", "custom,5.50")
+    filled = conflicts_text().replace("\n", ",my note\r\n")
+    write_file("conflicts.csv", filled)
+    expect run_command(command).exit_code == 0
+    expect read_file("merged.csv") == "sku,name,price\na,Biro,5.50\nc,Pad,3\n"
+    expect conflicts_text() == filled
+  })
+}
+
+test "with no conflicts, the conflict file is just a header" with scenarios {
+  with_copies(our_edits, original, () => {
+    for _ in 0..2 { expect run_command(command).exit_code == 0 }
+    expect conflicts_text() == "id,conflict,key,column,original,ours,theirs,options,choice,custom\n"
+  })
+}
+
+test "answers are kept when a copy brings a new conflict" with scenarios {
+  with_copies(our_edits, their_edits, () => {
+    _ = run_command(command)
+    fill_in("keep/delete", "delete,")
+    write_file("ours.csv", our_edits.replace("Pen", "Quill"))
+    expect run_command(command).exit_code == 1
+    expect conflicts_text().contains("Quill") and conflicts_text().ends_with(",delete,\n")
+    expect read_file("merged.csv") == "sku,name,price\na,Pen,1\nc,Pad,3\n"
+  })
+}
+
+test "an answer doesn't delete a change that was made after it" with scenarios {
+  with_copies(our_edits, their_edits, () => {
+    _ = run_command(command)
+    fill_in("keep/delete", "delete,")
+    before = (conflicts_text(), read_file("merged.csv"))
+    write_file("theirs.csv", their_edits.replace("Ink", "Nib"))
+    expect run_command(command) == refused(
+      "conflicts.csv: line 3: this answer is for a conflict that has changed or gone. "
+        + "Delete the line, and run this again"
+    )
+    expect (conflicts_text(), read_file("merged.csv")) == before
+  })
+}
+
+test "answers that repeat a column's name are refused" with scenarios {
+  with_copies(original.replace("price", "x"), original.replace("price", "y"), () => {
+    _ = run_command(command)
+    fill_in("original/custom", "custom,name")
+    expect run_command(command)
+      == refused(`conflicts.csv: these answers leave two columns named "name"`)
+  })
+}
+
+test "the conflict file doesn't replace another file, and isn't replaced" with scenarios {
+  with_copies(our_edits, their_edits, () => {
+    expect run_command(command.replace("merged.csv", "./conflicts.csv"))
+      == refused("./conflicts.csv: writing it would overwrite conflicts.csv")
+    write_file("conflicts.csv", original)
+    expect run_command(command)
+      == refused(`conflicts.csv: it isn't a conflict file, since it has no column "id"`)
+    expect conflicts_text() == original
+  })
+}
+
+test "whatever fails, the merged table is the old one or the new one" with scenarios {
+  with_copies(our_edits, their_edits, () => {
+    _ = run_command(command)
+    fill_in("keep/delete", "delete,")
+    fill_in("original/custom", "ours,")
+    check_all_or_nothing(command)
+  })
+}
+
+test "two runs at once act as if one ran after the other" with scenarios {
+  // A run stops on purpose if the conflict file changes under it, since that may be an answer.
+  with_copies(our_edits, their_edits, () => {
+    check_concurrent(command, command, busy: ["conflicts.csv: it has changed since it was read"])
   })
 }

@@ -16,13 +16,19 @@ expect_exit() {
 printf 'sku,name,price\na,Pen,1\nb,Ink,2\n' > original.csv
 printf 'sku,name,price\nb,Ink,2\na,Pen,5\n' > ours.csv
 printf 'sku,name,price\na,Biro,1\nb,Ink,2\n' > theirs.csv
-expect_exit 0 original.csv ours.csv theirs.csv -k sku -o merged.csv
+expect_exit 0 original.csv ours.csv theirs.csv -k sku -o merged.csv -c conflicts.csv
 printf 'sku,name,price\na,Biro,5\nb,Ink,2\n' | diff - merged.csv
+
+printf 'sku,name,price\na,Biro,6\nb,Ink,2\n' > theirs.csv
+expect_exit 1 original.csv ours.csv theirs.csv -k sku -o merged.csv -c conflicts.csv
+sed 's/,,$/,theirs,/' conflicts.csv > filled.csv
+expect_exit 0 original.csv ours.csv theirs.csv -k sku -o merged.csv -c filled.csv
+diff theirs.csv merged.csv
 
 # A link doesn't hide that an output is one of the inputs.
 cp ours.csv ours.before
 ln -s ours.csv link.csv
-expect_exit 2 original.csv ours.csv theirs.csv -k sku -o link.csv
+expect_exit 2 original.csv ours.csv theirs.csv -k sku -o link.csv -c conflicts.csv
 cmp ours.csv ours.before
 
 expect_exit 0 --help
