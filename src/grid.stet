@@ -25,6 +25,8 @@ pub fn Line.on(self, side: Side) -> Size? {
 
 pub fn Line.is_deleted_by(self, side: Side) -> Bool { @original is not none and @on(side) is none }
 
+pub fn Line.is_added_by(self, side: Side) -> Bool { @original is none and @on(side) is not none }
+
 // Every row and every column that any of the tables has.
 pub type Grid {
   pub readonly original: Table,
@@ -88,6 +90,10 @@ pub fn Grid.original_text(self, row: Line, column: Line) -> Str {
 pub fn Grid.edited_text(self, side: Side, row: Line, column: Line) -> Str? {
   text = @copy_of(side).sheet.rows[try row.on(side)][try column.on(side)][..]
   if text == @original_text(row, column) { none } else { text }
+}
+
+pub fn Grid.is_row_edited(self, side: Side, row: Line) -> Bool {
+  @columns.any(column => @edited_text(side, row, column) is not none)
 }
 
 // The name that this side gave a column. It's none if they left the name alone, or don't have it.

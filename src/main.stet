@@ -2,6 +2,7 @@
 import cli
 import file_changes
 import io
+import printf
 import system
 import ./conflict_file
 import ./grid { Grid }
@@ -10,6 +11,7 @@ import ./merge
 import ./questions
 import ./renames
 import ./sheet { Sheet }
+import ./summary
 
 // Merges two edited copies of a CSV file, cell by cell.
 data Options {
@@ -120,8 +122,25 @@ fn run(options: Options) -> Int {
   // This check can't come earlier, since it only sees files that exist.
   refuse_to_overwrite(options.out, options.conflicts)
   io.save(options.out.path(), style.format(rows))
-  asked.size - answers.size
+
+  open_count = asked.size - answers.size
+  print_summary(options, grid, open_count)
+  open_count
 }
+
+fn print_summary(options: Options, grid: Grid, open_count: Int) {
+  for change in summary.changes(grid, :ours) { say("ours ({options.ours.text()}) {change}") }
+  for change in summary.changes(grid, :theirs) { say("theirs ({options.theirs.text()}) {change}") }
+  if open_count == 0 {
+    say("{options.out.text()} is finished.")
+  } else {
+    say("{options.out.text()} has {open_count.with_noun("open conflict", "open conflicts")}.")
+    say("Fill in the \"choice\" column of {options.conflicts.text()}, and run this again.")
+  }
+}
+
+// A column's name may have line breaks or escape codes in it.
+fn say(line: Str) { io.print_error(printf.replace_control_chars(line)) }
 
 fn main() -> u8 {
   options = cli.read<Options>("tablemerge") catch e { return cli.report(e) }

@@ -171,3 +171,20 @@ test "two runs at once act as if one ran after the other" with scenarios {
     check_concurrent(command, command, busy: ["conflicts.csv: it has changed since it was read"])
   })
 }
+
+test "the summary says what each side did, and what's left to do" with scenarios {
+  ours = "sku,name,\"net\ncost\",note\nc,Pad,3,\na,Pen,1,x\nd,Cap,4,\n"
+  with_copies(ours, "sku,price\na,1\nb,9\nc,3\n", () => {
+    expect run_command(command).stderr.lines() == [
+      `ours (ours.csv) changed 1 row, added 1 and deleted 1`,
+      "ours (ours.csv) renamed the column \"price\" to \"net\u{fffd}cost\"",
+      `ours (ours.csv) added the column "note"`,
+      `theirs (theirs.csv) changed 1 row, added 0 and deleted 0`,
+      `theirs (theirs.csv) deleted the column "name"`,
+      `merged.csv has 2 open conflicts.`,
+      `Fill in the "choice" column of conflicts.csv, and run this again.`,
+    ]
+    fill_in("keep/delete", "keep,")
+    expect run_command(command).stderr.ends_with("\nmerged.csv is finished.\n")
+  })
+}

@@ -21,9 +21,7 @@ fn fate(line: Line, is_changed_by: fn(Side) -> Bool) -> Fate {
   }
 }
 
-fn row_fate(grid: Grid, row: Line) -> Fate {
-  fate(row, side => grid.columns.any(column => grid.edited_text(side, row, column) is not none))
-}
+fn row_fate(grid: Grid, row: Line) -> Fate { fate(row, side => grid.is_row_edited(side, row)) }
 
 fn column_fate(grid: Grid, column: Line) -> Fate {
   fate(column, side => {

@@ -1,0 +1,23 @@
+// Says what one person did to their copy, so that a wrongly recognized rename doesn't go unseen.
+import ./grid { Grid, Side }
+
+pub fn changes(grid: Grid, side: Side) -> List<Text> {
+  [row_changes(grid, side)] + grid.columns.filter_map(column => {
+    if grid.edited_name(side, column) is some(name) {
+      "renamed the column \"{column.label}\" to \"{name}\""
+    } else if column.is_added_by(side) {
+      "added the column \"{column.label}\""
+    } else if column.is_deleted_by(side) {
+      "deleted the column \"{column.label}\""
+    } else {
+      none
+    }
+  })
+}
+
+fn row_changes(grid: Grid, side: Side) -> Text {
+  added = grid.rows.count(row => row.is_added_by(side))
+  deleted = grid.rows.count(row => row.is_deleted_by(side))
+  changed = grid.rows.count(row => row.original is not none and grid.is_row_edited(side, row))
+  "changed {changed.with_noun("row", "rows")}, added {added} and deleted {deleted}"
+}
