@@ -5,13 +5,6 @@ import ./lists
 
 pub type Side = ours | theirs
 
-pub fn Side.other(self) -> Side {
-  match self {
-    :ours => :theirs
-    :theirs => :ours
-  }
-}
-
 // One row or one column, with its position in each table that has it. A row's label is its key,
 // and a column's is its name in the original, or the name that it was added with.
 pub data Line { label: Text, original: Size?, ours: Size?, theirs: Size? }
