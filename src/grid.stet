@@ -28,6 +28,26 @@ pub type Grid {
   pub readonly rows: List<Line>,
   pub readonly columns: List<Line>,
 }
+  // Rows are matched by key alone, and every key has exactly one line.
+  claim is_lined_up(@rows, @original.row_of, @ours.row_of, @theirs.row_of)
+
+spec fn is_lined_up(
+  lines: [Line],
+  original: Map<Text, Size>,
+  ours: Map<Text, Size>,
+  theirs: Map<Text, Size>,
+) -> Bool {
+  (every line in lines {
+    line.original == original.get(line.label)
+      and line.ours == ours.get(line.label)
+      and line.theirs == theirs.get(line.label)
+  })
+    and (every label: Text {
+      (original.has(label) or ours.has(label) or theirs.has(label))
+        == any line in lines { line.label == label }
+    })
+    and lines.all_distinct(line => line.label)
+}
 
 // The original's columns in `not_renamed` are only matched by name.
 pub fn Grid.new(
@@ -53,14 +73,38 @@ fn line_up(
   ours: Map<Text, Size>,
   theirs: Map<Text, Size>,
 ) -> List<Line> {
-  added = ours.keys().filter(label => not original.has(label))
-    + theirs.keys().filter(label => not original.has(label) and not ours.has(label))
-  (original.keys() + added.sorted()).map(label => Line {
+  claim is_lined_up(result, original, ours, theirs)
+
+  labels = original.keys() + new_labels(original, ours, theirs)
+  prove labels.all_distinct(label => label)
+  prove every label: Text {
+    labels.has(label) == (original.has(label) or ours.has(label) or theirs.has(label))
+  }
+
+  lines = labels.map(label => Line {
     label,
     original: original.get(label),
     ours: ours.get(label),
     theirs: theirs.get(label),
   })
+
+  prove every i in 0..labels.size { lines[i].label == labels[i] }
+  lines
+}
+
+fn new_labels(
+  original: Map<Text, Size>,
+  ours: Map<Text, Size>,
+  theirs: Map<Text, Size>,
+) -> List<Text> {
+  claim result.all_distinct(label => label)
+  claim every label: Text {
+    result.has(label) == (not original.has(label) and (ours.has(label) or theirs.has(label)))
+  }
+
+  var added = Set.of(ours.keys() + theirs.keys())
+  added.retain(label => not original.has(label))
+  added.keys().sorted()
 }
 
 pub fn Grid.copy_of(self, side: Side) -> read Table {

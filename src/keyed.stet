@@ -6,6 +6,13 @@ pub type Table {
   pub readonly key_column: Size,
   pub readonly row_of: Map<Text, Size>,  // Each key, with the position of its row.
 }
+  // Every row is found by its key, and a key never leads to another row.
+  claim every at, row in @sheet.rows {
+    @key_column < row.size and @row_of.get(row[@key_column]) == at
+  }
+  claim every key, at in @row_of {
+    at < @sheet.rows.size and @sheet.rows[at].get(@key_column) == key
+  }
 
 pub type BadKey =
   | no_column(wanted: Text, names: List<Text>)

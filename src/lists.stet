@@ -1,7 +1,14 @@
 // Small helpers for lists.
 
 // The numbers from 0 up to `size` that pass the test, in order.
-pub fn indexes_where(size: Size, passes: fn(Size) -> Bool) -> List<Size> {
+pub fn indexes_where(size: Size, passes: pure fn(Size) -> Bool) -> List<Size> {
+  claim every at in result { at < size and passes(at) }
+  claim every at in 0..size {
+    if passes(at) { result.has(at) }
+  }
+
+  claim every i in 1..result.size { result[i - 1] < result[i] }
+
   var found = List<Size>()
   for at in 0..size {
     if passes(at) { found.push(at) }
@@ -21,6 +28,8 @@ pub fn positions(labels: [Text]) -> Map<Text, Size> {
 }
 
 pub fn first_repeated(names: [Text]) -> Text? {
+  claim if result is none { names.all_distinct(name => name) }
+
   var seen = Set<Text>()
   for name in names {
     if seen.has(name) { return name }
