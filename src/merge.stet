@@ -1,6 +1,10 @@
 // The rules of the merge: which changes combine, and which collide.
 import ./grid { Grid, Line, Side }
 import ./lists
+import ./terms {
+  after, before, changed, changed_by_either, changed_differently, column_changed, deleted_by_either,
+  is_merged, row_changed,
+}
 
 // The numbers are positions in the grid's rows and columns.
 pub type Conflict =
@@ -21,9 +25,17 @@ fn fate(line: Line, is_changed_by: fn(Side) -> Bool) -> Fate {
   }
 }
 
-fn row_fate(grid: Grid, row: Line) -> Fate { fate(row, side => grid.is_row_edited(side, row)) }
+fn row_fate(grid: Grid, row: Line) -> Fate {
+  claim (result == :kept) == not deleted_by_either(row)
+  claim (result == :disputed) == (deleted_by_either(row) and row_changed(grid, row))
+
+  fate(row, side => grid.is_row_edited(side, row))
+}
 
 fn column_fate(grid: Grid, column: Line) -> Fate {
+  claim (result == :kept) == not deleted_by_either(column)
+  claim if deleted_by_either(column) and column_changed(grid, column) { result == :disputed }
+
   fate(column, side => {
     grid.edited_name(side, column) is not none
       or grid.rows.any(row => grid.edited_text(side, row, column) is not none)
@@ -37,6 +49,17 @@ fn combine(original: Str, ours: Str?, theirs: Str?) -> Str? {
 }
 
 fn combined_cell(grid: Grid, row: Line, column: Line) -> Str? {
+  claim (result is none) == changed_differently(grid, row, column)
+  claim if result is some(text) {
+    if changed(grid, :ours, row, column) {
+      after(grid, :ours, row, column) == text
+    } else if changed(grid, :theirs, row, column) {
+      after(grid, :theirs, row, column) == text
+    } else {
+      before(grid, row, column) == text
+    }
+  }
+
   combine(
     grid.original_text(row, column),
     grid.edited_text(:ours, row, column),
@@ -69,21 +92,53 @@ fn combined_names(grid: Grid) -> List<Str?> {
 }
 
 pub fn conflicts(grid: Grid) -> List<Conflict> {
+  // A row is a conflict exactly when one side deleted it and the other changed it.
+  claim every r, row in grid.rows {
+    result.has(:row(r)) == (deleted_by_either(row) and row_changed(grid, row))
+  }
+
+  // A cell is a conflict exactly when the two sides changed it in different ways.
+  claim every r, row in grid.rows {
+    every c, column in grid.columns {
+      result.has(:cell(r, c)) == changed_differently(grid, row, column)
+    }
+  }
+
+  claim every c, column in grid.columns {
+    if deleted_by_either(column) and column_changed(grid, column) { result.has(:column(c)) }
+  }
+
   names = combined_names(grid)
   var found = List<Conflict>()
   for c, column in grid.columns {
+    invariant every conflict in found { is_true_if_cell(grid, conflict) }
+
     if column_fate(grid, column) == :disputed { found.push(:column(c)) }
     if names[c] is none { found.push(:name(c)) }
   }
 
   for r, row in grid.rows {
+    invariant every conflict in found { is_true_if_cell(grid, conflict) }
+
     if row_fate(grid, row) == :disputed { found.push(:row(r)) }
     for c, column in grid.columns {
+      invariant every conflict in found { is_true_if_cell(grid, conflict) }
+
       if combined_cell(grid, row, column) is none { found.push(:cell(r, c)) }
     }
   }
 
   found
+}
+
+spec fn is_true_if_cell(grid: Grid, conflict: Conflict) -> Bool {
+  if conflict is :cell(r, c) {
+    r < grid.rows.size
+      and c < grid.columns.size
+      and changed_differently(grid, grid.rows[r], grid.columns[c])
+  } else {
+    true
+  }
 }
 
 // A row or a column is answered by `keep` or `delete`, and a cell or a name by its text.
@@ -95,19 +150,65 @@ pub type RepeatedName { pub name: Text }
 // Returns the merged table, with its header first. Until it's answered, a disputed row or column
 // stays, and a disputed cell or name keeps the original's text.
 pub fn merged(grid: Grid, answers: Answers) -> List<List<Text>> fails RepeatedName {
-  rows = lists.indexes_where(
-    grid.rows.size,
-    r => survives(row_fate(grid, grid.rows[r]), answers, :row(r)),
-  )
-  columns = lists.indexes_where(
-    grid.columns.size,
-    c => survives(column_fate(grid, grid.columns[c]), answers, :column(c)),
-  )
+  claim if succeeds { result.size == 1 + kept_rows(grid, answers).size }
+  claim if succeeds {
+    every row in result { row.size == kept_columns(grid, answers).size }
+  }
 
+  claim if succeeds { result[0].all_distinct(name => name) }
+  claim if succeeds {
+    every i, r in kept_rows(grid, answers) {
+      every j, c in kept_columns(grid, answers) {
+        is_merged(result[i + 1][j], grid, grid.rows[r], grid.columns[c], answers.get(:cell(r, c)))
+      }
+    }
+  }
+
+  rows = kept_rows(grid, answers)
+  columns = kept_columns(grid, answers)
   names = combined_names(grid)
   header = columns.map(c => settle(names[c], answers, :name(c), grid.columns[c].label))
   if lists.first_repeated(header) is some(name) { fail RepeatedName { name } }
   [header] + rows.map(r => columns.map(c => merged_cell(grid, answers, r, c)))
+}
+
+fn kept_rows(grid: Grid, answers: Answers) -> List<Size> {
+  claim every r in result { r < grid.rows.size }
+  claim every i in 1..result.size { result[i - 1] < result[i] }
+  claim every r, row in grid.rows {
+    result.has(r)
+      == (not deleted_by_either(row)
+        or row_changed(grid, row) and answers.get(:row(r)) is not some(:delete))
+  }
+
+  // Nobody's edit goes with a deleted row, unless the user says so.
+  claim every r, row in grid.rows {
+    every column in grid.columns {
+      if changed_by_either(grid, row, column) {
+        result.has(r) or answers.get(:row(r)) is some(:delete)
+      }
+    }
+  }
+
+  lists.indexes_where(grid.rows.size, r => survives(row_fate(grid, grid.rows[r]), answers, :row(r)))
+}
+
+fn kept_columns(grid: Grid, answers: Answers) -> List<Size> {
+  claim every c in result { c < grid.columns.size }
+  claim every i in 1..result.size { result[i - 1] < result[i] }
+  claim every c, column in grid.columns {
+    if not deleted_by_either(column) { result.has(c) }
+  }
+
+  // Nobody's edit goes with a deleted column, unless the user says so.
+  claim every c, column in grid.columns {
+    if column_changed(grid, column) { result.has(c) or answers.get(:column(c)) is some(:delete) }
+  }
+
+  lists.indexes_where(
+    grid.columns.size,
+    c => survives(column_fate(grid, grid.columns[c]), answers, :column(c)),
+  )
 }
 
 fn survives(outcome: Fate, answers: Answers, conflict: Conflict) -> Bool {
@@ -119,6 +220,9 @@ fn survives(outcome: Fate, answers: Answers, conflict: Conflict) -> Bool {
 }
 
 fn merged_cell(grid: Grid, answers: Answers, r: Size, c: Size) -> Text {
+  require r < grid.rows.size, c < grid.columns.size
+  claim is_merged(result, grid, grid.rows[r], grid.columns[c], answers.get(:cell(r, c)))
+
   row = grid.rows[r]
   column = grid.columns[c]
   settle(combined_cell(grid, row, column), answers, :cell(r, c), grid.original_text(row, column))

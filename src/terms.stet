@@ -1,0 +1,66 @@
+// The spec's words, for the merge's claims. These read the three sheets directly, and share no
+// code with what they judge.
+import ./grid { Grid, Line, Side }
+import ./keyed { Table }
+import ./merge { Answer }
+
+spec fn cell_at(source: Table, row: Size?, column: Size?) -> Text? {
+  if row is some(r) and column is some(c) and r < source.sheet.rows.size {
+    source.sheet.rows[r].get(c)
+  } else {
+    none
+  }
+}
+
+// The original's text, which is empty for a new cell.
+pub spec fn before(grid: Grid, row: Line, column: Line) -> Text {
+  cell_at(grid.original, row.original, column.original) else ""
+}
+
+// The text in this side's copy, if it has the cell.
+pub spec fn after(grid: Grid, side: Side, row: Line, column: Line) -> Text? {
+  match side {
+    :ours => cell_at(grid.ours, row.ours, column.ours)
+    :theirs => cell_at(grid.theirs, row.theirs, column.theirs)
+  }
+}
+
+pub spec fn changed(grid: Grid, side: Side, row: Line, column: Line) -> Bool {
+  after(grid, side, row, column) is some(text) and text != before(grid, row, column)
+}
+
+pub spec fn changed_by_either(grid: Grid, row: Line, column: Line) -> Bool {
+  changed(grid, :ours, row, column) or changed(grid, :theirs, row, column)
+}
+
+pub spec fn changed_differently(grid: Grid, row: Line, column: Line) -> Bool {
+  changed(grid, :ours, row, column)
+    and changed(grid, :theirs, row, column)
+    and after(grid, :ours, row, column) != after(grid, :theirs, row, column)
+}
+
+pub spec fn deleted_by_either(line: Line) -> Bool {
+  line.original is not none and (line.ours is none or line.theirs is none)
+}
+
+// A side that deleted a row has none of its cells, so any change is the other side's.
+pub spec fn row_changed(grid: Grid, row: Line) -> Bool {
+  any column in grid.columns { changed_by_either(grid, row, column) }
+}
+
+pub spec fn column_changed(grid: Grid, column: Line) -> Bool {
+  any row in grid.rows { changed_by_either(grid, row, column) }
+}
+
+// True if `text` is what the merged table should have in this cell.
+pub spec fn is_merged(text: Text, grid: Grid, row: Line, column: Line, answer: Answer?) -> Bool {
+  if changed_differently(grid, row, column) {
+    if answer is some(:text(chosen)) { text == chosen } else { text == before(grid, row, column) }
+  } else if changed(grid, :ours, row, column) {
+    after(grid, :ours, row, column) == text
+  } else if changed(grid, :theirs, row, column) {
+    after(grid, :theirs, row, column) == text
+  } else {
+    text == before(grid, row, column)
+  }
+}
