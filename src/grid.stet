@@ -30,6 +30,13 @@ pub type Grid {
 }
   // Rows are matched by key alone, and every key has exactly one line.
   claim is_lined_up(@rows, @original.row_of, @ours.row_of, @theirs.row_of)
+  // However the renames were judged, no column of a copy is left out.
+  claim every at in 0..@ours.sheet.names.size {
+    any column in @columns { column.ours == at }
+  }
+  claim every at in 0..@theirs.sheet.names.size {
+    any column in @columns { column.theirs == at }
+  }
 
 spec fn is_lined_up(
   lines: [Line],

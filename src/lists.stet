@@ -18,6 +18,8 @@ pub fn indexes_where(size: Size, passes: pure fn(Size) -> Bool) -> List<Size> {
 }
 
 pub fn positions(labels: [Text]) -> Map<Text, Size> {
+  claim every at, label in labels { result.get(label) == at }
+
   var found = Map<Text, Size>()
   for at, label in labels {
     if found.has(label) { panic("the labels are all different") }

@@ -95,6 +95,21 @@ fn refuse_to_overwrite_tables(output: cli.File, options: Options) {
 
 // Returns the number of conflicts that are still open.
 fn run(options: Options) -> Int {
+  // Neither output is written until it's known not to be one of the three tables.
+  claim before io.save(path, _, _) {
+    io.is_same_file(path, options.original.path()) returned false
+      and io.is_same_file(path, options.ours.path()) returned false
+      and io.is_same_file(path, options.theirs.path()) returned false
+  }
+
+  claim before file_changes.Snapshot.replace_if_unchanged(_, path, _, _) {
+    io.is_same_file(path, options.original.path()) returned false
+      and io.is_same_file(path, options.ours.path()) returned false
+      and io.is_same_file(path, options.theirs.path()) returned false
+  }
+
+  claim never uses files except [files.read, io.save, file_changes.Snapshot.replace_if_unchanged]
+
   refuse_to_overwrite_tables(options.out, options)
   refuse_to_overwrite_tables(options.conflicts, options)
   grid = read_grid(options)

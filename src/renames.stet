@@ -71,6 +71,8 @@ data Pairing { before: Size, after: Size, likeness: Int }
 // Returns the original's name for each of the copy's columns. A new column keeps its own name.
 // The original's columns in `not_renamed` are only matched by name.
 pub fn original_names(original: Table, edited: Table, not_renamed: [Text]) -> List<Text> {
+  claim result.size == edited.sheet.names.size
+
   pairings = clear_winners(alike_columns(original, edited, not_renamed))
   var names = copy edited.sheet.names
   names[edited.key_column] = original.sheet.names[original.key_column]

@@ -111,8 +111,21 @@ pub fn Style.prefix(self) -> Str {
 }
 
 // Returns a file of these rows, the first of which is the header.
-pub fn Style.format(self, rows: [List<Text>]) -> Text {
+pub fn Style.format(self, rows: [List<Text>]) -> Text { @prefix() + @format_rows(rows) }
+
+fn Style.format_rows(self, rows: [List<Text>]) -> Text {
+  require rows.all(row => row.size > 0)
+  claim csv.is_written_table(result, rows, @separator, false)
+
   var writer = csv.Writer.for_programs(@separator, @line_ending)
-  for row in rows { writer.write_row(row) }
-  @prefix() + writer.take_text()
+  for at, row in rows {
+    invariant csv.is_written_table(writer.pending_text(), rows[..at], @separator, false)
+    invariant not writer.escapes_formulas() and writer.separator_byte() == @separator
+
+    spec earlier = writer.pending_text()
+    writer.write_row(row)
+    proof csv.written_table_grows(writer.pending_text(), earlier, rows, at, writer)
+  }
+
+  writer.take_text()
 }
