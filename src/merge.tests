@@ -63,6 +63,11 @@ test "a deleted row conflicts even with a change in a column that was deleted wi
   expect outcome(list, "sku,name/a,Pen", changed) == (changed, [:column(2), :row(1)])
 }
 
+test "a deleted row conflicts with swapping two of its cells" {
+  swapped = "sku,name,price/a,1,Pen/b,2,Ink"
+  expect outcome(list, "sku,name,price/a,Pen,1", swapped) == (swapped, [:row(1)])
+}
+
 test "a deleted column conflicts with a new row that fills it in" {
   without_price = "sku,name/a,Pen/b,Ink"
   expect outcome(list, without_price, "{list}/c,Pad,3") == ("{list}/c,Pad,3", [:column(2)])
@@ -95,8 +100,11 @@ test "a deleted column conflicts with renaming it, but a deleted row doesn't" {
 test "two columns never get the same name" {
   expect outcome(list, renamed("sku,x,price"), renamed("sku,name,x"))
     == (list, [:name(1), :name(2)])
-  expect outcome(list, renamed("sku,price,name"), renamed("sku,title,price"))
-    == (list, [:name(1), :name(2)])
+  expect outcome(
+    "{list}/c,Pad,3",
+    renamed("sku,price,name") + "/c,Pad,3",
+    renamed("sku,title,price") + "/c,Pad,3",
+  ) == ("{list}/c,Pad,3", [:name(1), :name(2)])
   with_cost = "sku,name,price,cost/a,Pen,1,7/b,Ink,2,8"
   expect outcome(list, renamed("sku,name,cost"), with_cost) == (with_cost, [:name(2)])
 }

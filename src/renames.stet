@@ -7,6 +7,9 @@ import ./keyed { Table }
 import ./sheet { Sheet }
 import ./lists
 
+// With fewer, flipping two columns of yes and no could pass for swapping their headings.
+const min_moved_texts = 3
+
 // Returns the copy's columns that could be the key column. If it has a column of that name, that's
 // the only one. Otherwise they're the columns with new names that hold the original's keys.
 pub fn key_candidates(original: Table, edited: Sheet) -> List<Size> {
@@ -74,6 +77,7 @@ pub fn original_names(original: Table, edited: Table, not_renamed: [Text]) -> Li
   claim result.size == edited.sheet.names.size
 
   pairings = clear_winners(alike_columns(original, edited, not_renamed))
+    .filter(pairing => outweighs_heading(pairing, original, edited))
   var names = copy edited.sheet.names
   names[edited.key_column] = original.sheet.names[original.key_column]
   for pairing in without_namesakes(pairings, original.sheet.names, edited.sheet.names) {
@@ -128,6 +132,21 @@ fn sole_best(groups: Map<Size, List<Pairing>>) -> List<Pairing> {
     best = try rivals.max_by(rival => rival.likeness)
     if rivals.count(rival => rival.likeness == best.likeness) == 1 { copy best } else { none }
   })
+}
+
+// If the copy still has the old heading, then someone who swapped two cells in most rows looks like
+// someone who swapped the headings. So several different texts have to have moved, and none stayed.
+fn outweighs_heading(pairing: Pairing, original: Table, edited: Table) -> Bool {
+  namesake = edited.sheet.names.find(original.sheet.names[pairing.before]) else return true
+  var moved = Set<Text>()
+  for key, at in original.row_of {
+    edited_at = edited.row_of.get(key) else continue
+    row = edited.sheet.rows[edited_at]
+    text = original.sheet.rows[at][pairing.before]
+    if row[pairing.after] == text { moved.add(text) } else if row[namesake] == text { return false }
+  }
+
+  moved.size >= min_moved_texts
 }
 
 // A name that both tables have means the same column, unless both of the columns with that name

@@ -52,6 +52,13 @@ test "swapped and passed-on names follow the contents" {
   expect names(list, list.replace("name,price", "title,name")) == "sku,name,price"
 }
 
+test "swapping some cells isn't swapping the headings" {
+  expect names("sku,x,y/a,1,2", "sku,x,y/a,2,1") == "sku,x,y"
+  expect names("sku,x,y/a,y,n/b,n,y/c,y,n", "sku,x,y/a,n,y/b,y,n/c,n,y") == "sku,x,y"
+  expect names("{list}/d,Cap,4", "sku,name,price/a,1,Pen/b,2,Ink/c,3,Pad/d,Cap,4")
+    == "sku,name,price"
+}
+
 test "a chain of names that ends in a new column isn't followed" {
   expect names(list, "sku,title,name,price/a,Pen,1,x/b,Ink,2,y/c,Pad,3,z") == "sku,title,name,price"
 }
