@@ -15,13 +15,14 @@ import ./summary
 
 // Merges two edited copies of a CSV file, cell by cell.
 data Options {
-  original: cli.File,       // the table that both copies started from
-  ours: cli.File,           // one edited copy
-  theirs: cli.File,         // the other edited copy
-  key: Text,                // the original's column that tells rows apart
-  out: cli.File,            // where to write the merged table
-  conflicts: cli.File,      // the conflict file: fill it in, and run the same command again
-  not_renamed: List<Text>,  // match this column of the original only by its name
+  original: cli.File,           // the table that both copies started from
+  ours: cli.File,               // one edited copy
+  theirs: cli.File,             // the other edited copy
+  key: Text,                    // the original's column that tells rows apart
+  out: cli.File,                // where to write the merged table
+  conflicts: cli.File,          // the conflict file: fill it in, and run the same command again
+  not_renamed: List<Text>,      // match this column of the original only by its name
+  separator: sheet.Separator?,  // the tables' separator, if their headers don't show it
 }
 
 Options is cli.Cli {
@@ -31,7 +32,8 @@ Options is cli.Cli {
   key as "-k --key COLUMN",
   out as "-o --out FILE",
   conflicts as "-c --conflicts FILE",
-  not_renamed as "--not-renamed COLUMN"
+  not_renamed as "--not-renamed COLUMN",
+  separator as "--separator"
 }
 
 const exit_finished: u8 = 0
@@ -44,13 +46,13 @@ fn refusal(file: cli.File, reason: Str) -> Refusal {
   Refusal { message: "{file.text()}: {reason}" }
 }
 
-fn read_sheet(file: cli.File) -> Sheet {
+fn read_sheet(file: cli.File, options: Options) -> Sheet {
   bytes = io.read(file.path())
-  sheet.parse(bytes) catch problem { fail refusal(file, problem.message()) }
+  sheet.parse(bytes, options.separator) catch problem { fail refusal(file, problem.message()) }
 }
 
 fn read_original(options: Options) -> Table {
-  parsed = read_sheet(options.original)
+  parsed = read_sheet(options.original, options)
   if options.not_renamed.first_where(name => not parsed.names.has(name)) is some(unknown) {
     fail refusal(options.original, "there's no column \"{unknown}\", which --not-renamed names")
   }
@@ -61,7 +63,7 @@ fn read_original(options: Options) -> Table {
 }
 
 fn read_copy(file: cli.File, original: Table, options: Options) -> Table {
-  parsed = read_sheet(file)
+  parsed = read_sheet(file, options)
   may_be_renamed = not options.not_renamed.has(options.key)
   {
     if may_be_renamed and renames.key_candidates(original, parsed) is [key_column] {

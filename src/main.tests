@@ -27,6 +27,16 @@ test "the merged table is written in the original's style" with scenarios {
   })
 }
 
+test "the separator can be given, for a header that has two" with scenarios {
+  with_copies("sku;price, net\na;2,50\n", "sku;price, net\na;1,50\n", () => {
+    write_file("original.csv", "sku;price, net\na;1,50\n")
+    expect run_command(command)
+      == refused(`original.csv: there's no column "sku". It has "sku;price", " net"`)
+    expect run_command("{command} --separator semicolon").exit_code == 0
+    expect read_file("merged.csv") == "sku;price, net\na;2,50\n"
+  })
+}
+
 test "a table that can't be merged is refused, and nothing is written" with scenarios {
   with_copies(original, "sku,name\na,Pen\na,Ink\n", () => {
     expect run_command(command) == refused(`theirs.csv: line 3: the key "a" is on line 2 too`)

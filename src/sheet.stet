@@ -3,7 +3,13 @@ import csv
 import ./lists
 
 const byte_order_mark = "\u{feff}"
-const usual_separators: List<csv.Separator> = [',', ';', '\t', '|']
+
+pub table Separator | byte: csv.Separator {
+  comma             | ','
+  semicolon         | ';'
+  tab               | '\t'
+  bar               | '|'
+}
 
 // How a file is written, apart from what its cells hold.
 pub data Style {
@@ -38,9 +44,9 @@ pub fn Unreadable.message(self) -> Text {
 }
 
 // Spreadsheets save stray empty rows, and empty columns with no name. Both are left out.
-pub fn parse(bytes: [u8]) -> Sheet fails Unreadable {
+pub fn parse(bytes: [u8], separator: Separator? = none) -> Sheet fails Unreadable {
   text = bytes.utf8() else fail Unreadable.not_utf8
-  style = style_of(text)
+  style = style_of(text, separator else likeliest_separator(text))
   var reader = csv.reader(text, style.separator)
   if not next_filled_row(edit reader) { fail Unreadable.no_header }
 
@@ -74,14 +80,18 @@ fn drop_unused_columns(edit names: List<Text>, edit rows: List<List<Text>>) {
   for edit row in rows { row = used.map(at => copy row[at]) }
 }
 
-// Only the header decides the style, so that sorting the rows can't change how they're read.
-fn style_of(text: Str) -> Style {
+fn style_of(text: Str, separator: Separator) -> Style {
   Style {
-    separator: usual_separators.min_by(separator => -header_width(text, separator))
-      else panic("there are separators"),
+    separator: separator.byte,
     line_ending: first_line_ending(text),
     has_byte_order_mark: text.starts_with(byte_order_mark),
   }
+}
+
+// Only the header decides, so that sorting the rows can't change how they're read.
+fn likeliest_separator(text: Str) -> Separator {
+  Separator.all.min_by(separator => -header_width(text, separator.byte))
+    else panic("there are separators")
 }
 
 // This is 0 if the header can't be read with that separator.

@@ -36,7 +36,7 @@ test "a file that could be misread is refused" {
 
 test "what's written reads back the same" (cells: List<Text>, crlf: Bool, has_mark: Bool) {
   style = Style {
-    separator: each(usual_separators),
+    separator: each(Separator.all).byte,
     line_ending: if crlf { :crlf } else { :lf },
     has_byte_order_mark: has_mark,
   }
