@@ -17,3 +17,28 @@
 5. Renaming a column doesn't lose the other person's edits to it.
 6. An answer settles only the conflict that it was written for.
 7. Running the command never overwrites one of the three tables, or an answer that I've filled in.
+
+## Other rules
+- Changing a row's key deletes that row and adds another.
+- A row or a column that both people added is merged cell by cell, as if it had been empty. Added
+  columns are the same one only if they have the same name.
+- A deleted column conflicts with renaming it, editing it, or filling it in for a new row.
+- A name that's in both the original and a copy means the same column, even if every cell differs.
+  The exception is headings that were swapped or passed along: both columns of that name match
+  others, at least three different texts moved, and none stayed behind.
+- If two columns match an old one equally well, neither is its rename. Nor is an empty column.
+- A copy that has the key column's name is matched by that column. Otherwise exactly one column
+  with a new name has to hold most of the keys, or the copy is refused.
+- A table is refused if it repeats a column's name, or has a row with too few or too many cells.
+- Rows with only empty cells are left out, and so are empty columns with no name.
+- The outputs have the original's separator, line ending and byte-order mark. The merged table's
+  cells are quoted only where they need it.
+- The conflict file is always written, even if it's only a header. It calls a column by its name in
+  the original, and puts a ' before a text that a spreadsheet could run as a formula.
+- Only its `id`, `choice` and `custom` columns are read. A choice may be in any case, and `custom`
+  with no text empties the cell.
+- If the conflicts have changed, the file is written anew with the answers so far, but without any
+  columns that the user added. Otherwise it's left alone.
+- An answer that's unclear, or whose conflict has changed or gone, stops the run before anything is
+  written. So does a `--conflicts` file that holds something else.
+- The merged table is written anew on every run, so edit it by hand only once it's finished.
