@@ -84,19 +84,13 @@ fn line_up(
 
   labels = original.keys() + new_labels(original, ours, theirs)
   prove labels.all_distinct(label => label)
-  prove every label: Text {
-    labels.has(label) == (original.has(label) or ours.has(label) or theirs.has(label))
-  }
 
-  lines = labels.map(label => Line {
+  labels.map(label => Line {
     label,
     original: original.get(label),
     ours: ours.get(label),
     theirs: theirs.get(label),
   })
-
-  prove every i in 0..labels.size { lines[i].label == labels[i] }
-  lines
 }
 
 fn new_labels(

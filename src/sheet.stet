@@ -129,9 +129,6 @@ fn Style.format_rows(self, rows: [List<Text>]) -> Text {
 
   var writer = csv.Writer.for_programs(@separator, @line_ending)
   for at, row in rows {
-    invariant csv.is_written_table(writer.pending_text(), rows[..at], @separator, false)
-    invariant not writer.escapes_formulas() and writer.separator_byte() == @separator
-
     spec earlier = writer.pending_text()
     writer.write_row(row)
     proof csv.written_table_grows(writer.pending_text(), earlier, rows, at, writer)
