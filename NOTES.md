@@ -27,6 +27,8 @@
   The exception is headings that were swapped or passed along: both columns of that name match
   others, at least three different texts moved, and none stayed behind.
 - If two columns match an old one equally well, neither is its rename. Nor is an empty column.
+- A column with one text in all the rows that both tables have is never taken for a rename, since
+  that could be chance. So it takes two such rows to recognize one, apart from the key column's.
 - A copy that has the key column's name is matched by that column. Otherwise exactly one column
   with a new name has to hold most of the keys, or the copy is refused.
 - A table is refused if it repeats a column's name, or has a row with too few or too many cells.

@@ -84,6 +84,16 @@ test "an edit follows its column to a new name" {
     == ("sku,name,cost/a,Pen,5/b,Ink,2/c,Pad,3", [])
 }
 
+test "an edit doesn't land in a new column just because both say yes throughout" {
+  active = "sku,active/a,yes/b,yes/c,yes"
+  expect outcome(active, active.replace("active", "taxable"), active.replace("b,yes", "b,no"))
+    == ("sku,active,taxable/a,yes,yes/b,no,yes/c,yes,yes", [:column(1)])
+
+  // A row that only one of the tables has is no evidence either.
+  expect outcome("{active}/d,no", "sku,taxable/a,yes/b,yes/c,yes/e,no", "{active}/d,no/f,no").1
+    == [:column(1)]
+}
+
 fn renamed(header: Str) -> Text { list.replace("sku,name,price", header) }
 
 test "two new names collide unless they're the same" {

@@ -48,7 +48,8 @@ fn contents(sheet: Sheet, rows: [Size], column: Size) -> Contents {
 //
 // They're alike if they share some text, and differ at most half as often within a row as they do
 // between two different rows. For columns of unique values, that's agreeing in half of the rows.
-// Columns that mostly say "no", or nothing, agree by chance, so they have to do better.
+// Columns that mostly say "no", or nothing, agree by chance, so they have to do better. Two that
+// say "yes" in every row would agree however the rows were paired, so that shows nothing.
 fn likeness(before: Contents, after: Contents) -> Int? {
   rows = before.cells.size
   var differing = 0, shares_text = false
@@ -64,8 +65,13 @@ fn likeness(before: Contents, after: Contents) -> Int? {
   var equal_pairs = 0
   for text, count in before.counts { equal_pairs += count * (after.counts.get(text) else 0) }
   differing_across_rows = rows * rows - equal_pairs - differing
-  is_alike = shares_text and 2 * differing * (rows - 1) <= differing_across_rows
-  if is_alike { rows - differing } else { none }
+  beats_chance = differing_across_rows > 0 and 2 * differing * (rows - 1) <= differing_across_rows
+  if shares_text and beats_chance { rows - differing } else { none }
+}
+
+// True if two columns of one name have so much in common that neither needs another match.
+fn is_same_column(before: Contents, after: Contents) -> Bool {
+  before.cells == after.cells or likeness(before, after) is not none
 }
 
 // A column of the original, and the column of the copy that it may have become.
@@ -98,7 +104,7 @@ fn alike_columns(original: Table, edited: Table, not_renamed: [Text]) -> List<Pa
     if column == original.key_column { continue }
     before = contents(original.sheet, original_rows, column)
     if edited.sheet.names.find(name) is some(namesake)
-        and likeness(before, contents(edited.sheet, edited_rows, namesake)) is not none {
+        and is_same_column(before, contents(edited.sheet, edited_rows, namesake)) {
       explained.add(namesake)
     } else if not not_renamed.has(name) {
       unexplained.push(before)

@@ -18,13 +18,14 @@ fn is_renamed(before: Str, after: Str) -> Bool {
 }
 
 test is_renamed {
-  "a", "a"                   => true
+  "a", "a"                   => false
+  "ab", "ab"                 => true
   "a", "b"                   => false
   "abcd", "abcd"             => true
   "abcd", "abXY"             => true
   "abcde", "abXYZ"           => false
   "abcd", "bcda"             => false
-  "yyyy", "yyyy"             => true
+  "yyyy", "yyyy"             => false
   "yyynn", "yyyyn"           => true
   "ynnnnnnnnn", "nnnnnnnnny" => false
   "ynynynyn", "yynnyynn"     => false
