@@ -43,4 +43,6 @@
   columns that the user added. Otherwise it's left alone.
 - An answer that's unclear, or whose conflict has changed or gone, stops the run before anything is
   written. So does a `--conflicts` file that holds something else.
+- So does an `--out` file that's a conflict file, filled in or not. That's one with the headings
+  `id`, `choice` and `custom`, and then a conflict's id.
 - The merged table is written anew on every run, so edit it by hand only once it's finished.

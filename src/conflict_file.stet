@@ -11,6 +11,8 @@ const header: List<Text> = [
   "id", "conflict", "key", "column", "original", "ours", "theirs", "options", "choice", "custom",
 ]
 
+const cell_edges = ascii_set(",;\t|\"\r\n")
+
 // What the user typed on one line.
 pub data Reply { line: Size, choice: Text, custom: Text }
 
@@ -45,6 +47,14 @@ pub fn parse(bytes: [u8]) -> Replies fails Problem {
 fn find_column(names: [Text], name: Str) -> Size fails Problem {
   names.find(name)
     else fail Problem { message: "it isn't a conflict file, since it has no column \"{name}\"" }
+}
+
+// True if the file has the three headings that `parse` reads, and then a conflict's id. It needn't
+// be valid CSV or UTF-8, since a file that an editor has damaged still has the user's answers.
+pub fn may_hold_answers(bytes: [u8]) -> Bool {
+  first_id = questions.find_id(bytes) else return false
+  words = bytes[..first_id].utf8_lossy().replace("\u{feff}", "")
+  ["id", "choice", "custom"].all(heading => words.split_in(cell_edges).has(heading))
 }
 
 // Returns a file that asks these questions, and keeps what has been typed for them so far.

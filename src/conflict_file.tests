@@ -77,3 +77,25 @@ test "a line for another conflict is refused only if it has an answer" {
 test "two answers to one conflict are refused" {
   expect parse("id,choice,custom\nid-0,ours,\nid-0,theirs,\n") fails Problem { .. }
 }
+
+test "a conflict file is recognized, whatever an editor has done to it" {
+  asked = questions.all(disputed())
+  style = Style {
+    separator: each(sheet.Separator.all).byte,
+    has_byte_order_mark: each(true, false),
+  }
+
+  text = format(asked, Map(), style)
+  expect may_hold_answers(text)
+  expect may_hold_answers("My answers\n\n{text}a short row\n\"an open quote")
+  expect may_hold_answers(concat([text, [0xe9]]))
+  expect may_hold_answers("\"custom\";\"choice\";\"id\"\r\n;ours;\"{asked[0].id}\"\r\n")
+}
+
+test may_hold_answers {
+  ""                                  => false
+  "id,choice,custom\n"                => false
+  "id,choice,custom\nid-7,ours,\nid-" => false
+  "id,choice,custom\nid-7,,\nid-0123456789abcdef,ours," => true
+  "id,name\nid-0123456789abcdef,choice\nid-1,custom\n" => false
+}

@@ -95,6 +95,11 @@ fn refuse_to_overwrite_tables(output: cli.File, options: Options) {
   refuse_to_overwrite(output, options.theirs)
 }
 
+// A pipe or a device isn't read, since that could wait forever, and it has nothing to lose.
+fn may_hold_answers(path: Path) -> Bool {
+  io.stat(path)?.kind == :file and conflict_file.may_hold_answers(io.read(path))
+}
+
 // Returns the number of conflicts that are still open.
 fn run(options: Options) -> Int {
   // Neither output is written until it's known not to be one of the three tables.
@@ -110,10 +115,21 @@ fn run(options: Options) -> Int {
       and io.is_same_file(path, options.theirs.path()) returned false
   }
 
+  // The merged table doesn't replace this run's conflict file, or any other.
+  claim before io.save(path, _, _) {
+    last io.is_same_file(path, options.conflicts.path()) returned false
+      and last may_hold_answers(path) returned false
+  }
+
   claim never uses files except [files.read, io.save, file_changes.Snapshot.replace_if_unchanged]
 
   refuse_to_overwrite_tables(options.out, options)
   refuse_to_overwrite_tables(options.conflicts, options)
+  refuse_to_overwrite(options.out, options.conflicts)
+  if may_hold_answers(options.out.path()) {
+    fail refusal(options.out, "it's a conflict file, and writing it would lose any answers in it")
+  }
+
   grid = read_grid(options)
   style = grid.original.sheet.style
   asked = questions.all(grid)
@@ -136,7 +152,7 @@ fn run(options: Options) -> Int {
     seen.replace_if_unchanged(options.conflicts.path(), conflict_file.format(asked, replies, style))
   }
 
-  // This check can't come earlier, since it only sees files that exist.
+  // This check only sees files that exist, and the conflict file may be new.
   refuse_to_overwrite(options.out, options.conflicts)
   io.save(options.out.path(), style.format(rows))
 

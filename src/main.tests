@@ -1,4 +1,5 @@
 // These tests run the real main on a simulated machine.
+import sim
 import server/scenarios {
   CommandResult, check_all_or_nothing, check_concurrent, read_file, run_command, write_file,
 }
@@ -163,6 +164,56 @@ test "the conflict file doesn't replace another file, and isn't replaced" with s
     expect run_command(command)
       == refused(`conflicts.csv: it isn't a conflict file, since it has no column "id"`)
     expect conflicts_text() == original
+  })
+}
+
+test "a conflict file from another run isn't replaced by the merged table" with scenarios {
+  with_copies(our_edits, their_edits, () => {
+    _ = run_command(command)
+    fill_in("keep/delete", "delete,")
+    filled = conflicts_text()
+    expect run_command("original.csv ours.csv theirs.csv -k sku -o conflicts.csv -c other.csv")
+      == refused("conflicts.csv: it's a conflict file, and writing it would lose any answers in it")
+    expect conflicts_text() == filled and read_file("other.csv") is none
+  })
+}
+
+test "a table with the conflict file's headings can be merged again" with scenarios {
+  survey = "id,choice,custom\nid-1,tea,\nid-2,custom,milk\n"
+  with_copies(survey, survey, () => {
+    write_file("original.csv", survey)
+    for _ in 0..2 {
+      expect run_command(command.replace("sku", "id")).exit_code == 0
+    }
+  })
+}
+
+test "an answer that's saved during a run is kept, up to the run's last look" with scenarios {
+  with_copies(our_edits, their_edits, () => {
+    _ = run_command(command)
+    write_file("ours.csv", our_edits.replace("Pen", "Quill"))
+    var lost = List<Int>(), last_noticed = 0
+    unanswered = conflicts_text()
+    for operation in 1..=100 {
+      write_file("conflicts.csv", unanswered)
+      (ended, saved) = sim.pause_at_file_operation(
+        operation,
+        1m,
+        () => run_command(command),
+        _ => fill_in("keep/delete", "delete,"),
+      )
+
+      if operation == 100 { expect saved is none }  // So no operation was left out.
+      if ended == refused("conflicts.csv: it has changed since it was read") {
+        last_noticed = operation
+      }
+
+      if saved is not none and not conflicts_text().contains(",delete,") { lost.push(operation) }
+    }
+
+    // An editor takes no lock, and no system call renames a file only if it's unchanged. These five
+    // operations come between the last comparison and the rename.
+    expect lost.map(operation => operation - last_noticed) == [1, 2, 3, 4, 5]
   })
 }
 

@@ -8,6 +8,8 @@ import ./merge { Conflict }
 // A column may have thousands of edits, which wouldn't fit in a spreadsheet's cell.
 const max_edits_shown = 10
 const id_bytes = 8
+const id_prefix = "id-"  // A spreadsheet would turn a bare 12e3 into a number.
+const hex_digits = ascii_set("0123456789abcdef")
 
 pub data Question {
   conflict: Conflict,
@@ -48,7 +50,6 @@ fn question(conflict: Conflict, take facts: Facts, edits: [Edit] = []) -> Questi
 
 pub fn Facts.cells(self) -> List<Text> { [@problem, @key, @column, @original, @ours, @theirs] }
 
-// The id begins with a word, since a spreadsheet would turn 12e3 into a number.
 fn id_of(facts: Facts, edits: [Edit]) -> Text {
   var text = ""
   csv.add_exact_row(edit text, facts.cells(), ',')
@@ -56,7 +57,17 @@ fn id_of(facts: Facts, edits: [Edit]) -> Text {
     csv.add_exact_row(edit text, [change.place, change.before, change.after], ',')
   }
 
-  "id-{codec.hex(sha256.sha256(text)[..id_bytes])}"
+  "{id_prefix}{codec.hex(sha256.sha256(text)[..id_bytes])}"
+}
+
+// Returns the position of the first text that has the form of an id.
+pub fn find_id(bytes: [u8]) -> Size? {
+  var from = 0
+  loop {
+    at = from + try bytes[from..].find_bytes(id_prefix)
+    from = at + id_prefix.size
+    if bytes.skip(from, hex_digits) - from == 2 * id_bytes { return at }
+  }
 }
 
 fn cell_facts(grid: Grid, row: Line, column: Line) -> Facts {

@@ -25,6 +25,15 @@ sed 's/,,$/,theirs,/' conflicts.csv > filled.csv
 expect_exit 0 original.csv ours.csv theirs.csv -k sku -o merged.csv -c filled.csv
 diff theirs.csv merged.csv
 
+# A filled-in conflict file isn't replaced by the merged table, even through a link.
+cp filled.csv filled.before
+ln -s filled.csv answers.csv
+expect_exit 2 original.csv ours.csv theirs.csv -k sku -o answers.csv -c conflicts.csv
+cmp filled.csv filled.before
+
+# Looking for answers doesn't read a device.
+expect_exit 0 original.csv ours.csv theirs.csv -k sku -o /dev/null -c filled.csv
+
 # A link doesn't hide that an output is one of the inputs.
 cp ours.csv ours.before
 ln -s ours.csv link.csv
