@@ -7,6 +7,7 @@ pub fn indexes_where(size: Size, passes: pure fn(Size) -> Bool) -> List<Size> {
     if passes(at) { result.has(at) }
   }
 
+  claim result.map(at => Int(at)) == range_list(0, size).filter(at => passes(at))
   claim every i in 1..result.size { result[i - 1] < result[i] }
 
   var found = List<Size>()

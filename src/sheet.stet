@@ -24,6 +24,8 @@ pub type Sheet {
   pub readonly lines: List<Size>,  // The line of the file on which each row starts.
   pub readonly style: Style,
 }
+  claim @names.all_distinct(name => name)
+  claim every row in @rows { row.size == @names.size }
 
 pub type Unreadable =
   | not_utf8
@@ -43,15 +45,59 @@ pub fn Unreadable.message(self) -> Text {
   }
 }
 
+// The cells of each row that has any text, by the csv library's definition of the format.
+spec fn filled_rows(text: [u8], separator: u8) -> [List<List<u8>>] {
+  csv.table_of(text, separator).filter(row => any cell in row { cell.size > 0 })
+}
+
+// The positions of the columns that have a name, or any text.
+spec fn used_columns(records: [List<List<u8>>], width: Int) -> [Int] {
+  range_list(0, width)
+    .filter(at => any record in records { 0 <= at < record.size and record[at].size > 0 })
+}
+
+spec fn is_record(row: [Text], record: [List<u8>]) -> Bool {
+  row.size == record.size and every at, cell in row { cell.bytes == record[at] }
+}
+
+spec fn is_picked(row: [Text], record: [List<u8>], columns: [Int]) -> Bool {
+  row.size == columns.size and every at, column in columns {
+    0 <= column < record.size and row[at].bytes == record[column]
+  }
+}
+
+// True if the sheet has every cell of this file in its place, with exactly its text. Only empty
+// rows, and empty columns with no name, are left out.
+pub spec fn Sheet.is_read_from(self, bytes: [u8]) -> Bool {
+  opaque
+  records = filled_rows(csv.without_bom(bytes, true), @style.separator)
+  records.size == 1 + @rows.size
+    and (every record in records { record.size == records[0].size })
+    and is_picked(@names, records[0], used_columns(records, records[0].size))
+    and every at, row in @rows {
+      is_picked(row, records[at + 1], used_columns(records, records[0].size))
+    }
+}
+
 // Spreadsheets save stray empty rows, and empty columns with no name. Both are left out.
 pub fn parse(bytes: [u8], separator: Separator? = none) -> Sheet fails Unreadable {
+  claim if succeeds { result.is_read_from(bytes) }
+  claim if succeeds and separator is some(given) { result.style.separator == given.byte }
+
   text = bytes.utf8() else fail Unreadable.not_utf8
   style = style_of(text, separator else likeliest_separator(text))
+  spec records = filled_rows(csv.without_bom(bytes, true), style.separator)
   var reader = csv.reader(text, style.separator)
   if not next_filled_row(edit reader) { fail Unreadable.no_header }
 
   var names = copy reader.row, rows = List<List<Text>>(), lines = List<Size>()
-  while next_filled_row(edit reader) {
+  loop {
+    invariant not reader.is_exact() and reader.separator_byte() == style.separator
+    invariant rows.size < records.size
+      and records[rows.size + 1..] == filled_rows(reader.remaining(), style.separator)
+    invariant every at, row in rows { row.size == names.size and is_record(row, records[at + 1]) }
+
+    if not next_filled_row(edit reader) { break }
     if reader.row.size != names.size {
       fail Unreadable.wrong_width(reader.line, reader.row.size, names.size)
     }
@@ -60,21 +106,49 @@ pub fn parse(bytes: [u8], separator: Separator? = none) -> Sheet fails Unreadabl
     lines.push(reader.line)
   }
 
-  drop_unused_columns(edit names, edit rows)
+  prove records.size == 1 + rows.size
+  prove every record in records { record.size == records[0].size }
+  drop_unused_columns(edit names, edit rows, proof_only(records))
   if lists.first_repeated(names) is some(name) { fail Unreadable.repeated_name(name) }
   Sheet { names, rows, lines, style }
 }
 
 fn next_filled_row(edit reader: csv.Reader) -> Bool fails Unreadable {
+  proved require not reader.is_exact()
+  spec unread = filled_rows((old reader).remaining(), (old reader).separator_byte())
+  claim not reader.is_exact() and reader.separator_byte() == (old reader).separator_byte()
+  claim if succeeds { result == (unread.size > 0) }
+  claim if succeeds and result {
+    is_record(reader.row, unread[0])
+      and unread[1..] == filled_rows(reader.remaining(), reader.separator_byte())
+  }
+
   loop {
+    invariant not reader.is_exact() and reader.separator_byte() == (old reader).separator_byte()
+    invariant unread == filled_rows(reader.remaining(), reader.separator_byte())
+
     has_row = reader.next() catch error { fail Unreadable.malformed(error) }
     if not has_row { return false }
     if reader.row.any(cell => not cell.is_empty()) { return true }
   }
 }
 
-fn drop_unused_columns(edit names: List<Text>, edit rows: List<List<Text>>) {
+fn drop_unused_columns(
+  edit names: List<Text>,
+  edit rows: List<List<Text>>,
+  records: ProofOnly<List<List<List<u8>>>>,
+) {
+  proved require records.size == 1 + rows.size and is_record(names, records[0])
+  proved require every at, row in rows {
+    row.size == names.size and is_record(row, records[at + 1])
+  }
+
+  spec columns = used_columns(records, records[0].size)
+  claim rows.size == (old rows).size and is_picked(names, records[0], columns)
+  claim every at, row in rows { is_picked(row, records[at + 1], columns) }
+
   used = lists.indexes_where(names.size, at => names[at] != "" or rows.any(row => row[at] != ""))
+  prove used.size == columns.size and every at in 0..used.size { used[at] == columns[at] }
   if used.size == names.size { return }
   names = used.map(at => copy names[at])
   for edit row in rows { row = used.map(at => copy row[at]) }

@@ -46,3 +46,15 @@ test "what's written reads back the same" (cells: List<Text>, crlf: Bool, has_ma
   sheet = parse(style.format(header + rows))
   expect sheet.rows == rows and sheet.style == style
 }
+
+// The proof of `parse` says what's read from a file, but not that any file is accepted.
+test "any table is accepted, however its cells are quoted" (cells: List<(Text, Bool)>) {
+  var text = "key,text"
+  for (cell, is_quoted) in cells {
+    must_quote = cell.bytes.any(byte => byte is ',' | '"' | '\r' | '\n')
+    quoted = "\"" + cell.replace("\"", "\"\"") + "\""
+    text.add("\r\nk," + if is_quoted or must_quote { quoted } else { cell })
+  }
+
+  expect parse(text).rows.map(row => copy row[1]) == cells.map(pair => copy pair.0)
+}
