@@ -194,8 +194,23 @@ pub fn Style.prefix(self) -> Str {
   if @has_byte_order_mark { byte_order_mark } else { "" }
 }
 
+// True if reading this file as CSV gives exactly these rows.
+pub spec fn spells(bytes: [u8], rows: [List<Text>], separator: u8) -> Bool {
+  opaque
+  text = csv.without_bom(bytes, true)
+  records = csv.table_of(text, separator)
+  records.size == rows.size and every at, row in rows { is_record(row, records[at]) }
+}
+
 // Returns a file of these rows, the first of which is the header.
-pub fn Style.format(self, rows: [List<Text>]) -> Text { @prefix() + @format_rows(rows) }
+pub fn Style.format(self, rows: [List<Text>]) -> Text {
+  claim spells(result, rows, @separator)
+
+  text = @format_rows(rows)
+  proof csv.written_table_reads_back(text, rows, @separator, false)
+  prove csv.without_bom(@prefix() + text, true) == text
+  @prefix() + text
+}
 
 fn Style.format_rows(self, rows: [List<Text>]) -> Text {
   require rows.all(row => row.size > 0)
