@@ -90,9 +90,57 @@ fn options(conflict: Conflict) -> Text {
   }
 }
 
+pub spec fn is_filled_in(reply: Reply) -> Bool {
+  not reply.choice.is_blank() or reply.custom.size > 0
+}
+
+// True if `given` is what README.md says that this reply means.
+pub spec fn means(reply: Reply, given: Answer, grid: Grid, question: Question) -> Bool {
+  match question.conflict {
+    :row(r) => r < grid.rows.size and means_for_line(reply, given, grid.rows[r])
+    :column(c) => c < grid.columns.size and means_for_line(reply, given, grid.columns[c])
+    :cell(_, _) | :name(_) => given is :text(text)
+      and (reply.chose("ours") and text == question.facts.ours
+        or reply.chose("theirs") and text == question.facts.theirs
+        or reply.chose("original") and text == question.facts.original
+        or reply.chose("custom") and text == reply.custom)
+  }
+}
+
+spec fn means_for_line(reply: Reply, given: Answer, line: Line) -> Bool {
+  match given {
+    :keep =>
+      reply.chose("keep") or reply.chose(if line.is_deleted_by(:ours) { "theirs" } else { "ours" })
+    :delete => reply.chose("delete")
+      or reply.chose(if line.is_deleted_by(:ours) { "ours" } else { "theirs" })
+    :text(_) => false
+  }
+}
+
+spec fn Reply.chose(self, word: Str) -> Bool { @choice.trim().lower_ascii() == word }
+
+// True if the answers are those on the file's filled-in lines, each for the conflict with that id.
+pub spec fn are_given(found: Answers, grid: Grid, asked: [Question], replies: Replies) -> Bool {
+  (every conflict, given in found {
+    any question in asked {
+      question.conflict == conflict
+        and replies.get(question.id) is some(reply)
+        and is_filled_in(reply)
+        and means(reply, given, grid, question)
+    }
+  })
+    and every id, reply in replies {
+      if is_filled_in(reply) {
+        any question in asked { question.id == id and found.has(question.conflict) }
+      }
+    }
+}
+
 // Fails if a reply can't be understood, or if its conflict has changed or gone. So nothing that
 // was typed is ever passed over.
 pub fn answers(grid: Grid, asked: [Question], replies: Replies) -> Answers fails Problem {
+  claim if succeeds { are_given(result, grid, asked, replies) }
+
   position_of = lists.positions(asked.map(question => copy question.id))
   var found = Answers()
   for id, reply in replies {
@@ -108,6 +156,8 @@ pub fn answers(grid: Grid, asked: [Question], replies: Replies) -> Answers fails
 }
 
 fn answer(grid: Grid, question: Question, reply: Reply) -> Answer fails Problem {
+  claim if succeeds { means(reply, result, grid, question) }
+
   choice = reply.choice.trim().lower_ascii()
   if choice != "custom" and not reply.custom.is_empty() {
     fail reply.problem("there's a custom text, but the choice isn't \"custom\"")

@@ -20,6 +20,7 @@ pub fn indexes_where(size: Size, passes: pure fn(Size) -> Bool) -> List<Size> {
 
 pub fn positions(labels: [Text]) -> Map<Text, Size> {
   claim every at, label in labels { result.get(label) == at }
+  claim every label, at in result { at < labels.size and labels[at] == label }
 
   var found = Map<Text, Size>()
   for at, label in labels {

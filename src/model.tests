@@ -150,6 +150,64 @@ test "the merge agrees with a model that's told the renames" (one: Steps, other:
   expect (merged_text(grid), asked.sorted()) == model(ours, theirs)
 }
 
+// What each side has done to the cell, row or column that a question names. It's worked out from
+// the drafts, and not from the question's own account.
+fn dispute(facts: questions.Facts, ours: Draft, theirs: Draft) -> List<Text> {
+  original = starting_table()
+  var parts: List<Text> = [facts.problem, facts.key, facts.column]
+  for side, draft in [ours, theirs] {
+    if facts.key == "" {
+      parts.push("{side} calls it {draft.names.get(facts.column) else "nothing"}")
+    }
+
+    if facts.problem == "column renamed by both" { continue }
+    for key in draft.keys.filter(key => facts.key == "" or key == facts.key) {
+      for column in draft.names.keys().filter(id => facts.column == "" or id == facts.column) {
+        text = draft.text(key, column)
+        if text != original.text(key, column) { parts.push("{side} {key} {column} is {text}") }
+      }
+    }
+  }
+
+  parts.sorted()
+}
+
+// Generated steps seldom collide. These all touch the rows a and b, or the columns name and price.
+fn colliding_drafts() -> List<Draft> {
+  firsts: List<Step> = [
+    :write(:a, :price, :blank),
+    :write(:a, :price, :one),
+    :write(:a, :price, :padded),
+    :drop_row(:a),
+    :drop_column(:price),
+    :rename(:price, true),
+    :rename(:price, false),
+  ]
+
+  seconds: List<Step> = [:write(:a, :name, :one), :write(:b, :price, :one), :drop_row(:b)]
+  firsts.flat_map(first => [edited([first])] + seconds.map(second => edited([second, first])))
+}
+
+test "across colliding merges, two conflicts share an id exactly if they're the same dispute" {
+  var rng = random.new(1), dispute_of = Map<Text, List<Text>>(), id_of = Map<List<Text>, Text>()
+  drafts = colliding_drafts()
+  original = starting_table()
+  text = original.written(original.keys, original.names.keys())
+  for ours in drafts {
+    for theirs in drafts {
+      grid = grid_of(text, ours.shuffled(edit rng), theirs.shuffled(edit rng))
+      expect merged_text(grid) == model(ours, theirs).0
+      for question in questions.all(grid) {
+        what = dispute(question.facts, ours, theirs)
+        expect dispute_of.get_or_insert(question.id, what) == what
+        expect id_of.get_or_insert(what, question.id) == question.id
+      }
+    }
+  }
+
+  expect dispute_of.size > 30
+}
+
 // Returns a small table with few names and texts, so that its columns are often alike, tied or
 // swapped. With `source`, most columns are copied from that table, under any name.
 fn confusing_table(edit rng: random.Rng, source: Draft?) -> Draft {

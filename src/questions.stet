@@ -4,6 +4,7 @@ import csv
 import sha256
 import ./grid { Grid, Line, Side }
 import ./merge { Conflict }
+import ./terms
 
 // A column may have thousands of edits, which wouldn't fit in a spreadsheet's cell.
 const max_edits_shown = 10
@@ -26,8 +27,33 @@ pub data Facts {
   theirs: Text,
 }
 
+// True if the facts name this conflict's row and column, and have a cell's three texts exactly.
+pub spec fn describes(facts: Facts, grid: Grid, conflict: Conflict) -> Bool {
+  match conflict {
+    :row(r) => r < grid.rows.size and facts.key == grid.rows[r].label
+    :column(c) | :name(c) => c < grid.columns.size and facts.column == grid.columns[c].label
+    :cell(r, c) => r < grid.rows.size
+      and c < grid.columns.size
+      and facts.key == grid.rows[r].label
+      and facts.column == grid.columns[c].label
+      and facts.original == terms.before(grid, grid.rows[r], grid.columns[c])
+      and terms.after(grid, :ours, grid.rows[r], grid.columns[c]) == facts.ours
+      and terms.after(grid, :theirs, grid.rows[r], grid.columns[c]) == facts.theirs
+  }
+}
+
 pub fn all(grid: Grid) -> List<Question> {
-  merge.conflicts(grid).map(conflict => match conflict {
+  // Every conflict is asked about, and nothing else is.
+  claim result.map(each => each.conflict) == merge.conflicts(grid)
+  claim every each in result { describes(each.facts, grid, each.conflict) }
+
+  merge.conflicts(grid).map(conflict => ask(grid, conflict))
+}
+
+fn ask(grid: Grid, conflict: Conflict) -> Question {
+  claim result.conflict == conflict and describes(result.facts, grid, conflict)
+
+  match conflict {
     :cell(r, c) => question(conflict, cell_facts(grid, grid.rows[r], grid.columns[c]))
     :name(c) => question(conflict, name_facts(grid, grid.columns[c]))
     :row(r) => {
@@ -41,7 +67,7 @@ pub fn all(grid: Grid) -> List<Question> {
       facts = Facts { ..deletion_facts("column", column, edits), column: column.label }
       question(conflict, facts, edits)
     }
-  })
+  }
 }
 
 fn question(conflict: Conflict, take facts: Facts, edits: [Edit] = []) -> Question {
