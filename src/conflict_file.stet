@@ -4,7 +4,7 @@ import ./grid { Grid, Line, Side }
 import ./keyed
 import ./merge { Answer, Answers, Conflict }
 import ./questions { Question, keeper }
-import ./sheet { Style }
+import ./sheet { Sheet, Style }
 import ./lists
 
 const header: List<Text> = [
@@ -23,8 +23,29 @@ pub type Problem { pub message: Text }
 
 fn Reply.problem(self, reason: Str) -> Problem { Problem { message: "line {@line}: {reason}" } }
 
+// True if there's a reply for each of the sheet's rows, with exactly what's typed there, and no
+// other.
+spec fn are_on_sheet(replies: Replies, file: Sheet) -> Bool {
+  file.names.find("id") is some(id)
+    and file.names.find("choice") is some(choice)
+    and file.names.find("custom") is some(custom)
+    and (every row in file.rows {
+      replies.get(row[id]) is some(reply)
+        and reply.choice == row[choice]
+        and reply.custom == row[custom]
+    })
+    and every key, _ in replies {
+      any row in file.rows { row[id] == key }
+    }
+}
+
 // Only three columns are read, so it doesn't matter what a spreadsheet does to the others.
 pub fn parse(bytes: [u8]) -> Replies fails Problem {
+  claim if succeeds and bytes.size == 0 { result.size == 0 }
+  claim if succeeds and bytes.size > 0 {
+    sheet.parse(bytes) returns file and are_on_sheet(result, file)
+  }
+
   if bytes.is_empty() { return Map() }
   parsed = sheet.parse(bytes) catch problem { fail Problem { message: problem.message() } }
   id = find_column(parsed.names, "id")
@@ -34,6 +55,14 @@ pub fn parse(bytes: [u8]) -> Replies fails Problem {
 
   var replies = Replies()
   for at, row in file.sheet.rows {
+    invariant every done in file.sheet.rows[..at] {
+      replies.get(done[id]) is some(reply)
+        and reply.choice == done[choice]
+        and reply.custom == done[custom]
+    }
+
+    invariant every key, _ in replies { file.row_of.get(key) is some(done) and done < at }
+
     replies[row[id]] = Reply {
       line: file.sheet.lines[at],
       choice: row[choice],
@@ -57,8 +86,36 @@ pub fn may_hold_answers(bytes: [u8]) -> Bool {
   ["id", "choice", "custom"].all(heading => words.split_in(cell_edges).has(heading))
 }
 
-// Returns a file that asks these questions, and keeps what has been typed for them so far.
+// True if the lines that were `written` ask every question, with all that was typed for it.
+pub fn carries_over(written: Replies, asked: [Question], replies: Replies) -> Bool {
+  claim result == every question in asked {
+    written.get(question.id) is some(line)
+      and if replies.get(question.id) is some(reply) {
+        line.choice == reply.choice and line.custom == reply.custom
+      } else {
+        line.choice == "" and line.custom == ""
+      }
+  }
+
+  asked.all(question => {
+    line = written.get(question.id) else return false
+    reply = replies.get(question.id) else return line.choice == "" and line.custom == ""
+    line.choice == reply.choice and line.custom == reply.custom
+  })
+}
+
+// Returns a file that asks these questions, and keeps what has been typed for them so far. Each
+// line is put together from two ways of writing CSV, so the file is read back before it's trusted.
 pub fn format(asked: [Question], replies: Replies, style: Style) -> Text {
+  claim parse(result) returns written and carries_over(written, asked, replies)
+
+  text = format_lines(asked, replies, style)
+  written = parse(text) catch _ { panic("the conflict file can be read back") }
+  if not carries_over(written, asked, replies) { panic("the conflict file loses nothing") }
+  text
+}
+
+fn format_lines(asked: [Question], replies: Replies, style: Style) -> Text {
   var text = style.format([header])
   for question in asked {
     // The tables' cells are guarded against running as formulas. The reply's aren't, since it has

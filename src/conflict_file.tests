@@ -99,3 +99,26 @@ test may_hold_answers {
   "id,choice,custom\nid-7,,\nid-0123456789abcdef,ours," => true
   "id,name\nid-0123456789abcdef,choice\nid-1,custom\n" => false
 }
+
+// A failure here would be a panic in `format`, which checks its own work.
+test "no text in a table or a reply disturbs the lines around it" (
+  texts: List<(Text, Text, Text)>,
+  crlf: Bool,
+) {
+  style = Style {
+    separator: each(sheet.Separator.all).byte,
+    line_ending: if crlf { :crlf } else { :lf },
+    has_byte_order_mark: crlf,
+  }
+
+  var asked = List<Question>(), replies = Replies()
+  for at, (cell, choice, custom) in texts {
+    facts = questions.Facts { problem: "a", key: cell, column: cell, ours: "={cell}", theirs: cell }
+    asked.push(Question { conflict: :row(at), id: "id-{at}", facts })
+    replies["id-{at}"] = Reply { line: 0, choice, custom }
+  }
+
+  expect parse(format(asked, replies, style))
+      .map((_, reply) => (copy reply.choice, copy reply.custom))
+    == texts.map(typed => (copy typed.1, copy typed.2))
+}

@@ -6,6 +6,7 @@ pub type Table {
   pub readonly key_column: Size,
   pub readonly row_of: Map<Text, Size>,  // Each key, with the position of its row.
 }
+  claim @key_column < @sheet.names.size
   // Every row is found by its key, and a key never leads to another row.
   claim every at, row in @sheet.rows {
     @key_column < row.size and @row_of.get(row[@key_column]) == at
@@ -13,6 +14,8 @@ pub type Table {
   claim every key, at in @row_of {
     at < @sheet.rows.size and @sheet.rows[at].get(@key_column) == key
   }
+
+pub fn Table.key_name(self) -> Str { @sheet.names[@key_column] }
 
 pub type BadKey =
   | no_column(wanted: Text, names: List<Text>)
@@ -29,6 +32,8 @@ pub fn BadKey.message(self) -> Text {
 }
 
 pub fn by_name(take sheet: Sheet, key_name: Str) -> Table fails BadKey {
+  claim if succeeds { result.sheet == sheet and result.key_name() == key_name }
+
   key_column = sheet.names.find_where(name => name == key_name)
     else fail BadKey.no_column(key_name, sheet.names)
   by_position(sheet, key_column)
@@ -36,6 +41,7 @@ pub fn by_name(take sheet: Sheet, key_name: Str) -> Table fails BadKey {
 
 pub fn by_position(take sheet: Sheet, key_column: Size) -> Table fails BadKey {
   require key_column < sheet.names.size
+  claim if succeeds { result.sheet == sheet and result.key_column == key_column }
 
   var row_of = Map<Text, Size>()
   for at, row in sheet.rows {

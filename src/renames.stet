@@ -13,7 +13,7 @@ const min_moved_texts = 3
 // Returns the copy's columns that could be the key column. If it has a column of that name, that's
 // the only one. Otherwise they're the columns with new names that hold the original's keys.
 pub fn key_candidates(original: Table, edited: Sheet) -> List<Size> {
-  key_name = original.sheet.names[original.key_column]
+  key_name = original.key_name()
   if edited.names.has(key_name) {
     return lists.indexes_where(edited.names.size, at => edited.names[at] == key_name)
   }
@@ -85,7 +85,7 @@ pub fn original_names(original: Table, edited: Table, not_renamed: [Text]) -> Li
   pairings = clear_winners(alike_columns(original, edited, not_renamed))
     .filter(pairing => outweighs_heading(pairing, original, edited))
   var names = copy edited.sheet.names
-  names[edited.key_column] = original.sheet.names[original.key_column]
+  names[edited.key_column] = original.key_name()
   for pairing in without_namesakes(pairings, original.sheet.names, edited.sheet.names) {
     names[pairing.after] = original.sheet.names[pairing.before]
   }
