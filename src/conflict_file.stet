@@ -186,9 +186,14 @@ pub spec fn are_given(found: Answers, grid: Grid, asked: [Question], replies: Re
         and means(reply, given, grid, question)
     }
   })
+    and (every question in asked {
+      if replies.get(question.id) is some(reply) and is_filled_in(reply) {
+        found.has(question.conflict)
+      }
+    })
     and every id, reply in replies {
       if is_filled_in(reply) {
-        any question in asked { question.id == id and found.has(question.conflict) }
+        any question in asked { question.id == id }
       }
     }
 }
@@ -200,7 +205,16 @@ pub fn answers(grid: Grid, asked: [Question], replies: Replies) -> Answers fails
 
   position_of = lists.positions(asked.map(question => copy question.id))
   var found = Answers()
+  prove every at, question in asked { position_of.get(question.id) == at }
   for id, reply in replies {
+    invariant every question in asked {
+      if not _rest.has(question.id)
+          and replies.get(question.id) is some(done)
+          and is_filled_in(done) {
+        found.has(question.conflict)
+      }
+    }
+
     if reply.choice.is_blank() and reply.custom.is_empty() { continue }
     at = position_of.get(id) else fail reply.problem(
       "this answer is for a conflict that has changed or gone. Delete the line, and run this again"

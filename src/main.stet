@@ -7,8 +7,7 @@ import system
 import ./conflict_file
 import ./grid { Grid }
 import ./keyed { Table }
-import ./merge
-import ./questions
+import ./outcome
 import ./renames
 import ./sheet { Sheet }
 import ./summary
@@ -131,34 +130,21 @@ fn run(options: Options) -> Int {
   }
 
   grid = read_grid(options)
-  style = grid.original.sheet.style
-  asked = questions.all(grid)
-
   seen = file_changes.snapshot(options.conflicts.path())
-  replies = conflict_file.parse(seen.bytes else []) catch problem {
+  decided = outcome.decide(grid, seen.bytes) catch problem {
     fail refusal(options.conflicts, problem.message)
   }
 
-  answers = conflict_file.answers(grid, asked, replies) catch problem {
-    fail refusal(options.conflicts, problem.message)
-  }
-
-  rows = merge.merged(grid, answers) catch repeated {
-    fail refusal(options.conflicts, "these answers leave two columns named \"{repeated.name}\"")
-  }
-
-  // A file that already asks the right questions is left as the user arranged it.
-  if seen.bytes is none or not conflict_file.lists_exactly(replies, asked) {
-    seen.replace_if_unchanged(options.conflicts.path(), conflict_file.format(asked, replies, style))
+  if decided.conflict_file is some(text) {
+    seen.replace_if_unchanged(options.conflicts.path(), text)
   }
 
   // This check only sees files that exist, and the conflict file may be new.
   refuse_to_overwrite(options.out, options.conflicts)
-  io.save(options.out.path(), style.format(rows))
+  io.save(options.out.path(), decided.merged_file)
 
-  open_count = asked.size - answers.size
-  print_summary(options, grid, open_count)
-  open_count
+  print_summary(options, grid, decided.open_count)
+  decided.open_count
 }
 
 fn print_summary(options: Options, grid: Grid, open_count: Int) {

@@ -1,0 +1,75 @@
+// Works out all that a run writes and reports, before any of it is written.
+import ./conflict_file { Problem, Replies, is_filled_in }
+import ./grid { Grid }
+import ./merge
+import ./questions
+import ./sheet
+
+pub type Outcome {
+  pub readonly merged_file: Text,
+  pub readonly conflict_file: Text?,  // This is none if the file is to be left as it is.
+  pub readonly open_count: Size,
+}
+
+// True if each filled-in line of the earlier file is in the later one, as it was typed.
+spec fn keeps_answers(earlier: Replies, later: Replies) -> Bool {
+  every id, reply in earlier {
+    if is_filled_in(reply) {
+      later.get(id) is some(kept) and kept.choice == reply.choice and kept.custom == reply.custom
+    }
+  }
+}
+
+// `saved` is the conflict file, if there is one yet.
+pub fn decide(grid: Grid, saved: [u8]?) -> Outcome fails Problem {
+  // The merged file is the merge under the saved answers, and the count is of the conflicts left.
+  claim if succeeds {
+    conflict_file.parse(saved else []) returns replies
+      and conflict_file.answers(grid, questions.all(grid), replies) returns answers
+      and merge.merged(grid, answers) returns rows
+      and sheet.spells(result.merged_file, rows, grid.original.sheet.style.separator)
+      and result.open_count == merge.conflicts(grid).count(conflict => not answers.has(conflict))
+  }
+
+  // A merge is finished exactly when the user has filled in a line for every conflict.
+  claim if succeeds {
+    conflict_file.parse(saved else []) returns replies
+      and (result.open_count == 0) == every conflict in merge.conflicts(grid) {
+        any question in questions.all(grid) {
+          question.conflict == conflict
+            and replies.get(question.id) is some(reply)
+            and is_filled_in(reply)
+        }
+      }
+  }
+
+  // Afterward there's a conflict file, which has every question and has lost no answer.
+  claim if succeeds and result.conflict_file is none {
+    saved is some(bytes)
+      and conflict_file.parse(bytes) returns listed
+      and every question in questions.all(grid) { listed.has(question.id) }
+  }
+
+  claim if succeeds and result.conflict_file is some(text) {
+    conflict_file.parse(saved else []) returns replies
+      and conflict_file.parse(text) returns listed
+      and keeps_answers(replies, listed)
+      and every question in questions.all(grid) { listed.has(question.id) }
+  }
+
+  style = grid.original.sheet.style
+  asked = questions.all(grid)
+  replies = conflict_file.parse(saved else [])
+  answers = conflict_file.answers(grid, asked, replies)
+  merged_file = style.format(merge.merged(grid, answers) catch repeated {
+    fail Problem { message: "these answers leave two columns named \"{repeated.name}\"" }
+  })
+
+  // A file that already asks the right questions is left as the user arranged it.
+  is_current = saved is not none and conflict_file.lists_exactly(replies, asked)
+  Outcome {
+    merged_file,
+    conflict_file: if is_current { none } else { conflict_file.format(asked, replies, style) },
+    open_count: asked.count(question => not answers.has(question.conflict)),
+  }
+}
