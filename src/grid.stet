@@ -63,6 +63,10 @@ pub fn Grid.new(
   take theirs: Table,
   not_renamed: [Text] = [],
 ) -> Grid {
+  claim identical(result.original, original)
+    and identical(result.ours, ours)
+    and identical(result.theirs, theirs)
+
   rows = line_up(original.row_of, ours.row_of, theirs.row_of)
   columns = line_up(
     lists.positions(original.sheet.names),

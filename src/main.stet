@@ -45,12 +45,23 @@ fn refusal(file: cli.File, reason: Str) -> Refusal {
   Refusal { message: "{file.text()}: {reason}" }
 }
 
+// True if the sheet has the cells of a file that was read at this path.
+spec fn was_read(file: cli.File, parsed: Sheet) -> Bool {
+  any io.read(path, _) returned bytes { path == file.path() and parsed.is_read_from(bytes) }
+}
+
 fn read_sheet(file: cli.File, options: Options) -> Sheet {
+  claim if succeeds { was_read(file, result) }
+
   bytes = io.read(file.path())
   sheet.parse(bytes, options.separator) catch problem { fail refusal(file, problem.message()) }
 }
 
 fn read_original(options: Options) -> Table {
+  claim if succeeds {
+    was_read(options.original, result.sheet) and result.key_name() == options.key
+  }
+
   parsed = read_sheet(options.original, options)
   if options.not_renamed.first_where(name => not parsed.names.has(name)) is some(unknown) {
     fail refusal(options.original, "there's no column \"{unknown}\", which --not-renamed names")
@@ -62,6 +73,8 @@ fn read_original(options: Options) -> Table {
 }
 
 fn read_copy(file: cli.File, original: Table, options: Options) -> Table {
+  claim if succeeds { was_read(file, result.sheet) }
+
   parsed = read_sheet(file, options)
   may_be_renamed = not options.not_renamed.has(options.key)
   {
@@ -76,6 +89,13 @@ fn read_copy(file: cli.File, original: Table, options: Options) -> Table {
 }
 
 fn read_grid(options: Options) -> Grid {
+  claim if succeeds {
+    was_read(options.original, result.original.sheet)
+      and was_read(options.ours, result.ours.sheet)
+      and was_read(options.theirs, result.theirs.sheet)
+      and result.original.key_name() == options.key
+  }
+
   original = read_original(options)
   ours = read_copy(options.ours, original, options)
   theirs = read_copy(options.theirs, original, options)
@@ -120,6 +140,39 @@ fn run(options: Options) -> Int {
       and last may_hold_answers(path) returned false
   }
 
+  // The outcome is decided once, from the three tables and the conflict file as they were read.
+  claim outcome.decide.calls.size <= 1
+  claim before outcome.decide(grid, saved) {
+    (any read_grid(given) returned read { given == options and identical(read, grid) })
+      and any file_changes.snapshot(path, _) returned seen {
+        path == options.conflicts.path() and seen.bytes == saved
+      }
+  }
+
+  // Each output gets exactly what was decided, and the conflict file only if it hasn't changed.
+  claim before io.save(path, bytes, _) {
+    path == options.out.path()
+      and any outcome.decide returned decided { bytes == decided.merged_file }
+  }
+
+  claim before file_changes.Snapshot.replace_if_unchanged(seen, path, bytes, _) {
+    path == options.conflicts.path() and any outcome.decide(_, saved) returned decided {
+      seen.bytes == saved and decided.conflict_file is some(text) and bytes == text
+    }
+  }
+
+  // A run only succeeds once it has saved both, and returns the count that was decided.
+  claim if succeeds {
+    io.save returned _ and any outcome.decide returned decided {
+      result == decided.open_count
+        and (decided.conflict_file is none or file_changes.Snapshot.replace_if_unchanged returned _)
+    }
+  }
+
+  claim before say_finished(_) {
+    io.save returned _ and any outcome.decide returned decided { decided.open_count == 0 }
+  }
+
   claim never uses files except [files.read, io.save, file_changes.Snapshot.replace_if_unchanged]
 
   refuse_to_overwrite_tables(options.out, options)
@@ -151,17 +204,28 @@ fn print_summary(options: Options, grid: Grid, open_count: Int) {
   for change in summary.changes(grid, :ours) { say("ours ({options.ours.text()}) {change}") }
   for change in summary.changes(grid, :theirs) { say("theirs ({options.theirs.text()}) {change}") }
   if open_count == 0 {
-    say("{options.out.text()} is finished.")
+    say_finished(options.out)
   } else {
     say("{options.out.text()} has {open_count.with_noun("open conflict", "open conflicts")}.")
     say("Fill in the \"choice\" column of {options.conflicts.text()}, and run this again.")
   }
 }
 
+fn say_finished(out: cli.File) { say("{out.text()} is finished.") }
+
 // A column's name may have line breaks or escape codes in it.
 fn say(line: Str) { io.print_error(printf.replace_control_chars(line)) }
 
 fn main() -> u8 {
+  // Once the command line is accepted, 0 means that no conflict is open, and 1 that some are.
+  claim if run called {
+    (result == 0) == (any run returned open { open == 0 })
+      and (result == 1) == (any run returned open { open != 0 })
+  }
+
+  claim run called or cli.read<Options> failed _
+  claim never uses files except [run]
+
   options = cli.read<Options>("tablemerge") catch e { return cli.report(e) }
   open_count = run(options) catch failure {
     message = match failure {
