@@ -30,13 +30,42 @@ pub type Grid {
 }
   // Rows are matched by key alone, and every key has exactly one line.
   claim is_lined_up(@rows, @original.row_of, @ours.row_of, @theirs.row_of)
-  // However the renames were judged, no column of a copy is left out.
+  // However the renames were judged, no column of any table is left out.
+  claim every at in 0..@original.sheet.names.size {
+    any column in @columns { column.original == at }
+  }
   claim every at in 0..@ours.sheet.names.size {
     any column in @columns { column.ours == at }
   }
   claim every at in 0..@theirs.sheet.names.size {
     any column in @columns { column.theirs == at }
   }
+  // A line's columns exist, and it's named after the original's.
+  claim every column in @columns {
+    (if column.original is some(at) { @original.sheet.names.get(at) == column.label })
+      and (if column.ours is some(at) { at < @ours.sheet.names.size })
+      and (if column.theirs is some(at) { at < @theirs.sheet.names.size })
+  }
+  // A column that kept its name and contents is matched with itself, wherever it has moved.
+  claim every column in @columns {
+    is_self_matched(@original, column.original, @ours, column.ours)
+      and is_self_matched(@original, column.original, @theirs, column.theirs)
+  }
+
+spec fn is_self_matched(
+  original: Table,
+  in_original: Size?,
+  edited: Table,
+  in_copy: Size?,
+) -> Bool {
+  every before in 0..original.sheet.names.size {
+    every after in 0..edited.sheet.names.size {
+      if renames.is_untouched(original, before, edited, after) {
+        (in_original == before) == (in_copy == after)
+      }
+    }
+  }
+}
 
 spec fn is_lined_up(
   lines: [Line],
@@ -63,6 +92,8 @@ pub fn Grid.new(
   take theirs: Table,
   not_renamed: [Text] = [],
 ) -> Grid {
+  proved require renames.is_key_column(original, ours.sheet, ours.key_column)
+  proved require renames.is_key_column(original, theirs.sheet, theirs.key_column)
   claim identical(result.original, original)
     and identical(result.ours, ours)
     and identical(result.theirs, theirs)

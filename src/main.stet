@@ -73,7 +73,11 @@ fn read_original(options: Options) -> Table {
 }
 
 fn read_copy(file: cli.File, original: Table, options: Options) -> Table {
+  proved require original.key_name() == options.key
   claim if succeeds { was_read(file, result.sheet) }
+  claim if succeeds {
+    renames.is_key_column(original, result.sheet, result.key_column)
+  }
 
   parsed = read_sheet(file, options)
   may_be_renamed = not options.not_renamed.has(options.key)

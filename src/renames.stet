@@ -10,9 +10,34 @@ import ./lists
 // With fewer, flipping two columns of yes and no could pass for swapping their headings.
 const min_moved_texts = 3
 
+// True if the copy's key column has the original's name for it, or else a new name in its place.
+pub spec fn is_key_column(original: Table, edited: Sheet, at: Int) -> Bool {
+  0 <= at < edited.names.size
+    and if edited.names.has(original.key_name()) {
+      edited.names[at] == original.key_name()
+    } else {
+      not original.sheet.names.has(edited.names[at])
+    }
+}
+
+// True if the original's column `before` and the copy's column `after` have the same name, and the
+// same text for every key that both tables have.
+pub spec fn is_untouched(original: Table, before: Int, edited: Table, after: Int) -> Bool {
+  0 <= before < original.sheet.names.size
+    and 0 <= after < edited.sheet.names.size
+    and original.sheet.names[before] == edited.sheet.names[after]
+    and every key, at in original.row_of {
+      if edited.row_of.get(key) is some(edited_at) {
+        original.sheet.rows[at][before] == edited.sheet.rows[edited_at][after]
+      }
+    }
+}
+
 // Returns the copy's columns that could be the key column. If it has a column of that name, that's
 // the only one. Otherwise they're the columns with new names that hold the original's keys.
 pub fn key_candidates(original: Table, edited: Sheet) -> List<Size> {
+  claim every at in result { is_key_column(original, edited, at) }
+
   key_name = original.key_name()
   if edited.names.has(key_name) {
     return lists.indexes_where(edited.names.size, at => edited.names[at] == key_name)
@@ -38,6 +63,9 @@ fn holds_keys(original: Table, edited: Sheet, column: Size) -> Bool {
 type Contents { column: Size, cells: List<Str>, counts: Map<Str, Int> }
 
 fn contents(sheet: Sheet, rows: [Size], column: Size) -> Contents {
+  claim result.cells.size == rows.size
+    and every at, row in rows { result.cells[at] == sheet.rows[row][column] }
+
   cells = rows.map(row => sheet.rows[row][column][..])
   var counts = Map<Str, Int>()
   for cell in cells { counts.increment(cell) }
@@ -80,27 +108,63 @@ data Pairing { before: Size, after: Size, likeness: Int }
 // Returns the original's name for each of the copy's columns. A new column keeps its own name.
 // The original's columns in `not_renamed` are only matched by name.
 pub fn original_names(original: Table, edited: Table, not_renamed: [Text]) -> List<Text> {
+  proved require is_key_column(original, edited.sheet, edited.key_column)
   claim result.size == edited.sheet.names.size
+  claim result[edited.key_column] == original.key_name()
+  claim every before, name in original.sheet.names {
+    every after in 0..result.size {
+      if is_untouched(original, before, edited, after) { result[after] == name }
+    }
+  }
 
   pairings = clear_winners(alike_columns(original, edited, not_renamed))
     .filter(pairing => outweighs_heading(pairing, original, edited))
   var names = copy edited.sheet.names
   names[edited.key_column] = original.key_name()
   for pairing in without_namesakes(pairings, original.sheet.names, edited.sheet.names) {
+    invariant names.size == edited.sheet.names.size
+      and names[edited.key_column] == original.key_name()
+    invariant every after in 0..names.size {
+      after == edited.key_column
+        or names[after] == edited.sheet.names[after]
+        or may_be_renamed(original, edited, after)
+    }
+
     names[pairing.after] = original.sheet.names[pairing.before]
   }
 
   names
 }
 
+spec fn may_be_renamed(original: Table, edited: Table, after: Int) -> Bool {
+  after != edited.key_column and every before in 0..original.sheet.names.size {
+    before == original.key_column or not is_untouched(original, before, edited, after)
+  }
+}
+
 // Compares every column whose name doesn't already account for its contents.
 fn alike_columns(original: Table, edited: Table, not_renamed: [Text]) -> List<Pairing> {
+  claim every pairing in result { may_be_renamed(original, edited, pairing.after) }
+
   shared_rows = original.row_of.filter_map((key, at) => (at, try edited.row_of.get(key)))
   original_rows = shared_rows.map(pair => pair.0)
   edited_rows = shared_rows.map(pair => pair.1)
 
+  prove every pair in shared_rows {
+    any key, at in original.row_of { at == pair.0 and edited.row_of.get(key) == pair.1 }
+  }
+
   var unexplained = List<Contents>(), explained = Set.of([edited.key_column])
   for column, name in original.sheet.names {
+    invariant explained.has(edited.key_column)
+    invariant every done in 0..column {
+      every after in 0..edited.sheet.names.size {
+        if done != original.key_column and is_untouched(original, done, edited, after) {
+          explained.has(after)
+        }
+      }
+    }
+
     if column == original.key_column { continue }
     before = contents(original.sheet, original_rows, column)
     if edited.sheet.names.find(name) is some(namesake)
@@ -128,12 +192,18 @@ fn alike_columns(original: Table, edited: Table, not_renamed: [Text]) -> List<Pa
 // Keeps a pairing only if it beats every other one for both of its columns. Breaking a tie by
 // position would let the order of the columns decide.
 fn clear_winners(pairings: [Pairing]) -> List<Pairing> {
+  claim every pairing in result { pairings.has(pairing) }
+
   best_for_after = Set.of(sole_best(pairings.group_by(pairing => pairing.after)))
   sole_best(pairings.group_by(pairing => pairing.before))
     .filter(pairing => best_for_after.has(pairing))
 }
 
 fn sole_best(groups: Map<Size, List<Pairing>>) -> List<Pairing> {
+  claim every pairing in result {
+    any _, rivals in groups { rivals.has(pairing) }
+  }
+
   groups.filter_map((_, rivals) => {
     best = try rivals.max_by(rival => rival.likeness)
     if rivals.count(rival => rival.likeness == best.likeness) == 1 { copy best } else { none }
@@ -159,6 +229,8 @@ fn outweighs_heading(pairing: Pairing, original: Table, edited: Table) -> Bool {
 // are paired with others, as when two headings were swapped. Dropping one pairing can leave the
 // next with such a namesake, so this repeats.
 fn without_namesakes(take pairings: List<Pairing>, before: [Text], after: [Text]) -> List<Pairing> {
+  claim every pairing in result { (old pairings).has(pairing) }
+
   in_original = Set.of(before)
   in_copy = Set.of(after)
   loop {
