@@ -30,6 +30,8 @@ pub type Grid {
 }
   // Rows are matched by key alone, and every key has exactly one line.
   claim is_lined_up(@rows, @original.row_of, @ours.row_of, @theirs.row_of)
+  // A copy's order can't show in the rows' order, or in the columns'.
+  claim is_in_order(@rows) and is_in_order(@columns)
   // However the renames were judged, no column of any table is left out.
   claim every at in 0..@original.sheet.names.size {
     any column in @columns { column.original == at }
@@ -65,6 +67,16 @@ spec fn is_self_matched(
       }
     }
   }
+}
+
+// The original's lines are where it has them, and the new ones follow in the order of their labels.
+spec fn is_in_order(lines: [Line]) -> Bool {
+  (every at, line in lines { line.original is none or line.original == at })
+    and every at in 1..lines.size {
+      if lines[at - 1].original is none {
+        lines[at].original is none and lines[at - 1].label < lines[at].label
+      }
+    }
 }
 
 spec fn is_lined_up(
@@ -115,7 +127,9 @@ fn line_up(
   ours: Map<Text, Size>,
   theirs: Map<Text, Size>,
 ) -> List<Line> {
+  proved require lists.is_numbered(original)
   claim is_lined_up(result, original, ours, theirs)
+  claim is_in_order(result)
 
   labels = original.keys() + new_labels(original, ours, theirs)
   prove labels.all_distinct(label => label)
@@ -134,6 +148,7 @@ fn new_labels(
   theirs: Map<Text, Size>,
 ) -> List<Text> {
   claim result.all_distinct(label => label)
+  claim every at in 1..result.size { result[at - 1] < result[at] }
   claim every label: Text {
     result.has(label) == (not original.has(label) and (ours.has(label) or theirs.has(label)))
   }

@@ -1,4 +1,5 @@
 // A sheet in which one column tells the rows apart.
+import ./lists
 import ./sheet { Sheet }
 
 pub type Table {
@@ -7,6 +8,7 @@ pub type Table {
   pub readonly row_of: Map<Text, Size>,  // Each key, with the position of its row.
 }
   claim @key_column < @sheet.names.size
+  claim lists.is_numbered(@row_of)
   // Every row is found by its key, and a key never leads to another row.
   claim every at, row in @sheet.rows {
     @key_column < row.size and @row_of.get(row[@key_column]) == at

@@ -18,7 +18,13 @@ pub fn indexes_where(size: Size, passes: pure fn(Size) -> Bool) -> List<Size> {
   found
 }
 
+// True if the map's values count up from 0, in the order of its entries.
+pub spec fn is_numbered(map: Map<Text, Size>) -> Bool {
+  every at, entry in map.entry_list() { entry.value == at }
+}
+
 pub fn positions(labels: [Text]) -> Map<Text, Size> {
+  claim is_numbered(result)
   claim every at, label in labels { result.get(label) == at }
   claim every label, at in result { at < labels.size and labels[at] == label }
 

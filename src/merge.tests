@@ -68,6 +68,15 @@ test "a deleted row conflicts with swapping two of its cells" {
   expect outcome(list, "sku,name,price/a,Pen,1", swapped) == (swapped, [:row(1)])
 }
 
+// NOTES.md has this as an open question.
+test "if a rename is missed, a deleted row conflicts with new text in it, but not with emptying it" {
+  original = "sku,n,p/A,a,1/B,b,2/C,c,3"
+  without_b = "sku,n,p/A,a,1/C,c,3"
+  expect outcome(original, "sku,n,q/A,a,9/B,b,8/C,c,3", without_b).1 == [:row(1)]
+  expect outcome(original, "sku,n,q/A,a,1/B,b,/C,c,3", without_b).1 == [:row(1)]
+  expect outcome(original, "sku,n,q/A,a,9/B,b,/C,c,3", without_b) == ("sku,n,q/A,a,9/C,c,3", [])
+}
+
 test "a deleted column conflicts with a new row that fills it in" {
   without_price = "sku,name/a,Pen/b,Ink"
   expect outcome(list, without_price, "{list}/c,Pad,3") == ("{list}/c,Pad,3", [:column(2)])

@@ -1,0 +1,86 @@
+// The spec's rules in terms of the tables' own keys and headings. Unlike the claims in merge.stet,
+// these don't take the grid's word for which columns are the same.
+import ./grid { Grid, Line, Side }
+import ./keyed { Table }
+import ./merge
+import ./renames
+import ./terms { changed, deleted_by_either, row_changed }
+
+// True if the copy has just the original's keys and headings, with the same text under each pair.
+spec fn is_reordering(original: Table, edited: Table) -> Bool {
+  (every key: Text { original.row_of.has(key) == edited.row_of.has(key) })
+    and (every before in 0..original.sheet.names.size {
+      any after in 0..edited.sheet.names.size {
+        renames.is_untouched(original, before, edited, after)
+      }
+    })
+    and every name in edited.sheet.names { original.sheet.names.has(name) }
+}
+
+// Someone who only reorders their copy hasn't added, deleted, renamed or changed anything.
+pub proof fn reordering_is_no_edit(grid: Grid, side: Side) {
+  require is_reordering(grid.original, grid.copy_of(side))
+
+  claim every row in grid.rows { not row.is_added_by(side) and not row.is_deleted_by(side) }
+  claim every column in grid.columns {
+    not column.is_added_by(side) and not column.is_deleted_by(side)
+  }
+
+  claim every column in grid.columns {
+    if column.on(side) is some(at) { grid.copy_of(side).sheet.names[at] == column.label }
+  }
+
+  claim every row in grid.rows {
+    every column in grid.columns { not changed(grid, side, row, column) }
+  }
+
+  prove every column in grid.columns { is_carried_over(grid, side, column) } by {
+    column_is_carried_over(grid, side, column)
+  }
+}
+
+spec fn is_carried_over(grid: Grid, side: Side, column: Line) -> Bool {
+  if column.original is some(before) {
+    column.on(side) is some(after)
+      and renames.is_untouched(grid.original, before, grid.copy_of(side), after)
+  } else {
+    column.on(side) is none
+  }
+}
+
+proof fn column_is_carried_over(grid: Grid, side: Side, column: Line) {
+  require is_reordering(grid.original, grid.copy_of(side)), grid.columns.has(column)
+  claim is_carried_over(grid, side, column)
+
+  spec edited = grid.copy_of(side)
+  if column.original is some(before) {
+    prove any after in 0..edited.sheet.names.size {
+      renames.is_untouched(grid.original, before, edited, after)
+    }
+  } else if column.on(side) is some(after) {
+    prove grid.original.sheet.names.has(edited.sheet.names[after])
+    if grid.original.sheet.names.find(edited.sheet.names[after]) is some(before) {
+      prove renames.is_untouched(grid.original, before, edited, after)
+    }
+  }
+}
+
+// However the columns were matched, text that's new to a row never goes with that row unasked.
+pub proof fn new_text_outlasts_a_deletion(grid: Grid, side: Side, r: Size, text: Text) {
+  require r < grid.rows.size, text != ""
+  require grid.rows[r].ours is none or grid.rows[r].theirs is none
+  require grid.rows[r].original is some(at) and not grid.original.sheet.rows[at].has(text)
+  require grid.rows[r].on(side) is some(at) and grid.copy_of(side).sheet.rows[at].has(text)
+
+  claim if merge.conflicts(grid) returns found { found.has(:row(r)) }
+
+  spec row = grid.rows[r]
+  if row.on(side) is some(at) and grid.copy_of(side).sheet.rows[at].find(text) is some(c) {
+    prove any column in grid.columns { column.on(side) == c }
+    prove every column in grid.columns {
+      if column.on(side) == c { changed(grid, side, row, column) }
+    }
+  }
+
+  prove deleted_by_either(row) and row_changed(grid, row)
+}
