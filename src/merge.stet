@@ -3,7 +3,7 @@ import ./grid { Grid, Line, Side }
 import ./lists
 import ./terms {
   after, before, changed, changed_by_either, changed_differently, column_changed, deleted_by_either,
-  is_merged, row_changed,
+  is_disputed_column, is_merged, is_merged_name, renamed, row_changed,
 }
 
 // The numbers are positions in the grid's rows and columns.
@@ -34,7 +34,7 @@ fn row_fate(grid: Grid, row: Line) -> Fate {
 
 fn column_fate(grid: Grid, column: Line) -> Fate {
   claim (result == :kept) == not deleted_by_either(column)
-  claim if deleted_by_either(column) and column_changed(grid, column) { result == :disputed }
+  claim (result == :disputed) == is_disputed_column(grid, column)
 
   fate(column, side => {
     grid.edited_name(side, column) is not none
@@ -70,6 +70,11 @@ fn combined_cell(grid: Grid, row: Line, column: Line) -> Str? {
 // Returns each column's name, or none if that's disputed. A disputed column goes by its label for
 // now, which may take that name from another column in turn.
 fn combined_names(grid: Grid) -> List<Str?> {
+  claim result.size == grid.columns.size
+  claim every c, column in grid.columns {
+    if result[c] is some(name) { is_merged_name(name, grid, column) } else { renamed(grid, column) }
+  }
+
   var names = grid.columns.map(
     column => combine(
       column.label,
@@ -79,6 +84,14 @@ fn combined_names(grid: Grid) -> List<Str?> {
   )
 
   loop {
+    invariant names.size == grid.columns.size and every c, column in grid.columns {
+      if names[c] is some(name) {
+        is_merged_name(name, grid, column)
+      } else {
+        renamed(grid, column)
+      }
+    }
+
     var uses = Map<Text, Int>()
     for c, column in grid.columns { uses.increment(names[c] else column.label) }
     taken = lists.indexes_where(
@@ -104,25 +117,57 @@ pub fn conflicts(grid: Grid) -> List<Conflict> {
     }
   }
 
+  // A column is a conflict exactly when one side deleted it, and the other changed or renamed it.
   claim every c, column in grid.columns {
-    if deleted_by_either(column) and column_changed(grid, column) { result.has(:column(c)) }
+    result.has(:column(c)) == is_disputed_column(grid, column)
+  }
+
+  claim every c in 0..grid.columns.size {
+    result.has(:name(c)) == (combined_names(grid)[c] is none)
+  }
+
+  column_conflicts(grid) + row_conflicts(grid)
+}
+
+fn column_conflicts(grid: Grid) -> List<Conflict> {
+  claim every conflict in result { conflict is :column(_) | :name(_) }
+  claim every c, column in grid.columns {
+    result.has(:column(c)) == is_disputed_column(grid, column)
+  }
+
+  claim every c in 0..grid.columns.size {
+    result.has(:name(c)) == (combined_names(grid)[c] is none)
   }
 
   names = combined_names(grid)
   var found = List<Conflict>()
   for c, column in grid.columns {
-    invariant every conflict in found { is_true_if_cell(grid, conflict) }
-
     if column_fate(grid, column) == :disputed { found.push(:column(c)) }
     if names[c] is none { found.push(:name(c)) }
   }
 
+  found
+}
+
+fn row_conflicts(grid: Grid) -> List<Conflict> {
+  claim every conflict in result { is_true_of_row(grid, conflict) }
+  claim every r, row in grid.rows {
+    if deleted_by_either(row) and row_changed(grid, row) { result.has(:row(r)) }
+  }
+
+  claim every r, row in grid.rows {
+    every c, column in grid.columns {
+      if changed_differently(grid, row, column) { result.has(:cell(r, c)) }
+    }
+  }
+
+  var found = List<Conflict>()
   for r, row in grid.rows {
-    invariant every conflict in found { is_true_if_cell(grid, conflict) }
+    invariant every conflict in found { is_true_of_row(grid, conflict) }
 
     if row_fate(grid, row) == :disputed { found.push(:row(r)) }
     for c, column in grid.columns {
-      invariant every conflict in found { is_true_if_cell(grid, conflict) }
+      invariant every conflict in found { is_true_of_row(grid, conflict) }
 
       if combined_cell(grid, row, column) is none { found.push(:cell(r, c)) }
     }
@@ -131,13 +176,14 @@ pub fn conflicts(grid: Grid) -> List<Conflict> {
   found
 }
 
-spec fn is_true_if_cell(grid: Grid, conflict: Conflict) -> Bool {
-  if conflict is :cell(r, c) {
-    r < grid.rows.size
+spec fn is_true_of_row(grid: Grid, conflict: Conflict) -> Bool {
+  match conflict {
+    :row(r) =>
+      r < grid.rows.size and deleted_by_either(grid.rows[r]) and row_changed(grid, grid.rows[r])
+    :cell(r, c) => r < grid.rows.size
       and c < grid.columns.size
       and changed_differently(grid, grid.rows[r], grid.columns[c])
-  } else {
-    true
+    :column(_) | :name(_) => false
   }
 }
 
@@ -160,6 +206,19 @@ pub fn merged(grid: Grid, answers: Answers) -> List<List<Text>> fails RepeatedNa
     every i, r in kept_rows(grid, answers) {
       every j, c in kept_columns(grid, answers) {
         is_merged(result[i + 1][j], grid, grid.rows[r], grid.columns[c], answers.get(:cell(r, c)))
+      }
+    }
+  }
+
+  // A heading has both sides' renames, unless it's in dispute. Only then does an answer count.
+  claim if succeeds {
+    every j, c in kept_columns(grid, answers) {
+      if combined_names(grid)[c] is not none {
+        is_merged_name(result[0][j], grid, grid.columns[c])
+      } else if answers.get(:name(c)) is some(:text(chosen)) {
+        result[0][j] == chosen
+      } else {
+        result[0][j] == grid.columns[c].label
       }
     }
   }
@@ -197,7 +256,9 @@ fn kept_columns(grid: Grid, answers: Answers) -> List<Size> {
   claim every c in result { c < grid.columns.size }
   claim every i in 1..result.size { result[i - 1] < result[i] }
   claim every c, column in grid.columns {
-    if not deleted_by_either(column) { result.has(c) }
+    result.has(c)
+      == (not deleted_by_either(column)
+        or is_disputed_column(grid, column) and answers.get(:column(c)) is not some(:delete))
   }
 
   // Nobody's edit goes with a deleted column, unless the user says so.

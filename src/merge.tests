@@ -103,29 +103,29 @@ test "an edit doesn't land in a new column just because both say yes throughout"
     == [:column(1)]
 }
 
-fn renamed(header: Str) -> Text { list.replace("sku,name,price", header) }
+fn with_header(header: Str) -> Text { list.replace("sku,name,price", header) }
 
 test "two new names collide unless they're the same" {
-  expect outcome(list, renamed("sku,title,cost"), renamed("sku,title,eur"))
-    == (renamed("sku,title,price"), [:name(2)])
+  expect outcome(list, with_header("sku,title,cost"), with_header("sku,title,eur"))
+    == (with_header("sku,title,price"), [:name(2)])
 }
 
 test "a deleted column conflicts with renaming it, but a deleted row doesn't" {
-  cost = renamed("sku,name,cost")
+  cost = with_header("sku,name,cost")
   expect outcome(list, "sku,name/a,Pen/b,Ink", cost) == (cost, [:column(2)])
   expect outcome(list, "sku,name,price/a,Pen,1", cost) == ("sku,name,cost/a,Pen,1", [])
 }
 
 test "two columns never get the same name" {
-  expect outcome(list, renamed("sku,x,price"), renamed("sku,name,x"))
+  expect outcome(list, with_header("sku,x,price"), with_header("sku,name,x"))
     == (list, [:name(1), :name(2)])
   expect outcome(
     "{list}/c,Pad,3",
-    renamed("sku,price,name") + "/c,Pad,3",
-    renamed("sku,title,price") + "/c,Pad,3",
+    with_header("sku,price,name") + "/c,Pad,3",
+    with_header("sku,title,price") + "/c,Pad,3",
   ) == ("{list}/c,Pad,3", [:name(1), :name(2)])
   with_cost = "sku,name,price,cost/a,Pen,1,7/b,Ink,2,8"
-  expect outcome(list, renamed("sku,name,cost"), with_cost) == (with_cost, [:name(2)])
+  expect outcome(list, with_header("sku,name,cost"), with_cost) == (with_cost, [:name(2)])
 }
 
 test "an answer settles a row or a column" {

@@ -27,11 +27,16 @@ pub data Facts {
   theirs: Text,
 }
 
-// True if the facts name this conflict's row and column, and have a cell's three texts exactly.
+// True if the facts name this conflict's row and column, with the exact texts to choose from.
 pub spec fn describes(facts: Facts, grid: Grid, conflict: Conflict) -> Bool {
   match conflict {
     :row(r) => r < grid.rows.size and facts.key == grid.rows[r].label
-    :column(c) | :name(c) => c < grid.columns.size and facts.column == grid.columns[c].label
+    :column(c) => c < grid.columns.size and facts.column == grid.columns[c].label
+    :name(c) => c < grid.columns.size
+      and facts.column == grid.columns[c].label
+      and facts.original == facts.column
+      and facts.ours == (terms.new_name(grid, :ours, grid.columns[c]) else facts.column)
+      and facts.theirs == (terms.new_name(grid, :theirs, grid.columns[c]) else facts.column)
     :cell(r, c) => r < grid.rows.size
       and c < grid.columns.size
       and facts.key == grid.rows[r].label

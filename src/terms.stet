@@ -64,3 +64,28 @@ pub spec fn is_merged(text: Text, grid: Grid, row: Line, column: Line, answer: A
     text == before(grid, row, column)
   }
 }
+
+// The heading that this side gave a column, if it's not the one that the column had.
+pub spec fn new_name(grid: Grid, side: Side, column: Line) -> Text? {
+  heading = match side {
+    :ours => grid.ours.sheet.names.get(try column.ours)
+    :theirs => grid.theirs.sheet.names.get(try column.theirs)
+  }
+
+  if heading == column.label { none } else { heading }
+}
+
+pub spec fn renamed(grid: Grid, column: Line) -> Bool {
+  new_name(grid, :ours, column) is not none or new_name(grid, :theirs, column) is not none
+}
+
+// True if `name` has every rename of this column, or is its old name if there's none.
+pub spec fn is_merged_name(name: Text, grid: Grid, column: Line) -> Bool {
+  (if new_name(grid, :ours, column) is some(wanted) { name == wanted })
+    and (if new_name(grid, :theirs, column) is some(wanted) { name == wanted })
+    and (renamed(grid, column) or name == column.label)
+}
+
+pub spec fn is_disputed_column(grid: Grid, column: Line) -> Bool {
+  deleted_by_either(column) and (column_changed(grid, column) or renamed(grid, column))
+}
