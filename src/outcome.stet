@@ -1,14 +1,22 @@
 // Works out all that a run writes and reports, before any of it is written.
 import ./conflict_file { Problem, Replies, is_filled_in }
 import ./grid { Grid }
-import ./merge
-import ./questions
+import ./merge { Conflict }
+import ./questions { Question }
 import ./sheet
 
 pub type Outcome {
   pub readonly merged_file: Text,
   pub readonly conflict_file: Text?,  // This is none if the file is to be left as it is.
   pub readonly open_count: Size,
+}
+
+spec fn has_filled_line(conflict: Conflict, asked: [Question], replies: Replies) -> Bool {
+  any question in asked {
+    question.conflict == conflict
+      and replies.get(question.id) is some(reply)
+      and is_filled_in(reply)
+  }
 }
 
 // True if each filled-in line of the earlier file is in the later one, as it was typed.
@@ -35,11 +43,7 @@ pub fn decide(grid: Grid, saved: [u8]?) -> Outcome fails Problem {
   claim if succeeds {
     conflict_file.parse(saved else []) returns replies
       and (result.open_count == 0) == every conflict in merge.conflicts(grid) {
-        any question in questions.all(grid) {
-          question.conflict == conflict
-            and replies.get(question.id) is some(reply)
-            and is_filled_in(reply)
-        }
+        has_filled_line(conflict, questions.all(grid), replies)
       }
   }
 
@@ -61,6 +65,12 @@ pub fn decide(grid: Grid, saved: [u8]?) -> Outcome fails Problem {
   asked = questions.all(grid)
   replies = conflict_file.parse(saved else [])
   answers = conflict_file.answers(grid, asked, replies)
+
+  // The count and the claim about filled-in lines are about the same conflicts.
+  prove every conflict: Conflict {
+    answers.has(conflict) == has_filled_line(conflict, asked, replies)
+  }
+
   merged_file = style.format(merge.merged(grid, answers) catch repeated {
     fail Problem { message: "these answers leave two columns named \"{repeated.name}\"" }
   })
