@@ -61,8 +61,6 @@ pub fn parse(bytes: [u8]) -> Replies fails Problem {
         and reply.custom == done[custom]
     }
 
-    invariant every key, _ in replies { file.row_of.get(key) is some(done) and done < at }
-
     replies[row[id]] = Reply {
       line: file.sheet.lines[at],
       choice: row[choice],
@@ -205,7 +203,6 @@ pub fn answers(grid: Grid, asked: [Question], replies: Replies) -> Answers fails
 
   position_of = lists.positions(asked.map(question => copy question.id))
   var found = Answers()
-  prove every at, question in asked { position_of.get(question.id) == at }
   for id, reply in replies {
     invariant every question in asked {
       if not _rest.has(question.id)

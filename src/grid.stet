@@ -132,8 +132,6 @@ fn line_up(
   claim is_in_order(result)
 
   labels = original.keys() + new_labels(original, ours, theirs)
-  prove labels.all_distinct(label => label)
-
   labels.map(label => Line {
     label,
     original: original.get(label),

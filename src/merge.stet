@@ -163,12 +163,8 @@ fn row_conflicts(grid: Grid) -> List<Conflict> {
 
   var found = List<Conflict>()
   for r, row in grid.rows {
-    invariant every conflict in found { is_true_of_row(grid, conflict) }
-
     if row_fate(grid, row) == :disputed { found.push(:row(r)) }
     for c, column in grid.columns {
-      invariant every conflict in found { is_true_of_row(grid, conflict) }
-
       if combined_cell(grid, row, column) is none { found.push(:cell(r, c)) }
     }
   }

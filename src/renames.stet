@@ -124,11 +124,6 @@ pub fn original_names(original: Table, edited: Table, not_renamed: [Text]) -> Li
   for pairing in without_namesakes(pairings, original.sheet.names, edited.sheet.names) {
     invariant names.size == edited.sheet.names.size
       and names[edited.key_column] == original.key_name()
-    invariant every after in 0..names.size {
-      after == edited.key_column
-        or names[after] == edited.sheet.names[after]
-        or may_be_renamed(original, edited, after)
-    }
 
     names[pairing.after] = original.sheet.names[pairing.before]
   }
@@ -136,6 +131,7 @@ pub fn original_names(original: Table, edited: Table, not_renamed: [Text]) -> Li
   names
 }
 
+// True if the copy's column is neither its key nor one that was left untouched.
 spec fn may_be_renamed(original: Table, edited: Table, after: Int) -> Bool {
   after != edited.key_column and every before in 0..original.sheet.names.size {
     before == original.key_column or not is_untouched(original, before, edited, after)

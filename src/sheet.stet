@@ -92,10 +92,13 @@ pub fn parse(bytes: [u8], separator: Separator? = none) -> Sheet fails Unreadabl
 
   var names = copy reader.row, rows = List<List<Text>>(), lines = List<Size>()
   loop {
-    invariant not reader.is_exact() and reader.separator_byte() == style.separator
+    // The rows so far are the file's first records, and the reader has the rest.
+    invariant every at, row in rows {
+      row.size == names.size and at + 1 < records.size and is_record(row, records[at + 1])
+    }
+
     invariant rows.size < records.size
       and records[rows.size + 1..] == filled_rows(reader.remaining(), style.separator)
-    invariant every at, row in rows { row.size == names.size and is_record(row, records[at + 1]) }
 
     if not next_filled_row(edit reader) { break }
     if reader.row.size != names.size {
@@ -106,8 +109,6 @@ pub fn parse(bytes: [u8], separator: Separator? = none) -> Sheet fails Unreadabl
     lines.push(reader.line)
   }
 
-  prove records.size == 1 + rows.size
-  prove every record in records { record.size == records[0].size }
   drop_unused_columns(edit names, edit rows, proof_only(records))
   if lists.first_repeated(names) is some(name) { fail Unreadable.repeated_name(name) }
   Sheet { names, rows, lines, style }
@@ -208,7 +209,6 @@ pub fn Style.format(self, rows: [List<Text>]) -> Text {
 
   text = @format_rows(rows)
   proof csv.written_table_reads_back(text, rows, @separator, false)
-  prove csv.without_bom(@prefix() + text, true) == text
   @prefix() + text
 }
 
