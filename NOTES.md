@@ -5,6 +5,11 @@
   name, and a row or column that only one person deleted stays. The exit code is 1 until then.
 - **Does filling in a new column change a row?** For now it does, so it conflicts with the other
   person's deleting that row. Renaming or deleting a column doesn't change a row.
+- **Should a row that's deleted conflict with a column that was replaced?** If I delete one column
+  and add another, I may really have renamed it and changed most of it. A row that had text in the
+  old one and has none in the new one may then be a cell that I emptied. For now that isn't a
+  change, so your deleting that row goes through, and rule 2 holds only as far as renames are
+  recognized. Asking would close that, but would also ask whenever the two columns are unrelated.
 - **Whose order does the merged table have?** For now the original's, since sorting isn't an edit.
   New rows follow in the order of their keys, and new columns in the order of their names.
 
@@ -43,6 +48,6 @@
   columns that the user added. Otherwise it's left alone.
 - An answer that's unclear, or whose conflict has changed or gone, stops the run before anything is
   written. So does a `--conflicts` file that holds something else.
-- So does an `--out` file that's a conflict file, filled in or not. That's one with the headings
+- `--out` is refused if it's a conflict file, filled in or not. That's a file with the headings
   `id`, `choice` and `custom`, and then a conflict's id.
 - The merged table is written anew on every run, so edit it by hand only once it's finished.

@@ -41,26 +41,63 @@ The exit code is 0 when the merge is finished, 1 while conflicts are open, and 2
 - Each header shows whether its file uses commas, semicolons, tabs or bars. If one has two of
   those, say which with `--separator semicolon`.
 - A column with a new name is an old one if about half of its cells or more are the same, beyond
-  what chance explains. Otherwise it's a deletion and an addition, and the other person's edits to
-  it are a conflict. To mend a missed rename, put the old heading back in that copy. To rule out a
-  wrong one, pass `--not-renamed OLD_NAME`.
+  what chance explains, so one that says "yes" in every row never is. Otherwise it's a deletion and
+  an addition, and the other person's edits to it are a conflict. To mend a missed rename, put the
+  old heading back in that copy. To rule out a wrong one, pass `--not-renamed OLD_NAME`.
 
 Everything is held in memory. 100,000 rows of 10 columns take about 2 seconds and 240 MB, and a
 million take about 30 seconds and 2.3 GB. NOTES.md has the finer rules.
 
 ## What's proved, and what's tested
-These are proved for any three tables, once they've been read and their columns have been matched:
-- Rows are matched by key alone. No row is missed or matched twice, and no column of a copy is left
-  out of the comparison.
+The proofs are about runs that don't crash. They don't say that a valid file or answer is accepted,
+which is only tested.
+
+**Reading and writing**
+- The merge is of the three files that you named, and every cell is read with exactly its text.
+  Only empty rows, and empty columns with no name, are left out. Guessing the separator is only
+  tested.
+- What's saved to `--out` is CSV that reads back as exactly the merged rows.
+- Before either output is written, it has been checked not to be one of the three tables. `--out`
+  has also been checked not to be a conflict file, though recognizing one is only tested.
+
+**Matching rows and columns**
+- Rows are matched by key alone. No row is missed or matched twice, and no column is left out of
+  the comparison.
+- A column that kept its name and contents is matched with itself, wherever it has moved. How any
+  other column is matched, such as a renamed one, is only tested.
+- A copy that was only reordered has no edits: nothing in it is added, deleted, renamed or changed.
+  The merged table has the original's order, and then what's new in sorted order. That reordering an
+  *edited* copy leaves both outputs the same is only tested.
+
+**Merging, given how the columns were matched**
 - A row is a conflict exactly when one side deleted it and the other changed it, and a cell exactly
-  when both changed it differently. A deleted column with a changed cell is always a conflict.
+  when both changed it differently. A column is one exactly when one side deleted it and the other
+  changed or renamed it.
 - A cell that only one side changed has exactly that text in the merged table, and one that nobody
   changed has the original's. An edit's row or column goes only if an answer deletes it.
+- A column that stays has the name that it was renamed to, unless you're asked about that name.
+  That you're asked only when there are two new names, or the name is taken, is only tested.
 - The merged table never has two columns of one name, which is checked on every run.
-- Rows are written as CSV that reads back as the same cells.
-- Before either output is written, it has been checked not to be one of the three tables.
 
-These are only tested: reading the tables, recognizing renames and merging names, that reordering
-a copy leaves both outputs the same, the conflict file's wording and answers, and saving through a
-crash. The tests compare generated merges with a separate model, and run large ones through the
-built program.
+**Where the rule about deleted rows stops.** However the columns were matched, a deleted row is
+proved to conflict with any text that the other person put in it and that it didn't have before.
+Emptying a cell, or moving text within the row, is seen only if its column was matched correctly.
+If someone renames a column and changes most of it, that's read as a deletion and an addition. A
+cell that they *emptied* there isn't seen as a change, so the other person's deleting that row goes
+through with no conflict. The summary then says "deleted the column" and "added the column". Put the
+old heading back, and you're asked.
+
+**Conflicts and answers**
+- A merge exits with 0 only once the merged table is saved and every conflict has a filled-in line.
+  It says "is finished" only then too. If it gets that far with a conflict open, it exits with 1.
+- An answer goes only to the conflict that has its line's id, and does what the table above says.
+  No filled-in line is passed over. That an id changes whenever its dispute does rests on a 64-bit
+  hash, and is only tested.
+- After a run that exits with 0 or 1, the conflict file has a line for every conflict, and every
+  answer that was read from it. When it's written anew, that's checked by reading the new text back
+  first. Its wording is only tested.
+- The conflict file is replaced only if it still holds what was read. An editor takes no lock, so a
+  save in the instant between that comparison and the replacement can still be lost.
+
+Saving through a crash, and two runs at once, are only tested. The tests also compare generated
+merges with a separate model, and run large ones through the built program.
