@@ -227,6 +227,10 @@ fn main() -> u8 {
       and (result == 1) == (any run returned open { open != 0 })
   }
 
+  claim before run(given) {
+    any cli.read<Options> returned options { given == options }
+  }
+
   claim run called or cli.read<Options> failed _
   claim never uses files except [run]
 
