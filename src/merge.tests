@@ -69,7 +69,7 @@ test "a deleted row conflicts with swapping two of its cells" {
 }
 
 // NOTES.md has this as an open question.
-test "if a rename is missed, a deleted row conflicts with new text in it, but not with emptying it" {
+test "if a rename is missed, a deleted row conflicts with new text, but not an emptied cell" {
   original = "sku,n,p/A,a,1/B,b,2/C,c,3"
   without_b = "sku,n,p/A,a,1/C,c,3"
   expect outcome(original, "sku,n,q/A,a,9/B,b,8/C,c,3", without_b).1 == [:row(1)]
