@@ -93,6 +93,16 @@ test "an edit follows its column to a new name" {
     == ("sku,name,cost/a,Pen,5/b,Ink,2/c,Pad,3", [])
 }
 
+test "an edit follows a heading that was passed along, even between columns that mostly agree" {
+  rest = "b,2,2/c,3,3/d,4,4/e,5,5/f,6,7/g,8,9/h,10,11"
+  header = each("sku,old price,price", "sku,new price,price")
+  expect outcome(
+    "sku,price,new price/a,1,1/{rest}",
+    "{header}/a,1,1/{rest}",
+    "sku,price,new price/a,1,99/{rest}",
+  ) == ("{header}/a,1,99/{rest}", [])
+}
+
 test "an edit doesn't land in a new column just because both say yes throughout" {
   active = "sku,active/a,yes/b,yes/c,yes"
   expect outcome(active, active.replace("active", "taxable"), active.replace("b,yes", "b,no"))
