@@ -1,3 +1,4 @@
+import random
 import ./samples { table_of }
 import ./sheet
 
@@ -69,6 +70,56 @@ test "similar columns each get their best match, and a tie gets none" {
   expect names(prices, "sku,G,N/a,1,1/b,2,2/c,4,3") == "sku,gross,net"
   expect names(prices, "sku,X/a,1/b,2/c,9") == "sku,X"
   expect names(list, "sku,X,Y/a,1,1/b,2,2/c,3,3") == "sku,X,Y"
+}
+
+// Returns four columns of twelve rows, which may agree with each other anywhere from seldom to
+// always.
+fn related_columns(edit rng: random.Rng) -> List<List<Text>> {
+  var columns = List<List<Text>>()
+  for c in 0..4 {
+    odds = rng.below(8)
+    var cells = List<Text>()
+    for r in 0..12 {
+      cells.push(if rng.below(12) < odds { "{r}.{c}" } else { "{r}" })
+    }
+
+    columns.push(cells)
+  }
+
+  columns
+}
+
+fn with_headings(headings: [Text], columns: [List<Text>]) -> Table {
+  var text = "sku,{headings.join(",")}"
+  for r in 0..columns[0].size {
+    text.add("/k{r},{columns.map(cells => copy cells[r]).join(",")}")
+  }
+
+  table_of(text)
+}
+
+fn are_well_apart(one: [Text], other: [Text]) -> Bool {
+  one.count(cell => not other.has(cell)) >= 3
+}
+
+test "however the headings are changed, no column is taken for another's rename" (seed: u64) {
+  var rng = random.new(seed)
+  columns = related_columns(edit rng)
+  before: List<Text> = ["w", "x", "y", "z"]
+  var pool = before + ["p", "q"]
+  rng.shuffle(edit pool)
+  after = pool[..4]
+  found = original_names(with_headings(before, columns), with_headings(after, columns), [])[1..]
+
+  // A column that's in doubt may go by its heading. Otherwise it's matched with its own contents.
+  for c, name in found {
+    expect name == after[c] or before.find(name) is some(source) and columns[source] == columns[c]
+  }
+
+  // There's no doubt if any two columns differ in three rows.
+  if columns.all(one => columns.count(other => are_well_apart(one, other)) == columns.size - 1) {
+    expect found == before
+  }
 }
 
 test "a column can be ruled out as renamed" {
