@@ -30,7 +30,8 @@
 - A deleted column conflicts with renaming it, editing it, or filling it in for a new row.
 - A name that's in both the original and a copy means the same column, even if every cell differs.
   The exception is headings that were swapped or passed along: both columns of that name match
-  others, at least three different texts moved, and none stayed behind.
+  others better, at least three different texts moved, and none stayed behind. A text that's under
+  both headings has neither moved nor stayed.
 - If two columns match an old one equally well, neither is its rename. Nor is an empty column.
 - A column with one text in all the rows that both tables have is never taken for a rename, since
   that could be chance. So it takes two such rows to recognize one, apart from the key column's.

@@ -60,7 +60,13 @@ fn holds_keys(original: Table, edited: Sheet, column: Size) -> Bool {
 }
 
 // A column's cells in the rows that both tables have, in the original's order.
-type Contents { column: Size, cells: List<Str>, counts: Map<Str, Int> }
+type Contents {
+  sheet: read Sheet,
+  rows: [Size],
+  column: Size,
+  cells: List<Str>,
+  counts: Map<Str, Int>,
+}
 
 fn contents(sheet: Sheet, rows: [Size], column: Size) -> Contents {
   claim result.cells.size == rows.size
@@ -69,7 +75,7 @@ fn contents(sheet: Sheet, rows: [Size], column: Size) -> Contents {
   cells = rows.map(row => sheet.rows[row][column][..])
   var counts = Map<Str, Int>()
   for cell in cells { counts.increment(cell) }
-  Contents { column, cells, counts }
+  Contents { sheet, rows, column, cells, counts }
 }
 
 // Returns the number of rows in which two columns agree, or none if they aren't alike.
@@ -97,9 +103,30 @@ fn likeness(before: Contents, after: Contents) -> Int? {
   if shares_text and beats_chance { rows - differing } else { none }
 }
 
-// True if two columns of one name have so much in common that neither needs another match.
+// True if two columns of one name have so much in common that neither needs another match. Being
+// alike isn't enough if each is closer to some other column, since "price" and "new price" may have
+// mostly agreed before their headings were moved.
 fn is_same_column(before: Contents, after: Contents) -> Bool {
-  before.cells == after.cells or likeness(before, after) is not none
+  if before.cells == after.cells { return true }
+  agreeing = likeness(before, after) else return false
+  differing = before.cells.size - agreeing
+  not (has_closer_column(after.sheet, after.rows, before.cells, differing)
+    and has_closer_column(before.sheet, before.rows, after.cells, differing))
+}
+
+// True if one of the sheet's columns differs from these cells in fewer than `limit` of the rows.
+fn has_closer_column(sheet: Sheet, rows: [Size], cells: [Str], limit: Int) -> Bool {
+  var differing = List.filled(sheet.names.size, 0)
+  var close = lists.indexes_where(sheet.names.size, _ => true)
+  for at, row in rows {
+    for column in close {
+      if sheet.rows[row][column] != cells[at] { differing[column] += 1 }
+    }
+
+    close.retain(column => differing[column] < limit)
+  }
+
+  not close.is_empty()
 }
 
 // A column of the original, and the column of the copy that it may have become.
@@ -208,6 +235,7 @@ fn sole_best(groups: Map<Size, List<Pairing>>) -> List<Pairing> {
 
 // If the copy still has the old heading, then someone who swapped two cells in most rows looks like
 // someone who swapped the headings. So several different texts have to have moved, and none stayed.
+// A text that's under both headings shows neither.
 fn outweighs_heading(pairing: Pairing, original: Table, edited: Table) -> Bool {
   namesake = edited.sheet.names.find(original.sheet.names[pairing.before]) else return true
   var moved = Set<Text>()
@@ -215,7 +243,10 @@ fn outweighs_heading(pairing: Pairing, original: Table, edited: Table) -> Bool {
     edited_at = edited.row_of.get(key) else continue
     row = edited.sheet.rows[edited_at]
     text = original.sheet.rows[at][pairing.before]
-    if row[pairing.after] == text { moved.add(text) } else if row[namesake] == text { return false }
+    has_moved = row[pairing.after] == text
+    has_stayed = row[namesake] == text
+    if has_stayed and not has_moved { return false }
+    if has_moved and not has_stayed { moved.add(text) }
   }
 
   moved.size >= min_moved_texts

@@ -59,6 +59,15 @@ test "swapping some cells isn't swapping the headings" {
   expect names("sku,x,y/a,y,n/b,n,y/c,y,n", "sku,x,y/a,n,y/b,y,n/c,n,y") == "sku,x,y"
   expect names("{list}/d,Cap,4", "sku,name,price/a,1,Pen/b,2,Ink/c,3,Pad/d,Cap,4")
     == "sku,name,price"
+
+  // Rows in which the two columns agree have no text that moved.
+  agreeing = "sku,x,y/a,1,1/b,2,2/c,3,3/d,4,4"
+  expect names("{agreeing}/e,5,6", "{agreeing}/e,6,5") == "sku,x,y"
+}
+
+test "editing a column doesn't hide the rename of its twin" {
+  twins = "sku,net,gross/a,1,1/b,2,2/c,3,3/d,4,4"
+  expect names(twins, "sku,net,G/a,1,1/b,2,2/c,3,3/d,9,4") == "sku,net,gross"
 }
 
 test "a chain of names that ends in a new column isn't followed" {
