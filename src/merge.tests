@@ -68,13 +68,19 @@ test "a deleted row conflicts with swapping two of its cells" {
   expect outcome(list, "sku,name,price/a,Pen,1", swapped) == (swapped, [:row(1)])
 }
 
-// NOTES.md has this as an open question.
-test "if a rename is missed, a deleted row conflicts with new text, but not an emptied cell" {
+test "a deleted row conflicts with new text or an emptied cell, even if a rename is missed" {
   original = "sku,n,p/A,a,1/B,b,2/C,c,3"
   without_b = "sku,n,p/A,a,1/C,c,3"
   expect outcome(original, "sku,n,q/A,a,9/B,b,8/C,c,3", without_b).1 == [:row(1)]
   expect outcome(original, "sku,n,q/A,a,1/B,b,/C,c,3", without_b).1 == [:row(1)]
-  expect outcome(original, "sku,n,q/A,a,9/B,b,/C,c,3", without_b) == ("sku,n,q/A,a,9/C,c,3", [])
+  expect outcome(original, "sku,n,q/A,a,9/B,b,/C,c,3", without_b)
+    == ("sku,n,q/A,a,9/B,b,/C,c,3", [:row(1)])
+}
+
+test "a deleted row conflicts with emptying a column's only text" {
+  (heading, new_heading) = each(("note", "remark"), ("", ""))
+  original = "sku,{heading}/a,/b,recalled/c,"
+  expect outcome(original, "sku,{new_heading}/a,/b,/c,", "sku,{heading}/a,/c,").1 == [:row(1)]
 }
 
 test "a deleted column conflicts with a new row that fills it in" {
