@@ -84,3 +84,22 @@ pub proof fn new_text_outlasts_a_deletion(grid: Grid, side: Side, r: Size, text:
 
   prove deleted_by_either(row) and row_changed(grid, row)
 }
+
+// Nor does a row go unasked once one of its texts is gone, however the columns were matched. The
+// exception is a named column that was deleted, with no new one that it could have become.
+pub proof fn lost_text_outlasts_a_deletion(grid: Grid, side: Side, r: Size, column: Line) {
+  require r < grid.rows.size, grid.columns.has(column)
+
+  spec row = grid.rows[r]
+
+  require deleted_by_either(row), terms.before(grid, row, column) != ""
+  require row.on(side) is some(at)
+    and at < grid.copy_of(side).sheet.rows.size
+    and not grid.copy_of(side).sheet.rows[at].has(terms.before(grid, row, column))
+
+  claim if merge.conflicts(grid) returns found and not found.has(:row(r)) {
+    column.is_deleted_by(side)
+      and column.label != ""
+      and every other in grid.columns { not other.is_added_by(side) }
+  }
+}
