@@ -6,10 +6,9 @@
 - **Does filling in a new column change a row?** For now it does, so it conflicts with the other
   person's deleting that row. Renaming or deleting a column doesn't change a row.
 - **Should a row that's deleted conflict with a column that was replaced?** If I delete one column
-  and add another, I may really have renamed it and changed most of it. A row that had text in the
-  old one and has none in the new one may then be a cell that I emptied. For now that isn't a
-  change, so your deleting that row goes through, and rule 2 holds only as far as renames are
-  recognized. Asking would close that, but would also ask whenever the two columns are unrelated.
+  and add another, I may really have renamed it and emptied cells. The spec says "always", so for now
+  your deleting a row that had text in the old column is a conflict, even if the two are unrelated.
+  So it is if the column had no name, since emptying such a column looks like deleting it.
 - **Whose order does the merged table have?** For now the original's, since sorting isn't an edit.
   New rows follow in the order of their keys, and new columns in the order of their names.
 

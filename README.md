@@ -70,22 +70,22 @@ which is only tested.
   *edited* copy leaves both outputs the same is only tested.
 
 **Merging, given how the columns were matched**
-- A row is a conflict exactly when one side deleted it and the other changed it, and a cell exactly
-  when both changed it differently. A column is one exactly when one side deleted it and the other
-  changed or renamed it.
+- A row is a conflict exactly when one side deleted it, and the other changed it or may have. They
+  may have if it had text in a column that they deleted, and either they added a column or that one
+  had no name.
+- A cell is a conflict exactly when both changed it differently. A column is one exactly when one
+  side deleted it and the other changed or renamed it.
 - A cell that only one side changed has exactly that text in the merged table, and one that nobody
   changed has the original's. An edit's row or column goes only if an answer deletes it.
 - A column that stays has the name that it was renamed to, unless you're asked about that name.
   That you're asked only when there are two new names, or the name is taken, is only tested.
 - The merged table never has two columns of one name, which is checked on every run.
 
-**Where the rule about deleted rows stops.** However the columns were matched, a deleted row is
-proved to conflict with any text that the other person put in it and that it didn't have before.
-Emptying a cell, or moving text within the row, is seen only if its column was matched correctly.
-If someone renames a column and changes most of it, that's read as a deletion and an addition. A
-cell that they *emptied* there isn't seen as a change, so the other person's deleting that row goes
-through with no conflict. The summary then says "deleted the column" and "added the column". Put the
-old heading back, and you're asked.
+**Deleted rows, however the columns were matched**
+- If one of you deleted a row, and the other's has a text that it didn't have before, you're asked.
+- You're also asked if it has lost a text, unless that went with a named column and no column was
+  added. Moving text within the row, or emptying one of two equal cells, is only sure to be seen if
+  the columns were matched correctly.
 
 **Conflicts and answers**
 - A merge exits with 0 only once the merged table is saved and every conflict has a filled-in line.

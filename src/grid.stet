@@ -182,6 +182,19 @@ pub fn Grid.is_row_edited(self, side: Side, row: Line) -> Bool {
   @columns.any(column => @edited_text(side, row, column) is not none)
 }
 
+// The columns in which this side may have emptied the row's cell, though they seem to be deleted. A
+// new column may be an old one whose rename was missed, and one with no name goes once it's empty.
+pub fn Grid.maybe_emptied(self, side: Side, row: Line) -> List<Line> {
+  if row.on(side) is none { return [] }
+  has_empty_new_cell =
+    @columns.any(column => column.is_added_by(side) and @edited_text(side, row, column) is none)
+  @columns.filter(
+    column => column.is_deleted_by(side)
+      and @original_text(row, column) != ""
+      and (has_empty_new_cell or column.label == "")
+  )
+}
+
 // The name that this side gave a column. It's none if they left the name alone, or don't have it.
 pub fn Grid.edited_name(self, side: Side, column: Line) -> Str? {
   name = @copy_of(side).sheet.names[try column.on(side)][..]

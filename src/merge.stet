@@ -3,7 +3,7 @@ import ./grid { Grid, Line, Side }
 import ./lists
 import ./terms {
   after, before, changed, changed_by_either, changed_differently, column_changed, deleted_by_either,
-  is_disputed_column, is_merged, is_merged_name, renamed, row_changed,
+  is_disputed_column, is_disputed_row, is_merged, is_merged_name, renamed,
 }
 
 // The numbers are positions in the grid's rows and columns.
@@ -27,9 +27,9 @@ fn fate(line: Line, is_changed_by: fn(Side) -> Bool) -> Fate {
 
 fn row_fate(grid: Grid, row: Line) -> Fate {
   claim (result == :kept) == not deleted_by_either(row)
-  claim (result == :disputed) == (deleted_by_either(row) and row_changed(grid, row))
+  claim (result == :disputed) == is_disputed_row(grid, row)
 
-  fate(row, side => grid.is_row_edited(side, row))
+  fate(row, side => grid.is_row_edited(side, row) or not grid.maybe_emptied(side, row).is_empty())
 }
 
 fn column_fate(grid: Grid, column: Line) -> Fate {
@@ -105,10 +105,8 @@ fn combined_names(grid: Grid) -> List<Str?> {
 }
 
 pub fn conflicts(grid: Grid) -> List<Conflict> {
-  // A row is a conflict exactly when one side deleted it and the other changed it.
-  claim every r, row in grid.rows {
-    result.has(:row(r)) == (deleted_by_either(row) and row_changed(grid, row))
-  }
+  // A row is a conflict exactly when one side deleted it, and the other changed it or may have.
+  claim every r, row in grid.rows { result.has(:row(r)) == is_disputed_row(grid, row) }
 
   // A cell is a conflict exactly when the two sides changed it in different ways.
   claim every r, row in grid.rows {
@@ -152,7 +150,7 @@ fn column_conflicts(grid: Grid) -> List<Conflict> {
 fn row_conflicts(grid: Grid) -> List<Conflict> {
   claim every conflict in result { is_true_of_row(grid, conflict) }
   claim every r, row in grid.rows {
-    if deleted_by_either(row) and row_changed(grid, row) { result.has(:row(r)) }
+    if is_disputed_row(grid, row) { result.has(:row(r)) }
   }
 
   claim every r, row in grid.rows {
@@ -174,8 +172,7 @@ fn row_conflicts(grid: Grid) -> List<Conflict> {
 
 spec fn is_true_of_row(grid: Grid, conflict: Conflict) -> Bool {
   match conflict {
-    :row(r) =>
-      r < grid.rows.size and deleted_by_either(grid.rows[r]) and row_changed(grid, grid.rows[r])
+    :row(r) => r < grid.rows.size and is_disputed_row(grid, grid.rows[r])
     :cell(r, c) => r < grid.rows.size
       and c < grid.columns.size
       and changed_differently(grid, grid.rows[r], grid.columns[c])
@@ -233,7 +230,7 @@ fn kept_rows(grid: Grid, answers: Answers) -> List<Size> {
   claim every r, row in grid.rows {
     result.has(r)
       == (not deleted_by_either(row)
-        or row_changed(grid, row) and answers.get(:row(r)) is not some(:delete))
+        or is_disputed_row(grid, row) and answers.get(:row(r)) is not some(:delete))
   }
 
   // Nobody's edit goes with a deleted row, unless the user says so.

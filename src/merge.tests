@@ -83,6 +83,10 @@ test "a deleted row conflicts with emptying a column's only text" {
   expect outcome(original, "sku,{new_heading}/a,/b,/c,", "sku,{heading}/a,/c,").1 == [:row(1)]
 }
 
+test "replacing a column doesn't change a row that's empty in both" {
+  expect outcome("sku,p/a,1/b,", "sku,q/a,9/b,", "sku,p/a,1") == ("sku,q/a,9", [])
+}
+
 test "a deleted column conflicts with a new row that fills it in" {
   without_price = "sku,name/a,Pen/b,Ink"
   expect outcome(list, without_price, "{list}/c,Pad,3") == ("{list}/c,Pad,3", [:column(2)])

@@ -73,6 +73,13 @@ fn edited(steps: [Step]) -> Draft {
   draft
 }
 
+// Deleting one column and adding another gives the same file as renaming and rewriting the first.
+fn Draft.has_replaced_a_column(self) -> Bool {
+  original = starting_table()
+  original.names.any((id, _) => not @names.has(id))
+    and @names.any((id, _) => not original.names.has(id))
+}
+
 // Lists each side's edits, and applies them to the original one at a time.
 fn model(ours: Draft, theirs: Draft) -> (Text, List<Text>) {
   original = starting_table()
@@ -106,7 +113,9 @@ fn model(ours: Draft, theirs: Draft) -> (Text, List<Text>) {
 
   for key in original.keys {
     if ours.keys.has(key) and theirs.keys.has(key) { continue }
-    if edits.any((cell, _) => cell.0 == key) {
+    may_be_rewritten = ours.keys.has(key) and ours.has_replaced_a_column()
+      or theirs.keys.has(key) and theirs.has_replaced_a_column()
+    if may_be_rewritten or edits.any((cell, _) => cell.0 == key) {
       asked.push("row {key} ")
     } else {
       merged.keys.retain(other => other != key)

@@ -134,9 +134,15 @@ pub fn keeper(line: Line) -> Side {
 }
 
 fn row_edits(grid: Grid, row: Line) -> List<Edit> {
-  grid.columns.filter_map(column => {
+  edits = grid.columns.filter_map(column => {
     after = try grid.edited_text(keeper(row), row, column)
     Edit { place: column.label, before: grid.original_text(row, column), after }
+  })
+
+  edits + grid.maybe_emptied(keeper(row), row).map(column => Edit {
+    place: column.label,
+    before: grid.original_text(row, column),
+    after: "(emptied, or deleted with its column)",
   })
 }
 

@@ -11,6 +11,8 @@ test "each kind of conflict shows what both sides did" {
     == ["cell changed by both|a|name|Pen|Biro|"]
   expect asked("sku,name,price/a,Pen,1", "sku,name,price,note/a,Pen,1,/b,Ink,3,low")
     == ["row deleted and changed|b|||(deleted)|price: 2 -> 3; note: (empty) -> low"]
+  expect asked("sku,name,price/a,Pen,1", "sku,name,cost/a,Pen,7/b,Ink,")
+    == ["row deleted and changed|b|||(deleted)|price: 2 -> (emptied, or deleted with its column)"]
   expect asked("sku,name,cost/a,Pen,1/b,Ink,", "sku,name/a,Pen/b,Ink")
     == ["column deleted and changed||price||(heading): price -> cost; b: 2 -> (empty)|(deleted)"]
   expect asked(list.replace("price", "cost"), list.replace("price", "eur"))

@@ -48,6 +48,23 @@ pub spec fn row_changed(grid: Grid, row: Line) -> Bool {
   any column in grid.columns { changed_by_either(grid, row, column) }
 }
 
+// True if the row had text in a column that this side's copy lacks, and that column has no name, or
+// the copy has a new one that it could have become.
+spec fn may_have_emptied(grid: Grid, side: Side, row: Line) -> Bool {
+  row.on(side) is not none and any gone in grid.columns {
+    gone.is_deleted_by(side)
+      and before(grid, row, gone) != ""
+      and (gone.label == "" or any column in grid.columns { column.is_added_by(side) })
+  }
+}
+
+pub spec fn is_disputed_row(grid: Grid, row: Line) -> Bool {
+  deleted_by_either(row)
+    and (row_changed(grid, row)
+      or may_have_emptied(grid, :ours, row)
+      or may_have_emptied(grid, :theirs, row))
+}
+
 pub spec fn column_changed(grid: Grid, column: Line) -> Bool {
   any row in grid.rows { changed_by_either(grid, row, column) }
 }
