@@ -167,6 +167,18 @@ test "the conflict file doesn't replace another file, and isn't replaced" with s
   })
 }
 
+test "a table with the conflict file's headings isn't replaced by one" with scenarios {
+  survey = "id,name,choice,custom\n1,Ann,,\n2,Bob,,\n"
+  with_copies(our_edits, their_edits, () => {
+    write_file("conflicts.csv", survey)
+    ended = run_command(command)
+    expect conflicts_text() == survey
+    expect ended == refused(
+      `conflicts.csv: line 2: "1" isn't a conflict's id. Name another file, or delete the line`
+    )
+  })
+}
+
 test "a conflict file from another run isn't replaced by the merged table" with scenarios {
   with_copies(our_edits, their_edits, () => {
     _ = run_command(command)
