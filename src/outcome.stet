@@ -61,6 +61,12 @@ pub fn decide(grid: Grid, saved: [u8]?) -> Outcome fails Problem {
       and every question in questions.all(grid) { listed.has(question.id) }
   }
 
+  // A file is only replaced if each of its lines is about a conflict, even an unanswered one.
+  claim if succeeds and result.conflict_file is not none {
+    conflict_file.parse(saved else []) returns replies
+      and every id, _ in replies { questions.is_id(id) }
+  }
+
   style = grid.original.sheet.style
   asked = questions.all(grid)
   replies = conflict_file.parse(saved else [])

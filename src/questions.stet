@@ -91,6 +91,12 @@ fn id_of(facts: Facts, edits: [Edit]) -> Text {
   "{id_prefix}{codec.hex(sha256.sha256(text)[..id_bytes])}"
 }
 
+// True if the text has the form of an id.
+pub fn is_id(text: Str) -> Bool {
+  digits = text.strip_prefix(id_prefix) else return false
+  digits.size == 2 * id_bytes and digits.bytes.all(digit => hex_digits.has(digit))
+}
+
 // Returns the position of the first text that has the form of an id.
 pub fn find_id(bytes: [u8]) -> Size? {
   var from = 0

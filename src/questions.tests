@@ -35,6 +35,15 @@ test "an id lasts as long as the same texts are in dispute" {
   expect only_question(biro, list.replace("Pen", "Quill ")).id != id
 }
 
+test is_id {
+  "id-0123456789abcdef"  => true
+  "id-0123456789abcde"   => false
+  "id-0123456789abcdef " => false
+  "id-0123456789abcdeg"  => false
+  "0123456789abcdef"     => false
+  ""                     => false
+}
+
 test "an id covers the edits that are too many to show" {
   var longer = copy list
   for n in 10..21 { longer.add("/k{n},Cap,{n}") }
