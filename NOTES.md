@@ -47,7 +47,8 @@
 - If the conflicts have changed, the file is written anew with the answers so far, but without any
   columns that the user added. Otherwise it's left alone.
 - An answer that's unclear, or whose conflict has changed or gone, stops the run before anything is
-  written. So does a `--conflicts` file that holds something else.
+  written. So does a `--conflicts` file that holds something else, even one line with no
+  conflict's id.
 - `--out` is refused if it's a conflict file, filled in or not. That's a file with the headings
   `id`, `choice` and `custom`, and then a conflict's id.
 - The merged table is written anew on every run, so edit it by hand only once it's finished.

@@ -76,6 +76,17 @@ fn find_column(names: [Text], name: Str) -> Size fails Problem {
     else fail Problem { message: "it isn't a conflict file, since it has no column \"{name}\"" }
 }
 
+// Any table may have the three headings, and writing it anew would lose its rows.
+pub fn refuse_other_lines(replies: Replies) fails Problem {
+  claim succeeds == every id, _ in replies { questions.is_id(id) }
+
+  for id, reply in replies {
+    if not questions.is_id(id) {
+      fail reply.problem("\"{id}\" isn't a conflict's id. Name another file, or delete the line")
+    }
+  }
+}
+
 // True if the file has the three headings that `parse` reads, and then a conflict's id. It needn't
 // be valid CSV or UTF-8, since a file that an editor has damaged still has the user's answers.
 pub fn may_hold_answers(bytes: [u8]) -> Bool {

@@ -70,6 +70,7 @@ pub fn decide(grid: Grid, saved: [u8]?) -> Outcome fails Problem {
   style = grid.original.sheet.style
   asked = questions.all(grid)
   replies = conflict_file.parse(saved else [])
+  conflict_file.refuse_other_lines(replies)
   answers = conflict_file.answers(grid, asked, replies)
 
   // The count and the claim about filled-in lines are about the same conflicts.
