@@ -6,7 +6,7 @@ expect_exit() {
   expected_code=$1
   shift
   code=0
-  "$PROGRAM" "$@" > out 2> err || code=$?
+  timeout 20 "$PROGRAM" "$@" > out 2> err || code=$?
   if [ "$code" != "$expected_code" ]; then
     echo "$*: expected exit code $expected_code, but got $code: $(cat err)"
     exit 1
@@ -33,6 +33,11 @@ cmp filled.csv filled.before
 
 # Looking for answers doesn't read a device.
 expect_exit 0 original.csv ours.csv theirs.csv -k sku -o /dev/null -c filled.csv
+
+# The conflict file is read before it's written, so a pipe such as /dev/stdout would never end.
+mkfifo pipe
+expect_exit 2 original.csv ours.csv theirs.csv -k sku -o merged.csv -c pipe
+grep -q "has to be a file" err
 
 # A link doesn't hide that an output is one of the inputs.
 cp ours.csv ours.before
