@@ -144,6 +144,11 @@ fn run(options: Options) -> Int {
       and last may_hold_answers(path) returned false
   }
 
+  // A pipe or a device is never read for answers, since that could wait forever.
+  claim before file_changes.snapshot(path, _) {
+    any io.stat(seen) returned found { seen == path and (found is none or found?.kind == :file) }
+  }
+
   // The outcome is decided once, from the three tables and the conflict file as they were read.
   claim outcome.decide.calls.size <= 1
   claim before outcome.decide(grid, saved) {
