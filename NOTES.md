@@ -36,7 +36,8 @@
   that could be chance. So it takes two such rows to recognize one, apart from the key column's.
 - A copy that has the key column's name is matched by that column. Otherwise exactly one column
   with a new name has to hold most of the keys, or the copy is refused.
-- A table is refused if it repeats a column's name, or has a row with too few or too many cells.
+- A table is refused if it repeats a column's name, or has a row with too few or too many cells. So
+  is one with a quote in an unquoted cell, as in `5" nail`, or whose lines end in a lone CR.
 - Rows with only empty cells are left out, and so are empty columns with no name.
 - The outputs have the original's separator, line ending and byte-order mark. The merged table's
   cells are quoted only where they need it.
@@ -49,6 +50,7 @@
 - An answer that's unclear, or whose conflict has changed or gone, stops the run before anything is
   written. So does a `--conflicts` file that holds something else, even one line with no
   conflict's id.
+- `--conflicts` has to be an ordinary file. The tables and `--out` may be pipes.
 - `--out` is refused if it's a conflict file, filled in or not. That's a file with the headings
   `id`, `choice` and `custom`, and then a conflict's id.
 - The merged table is written anew on every run, so edit it by hand only once it's finished.

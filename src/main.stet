@@ -191,6 +191,10 @@ fn run(options: Options) -> Int {
     fail refusal(options.out, "it's a conflict file, and writing it would lose any answers in it")
   }
 
+  if io.stat(options.conflicts.path()) is some(found) and found.kind != :file {
+    fail refusal(options.conflicts, "it has to be a file, since it's both read and written")
+  }
+
   grid = read_grid(options)
   seen = file_changes.snapshot(options.conflicts.path())
   decided = outcome.decide(grid, seen.bytes) catch problem {
