@@ -98,8 +98,6 @@ pub proof fn lost_text_outlasts_a_deletion(grid: Grid, side: Side, r: Size, colu
     and not grid.copy_of(side).sheet.rows[at].has(terms.before(grid, row, column))
 
   claim if merge.conflicts(grid) returns found and not found.has(:row(r)) {
-    column.is_deleted_by(side)
-      and column.label != ""
-      and every other in grid.columns { not other.is_added_by(side) }
+    not terms.has_line(side, column) and column.label != "" and not terms.added_a_column(grid, side)
   }
 }

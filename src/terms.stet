@@ -48,13 +48,24 @@ pub spec fn row_changed(grid: Grid, row: Line) -> Bool {
   any column in grid.columns { changed_by_either(grid, row, column) }
 }
 
+pub spec fn has_line(side: Side, line: Line) -> Bool {
+  match side {
+    :ours => line.ours is not none
+    :theirs => line.theirs is not none
+  }
+}
+
+pub spec fn added_a_column(grid: Grid, side: Side) -> Bool {
+  any column in grid.columns { column.original is none and has_line(side, column) }
+}
+
 // True if the row had text in a column that this side's copy lacks, and that column has no name, or
 // the copy has a new one that it could have become.
 spec fn may_have_emptied(grid: Grid, side: Side, row: Line) -> Bool {
-  row.on(side) is not none and any gone in grid.columns {
-    gone.is_deleted_by(side)
+  has_line(side, row) and any gone in grid.columns {
+    not has_line(side, gone)
       and before(grid, row, gone) != ""
-      and (gone.label == "" or any column in grid.columns { column.is_added_by(side) })
+      and (gone.label == "" or added_a_column(grid, side))
   }
 }
 
