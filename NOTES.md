@@ -6,9 +6,21 @@
 - **Does filling in a new column change a row?** For now it does, so it conflicts with the other
   person's deleting that row. Renaming or deleting a column doesn't change a row.
 - **Should a row that's deleted conflict with a column that was replaced?** If I delete one column
-  and add another, I may really have renamed it and emptied cells. The spec says "always", so for now
-  your deleting a row that had text in the old column is a conflict, even if the two are unrelated.
-  So it is if the column had no name, since emptying such a column looks like deleting it.
+  and add another, I may really have renamed it and emptied cells. The spec says "always", so for
+  now your deleting a row that had text in the old column is a conflict, even if the two are
+  unrelated. So it is if the column had no name, since emptying such a column looks like deleting
+  it.
+- **Should a heading that's been reused be asked about?** For now it means the same column, unless
+  it was clearly swapped or passed along. If I swap the headings of two yes/no columns, your edit
+  stays under the heading where you made it, with no conflict. If I rename the key column and give
+  its name to new codes, I've replaced every row, so one that you deleted comes back under its new
+  key. Stopping to ask would also stop people who did just rewrite a column.
+- **What if we both rename a column that can't be recognized,** such as one that says "EUR" in every
+  row? For now each of us has added a column, so two different names give two columns, and no
+  conflict.
+- **Is it enough that an editor's save is almost always noticed?** One that lands just as the
+  conflict file is written anew is lost, against rule 7. Writing each new version under another name
+  would close that, but the command would then differ from run to run.
 - **Whose order does the merged table have?** For now the original's, since sorting isn't an edit.
   New rows follow in the order of their keys, and new columns in the order of their names.
 

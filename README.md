@@ -44,6 +44,8 @@ The exit code is 0 when the merge is finished, 1 while conflicts are open, and 2
   what chance explains, so one that says "yes" in every row never is. Otherwise it's a deletion and
   an addition, and the other person's edits to it are a conflict. To mend a missed rename, put the
   old heading back in that copy. To rule out a wrong one, pass `--not-renamed OLD_NAME`.
+- A heading that's still in a copy means the same column, unless the contents clearly show that
+  headings were swapped. If you reuse a heading, check the renames that the command lists.
 
 Everything is held in memory. 100,000 rows of 10 columns take about 2 seconds and 240 MB, and a
 million take about 30 seconds and 2.3 GB. NOTES.md has the finer rules.
@@ -96,8 +98,9 @@ which is only tested.
 - After a run that exits with 0 or 1, the conflict file has a line for every conflict, and every
   answer that was read from it. When it's written anew, that's checked by reading the new text back
   first. Its wording is only tested.
-- The conflict file is replaced only if it still holds what was read. An editor takes no lock, so a
-  save in the instant between that comparison and the replacement can still be lost.
+- The conflict file is replaced only if it still holds what was read, and each of its lines has an
+  id. Recognizing an id is only tested. An editor takes no lock, so a save in the instant between
+  that comparison and the replacement can still be lost.
 
 Saving through a crash, and two runs at once, are only tested. The tests also compare generated
 merges with a separate model, and run large ones through the built program.
