@@ -4,7 +4,7 @@
 - **What does the merged table hold while a conflict is open?** For now, the original's text or
   name, and a row or column that only one person deleted stays. The exit code is 1 until then.
 - **Does filling in a new column change a row?** For now it does, so it conflicts with the other
-  person's deleting that row. Renaming or deleting a column doesn't change a row.
+  person's deleting that row. Renaming or just deleting a column doesn't change a row.
 - **Should a row that's deleted conflict with a column that was replaced?** If I delete one column
   and add another, I may really have renamed it and emptied cells. The spec says "always", so for
   now your deleting a row that had text in the old column is a conflict, even if the two are
