@@ -1,28 +1,7 @@
 # Notes
 
 ## Open questions about the spec
-- **What does the merged table hold while a conflict is open?** For now, the original's text or
-  name, and a row or column that only one person deleted stays. The exit code is 1 until then.
-- **Does filling in a new column change a row?** For now it does, so it conflicts with the other
-  person's deleting that row. Renaming or just deleting a column doesn't change a row.
-- **Should a row that's deleted conflict with a column that was replaced?** If I delete one column
-  and add another, I may really have renamed it and emptied cells. The spec says "always", so for
-  now your deleting a row that had text in the old column is a conflict, even if the two are
-  unrelated. So it is if the column had no name, since emptying such a column looks like deleting
-  it.
-- **Should a heading that's been reused be asked about?** For now it means the same column, unless
-  it was clearly swapped or passed along. If I swap the headings of two yes/no columns, your edit
-  stays under the heading where you made it, with no conflict. If I rename the key column and give
-  its name to new codes, I've replaced every row, so one that you deleted comes back under its new
-  key. Stopping to ask would also stop people who did just rewrite a column.
-- **What if we both rename a column that can't be recognized,** such as one that says "EUR" in every
-  row? For now each of us has added a column, so two different names give two columns, and no
-  conflict.
-- **Is it enough that an editor's save is almost always noticed?** One that lands just as the
-  conflict file is written anew is lost, against rule 7. Writing each new version under another name
-  would close that, but the command would then differ from run to run.
-- **Whose order does the merged table have?** For now the original's, since sorting isn't an edit.
-  New rows follow in the order of their keys, and new columns in the order of their names.
+There are none.
 
 ## Rules that must always hold
 1. Sorting my copy, or moving its columns, changes nothing in the merged table or the conflicts.
@@ -33,8 +12,18 @@
 5. Renaming a column doesn't lose the other person's edits to it.
 6. An answer settles only the conflict that it was written for.
 7. Running the command never overwrites one of the three tables, or an answer that I've filled in.
+   The one exception is an editor's save that lands just as the conflict file is written anew.
 
 ## Other rules
+- While a conflict is open, the merged table has the original's text or name, and a row or column
+  that only one person deleted stays. The exit code is 1 until then.
+- The merged table has the original's order. New rows follow in the order of their keys, and new
+  columns in the order of their names.
+- Filling in a new column changes a row, so it conflicts with the other person's deleting that row.
+  Renaming or just deleting a column doesn't change a row.
+- If I delete one column and add another, your deleting a row that had text in the old column is a
+  conflict, even if the two are unrelated. So it is if the column had no name, since emptying such a
+  column looks like deleting it.
 - Changing a row's key deletes that row and adds another.
 - A row or a column that both people added is merged cell by cell, as if it had been empty. Added
   columns are the same one only if they have the same name.
@@ -43,9 +32,14 @@
   The exception is headings that were swapped or passed along: both columns of that name match
   others better, at least three different texts moved, and none stayed behind. A text that's under
   both headings has neither moved nor stayed.
+- A reused heading isn't asked about. If I swap the headings of two yes/no columns, your edit stays
+  under the heading where you made it. If I rename the key column and give its name to new codes,
+  I've replaced every row, so one that you deleted comes back under its new key.
 - If two columns match an old one equally well, neither is its rename. Nor is an empty column.
 - A column with one text in all the rows that both tables have is never taken for a rename, since
   that could be chance. So it takes two such rows to recognize one, apart from the key column's.
+- If we both rename a column that can't be recognized, each of us has added a column. So two
+  different names give two columns, and no conflict.
 - A copy that has the key column's name is matched by that column. Otherwise exactly one column
   with a new name has to hold most of the keys, or the copy is refused.
 - A table is refused if it repeats a column's name, or has a row with too few or too many cells. So
