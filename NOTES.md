@@ -1,7 +1,10 @@
 # Notes
 
 ## Open questions about the spec
-There are none.
+- **Is a rounded key refused even if only one of the original's keys rounds to it?** For now it is.
+  The ticket refuses one "that the original lacks", which is taken to mean that exact text. With six
+  figures left, `4.00638E+12` could as well be a new product as the original's `4006381333931`, and
+  a wrong guess would put one product's cells in another's row.
 
 ## Rules that must always hold
 1. Sorting my copy, or moving its columns, changes nothing in the merged table or the conflicts.
@@ -13,6 +16,15 @@ There are none.
 6. An answer settles only the conflict that it was written for.
 7. Running the command never overwrites one of the three tables, or an answer that I've filled in.
    The one exception is an editor's save that lands just as the conflict file is written anew.
+8. With `--resaved`, a spreadsheet's reformatting of cells that I didn't touch changes nothing in
+   the merged table or the conflicts, unless the copy is refused for its keys.
+9. Any other change that only I made still arrives with exactly my text, and still conflicts with
+   your deleting its row.
+10. Without `--resaved`, every cell and key is compared as exact text. Looking like a reformatting
+    changes neither output, nor the exit code.
+
+In rules 2 to 4, a resaved copy's reformatting of the original's text isn't a change, and its
+reformatting of the other person's text isn't a different one.
 
 ## Other rules
 - While a conflict is open, the merged table has the original's text or name, and a row or column
@@ -60,3 +72,30 @@ There are none.
 - `--out` is refused if it's a conflict file, filled in or not. That's a file with the headings
   `id`, `choice` and `custom`, and then a conflict's id.
 - The merged table is written anew on every run, so edit it by hand only once it's finished.
+
+## Rules for a resaved copy
+- A text is a *reformatting* of another in only these ways, and only in this direction:
+  1. Shortened. A number (an optional sign, digits, and optionally a decimal mark and digits) loses
+     any plus sign, all needless zeros, and a mark with nothing left after it. A minus sign stays,
+     even on a zero.
+  2. Rounded. A number with no mark, and 12 digits or more once shortened, is rounded half up to six
+     figures, without trailing zeros. A negative one is rounded by its digits, away from zero.
+  3. `true` or `false`, in any case, becomes `TRUE` or `FALSE`.
+- The mark is a point, but a comma if the copy is separated by semicolons, whatever the other two
+  tables use. Headings are compared exactly.
+- The *rounded form* is just what that rounding can give, so `1E+5` and `1.50E+12` aren't in it.
+- A cell that's a reformatting of the original's counts as having the original's text, also when
+  renames are recognized, including the key column's.
+- A key stands for the original's key that it equals, or for one that the copy lacks and that it's a
+  reformatting of. Keys that are still new are matched likewise with the other copy's new keys. Both
+  outputs use the unreformatted key.
+- The copy is refused if a key could stand for two, which are named, or if it has a key of the
+  rounded form that the original lacks.
+- If both changed a cell, and this copy's text is a reformatting of the other's, they agree, and the
+  other's text is used.
+- Each cell in which this copy's change reaches the merged table in the rounded form gets one
+  warning, even if an answer chose it. The warning has the merged table's key and heading.
+- The summary's counts of rows leave reformatting out. Its count of reformatted cells, which may be
+  0, includes keys, and leaves out what's only a reformatting of the other copy's text.
+- A copy that isn't named as resaved gets one line that suggests it, if it has a changed cell or a
+  new key that's a reformatting of the original's.
