@@ -2,6 +2,7 @@
 import ./keyed { Table }
 import ./renames
 import ./lists
+import ./reformat
 
 pub type Side = ours | theirs
 
@@ -172,10 +173,22 @@ pub fn Grid.original_text(self, row: Line, column: Line) -> Str {
   }
 }
 
-// The text that this side wrote in a cell. It's none if they left the cell alone, or don't have it.
+fn Grid.saved_text(self, side: Side, row: Line, column: Line) -> Str? {
+  @copy_of(side).sheet.rows[try row.on(side)][try column.on(side)][..]
+}
+
+// The text that this side wrote in a cell. It's none if they left the cell alone, even if their
+// spreadsheet didn't, or if they don't have it.
 pub fn Grid.edited_text(self, side: Side, row: Line, column: Line) -> Str? {
-  text = @copy_of(side).sheet.rows[try row.on(side)][try column.on(side)][..]
-  if text == @original_text(row, column) { none } else { text }
+  text = try @saved_text(side, row, column)
+  if @copy_of(side).sheet.counts_as(text, @original_text(row, column)) { none } else { text }
+}
+
+// True if this side's text is a reformatting of the original's, even if the copy isn't resaved.
+pub fn Grid.looks_reformatted(self, side: Side, row: Line, column: Line) -> Bool {
+  text = @saved_text(side, row, column) else return false
+  original = @original_text(row, column)
+  text != original and reformat.is_reformatting(text, original, @copy_of(side).sheet.mark())
 }
 
 pub fn Grid.is_row_edited(self, side: Side, row: Line) -> Bool {

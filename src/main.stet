@@ -5,7 +5,7 @@ import io
 import printf
 import system
 import ./conflict_file
-import ./grid { Grid }
+import ./grid { Grid, Side }
 import ./keyed { Table }
 import ./outcome
 import ./renames
@@ -21,6 +21,7 @@ data Options {
   out: cli.File,                // where to write the merged table
   conflicts: cli.File,          // the conflict file: fill it in, and run the same command again
   not_renamed: List<Text>,      // match this column of the original only by its name
+  resaved: List<Side>,          // this copy went through a spreadsheet, which reformats cells
   separator: sheet.Separator?,  // the tables' separator, if their headers don't show it
 }
 
@@ -32,6 +33,7 @@ Options is cli.Cli {
   out as "-o --out FILE",
   conflicts as "-c --conflicts FILE",
   not_renamed as "--not-renamed COLUMN",
+  resaved as "--resaved",
   separator as "--separator"
 }
 
@@ -50,11 +52,13 @@ spec fn was_read(file: cli.File, parsed: Sheet) -> Bool {
   any io.read(path, _) returned bytes { path == file.path() and parsed.is_read_from(bytes) }
 }
 
-fn read_sheet(file: cli.File, options: Options) -> Sheet {
-  claim if succeeds { was_read(file, result) }
+fn read_sheet(file: cli.File, options: Options, is_resaved: Bool) -> Sheet {
+  claim if succeeds { was_read(file, result) and result.is_resaved == is_resaved }
 
   bytes = io.read(file.path())
-  sheet.parse(bytes, options.separator) catch problem { fail refusal(file, problem.message()) }
+  sheet.parse(bytes, options.separator, is_resaved) catch problem {
+    fail refusal(file, problem.message())
+  }
 }
 
 fn read_original(options: Options) -> Table {
@@ -62,7 +66,7 @@ fn read_original(options: Options) -> Table {
     was_read(options.original, result.sheet) and result.key_name() == options.key
   }
 
-  parsed = read_sheet(options.original, options)
+  parsed = read_sheet(options.original, options, is_resaved: false)
   if options.not_renamed.first_where(name => not parsed.names.has(name)) is some(unknown) {
     fail refusal(options.original, "there's no column \"{unknown}\", which --not-renamed names")
   }
@@ -72,14 +76,15 @@ fn read_original(options: Options) -> Table {
   }
 }
 
-fn read_copy(file: cli.File, original: Table, options: Options) -> Table {
+fn read_copy(side: Side, file: cli.File, original: Table, options: Options) -> Table {
   proved require original.key_name() == options.key
   claim if succeeds { was_read(file, result.sheet) }
+  claim if succeeds { result.sheet.is_resaved == options.resaved.has(side) }
   claim if succeeds {
     renames.is_key_column(original, result.sheet, result.key_column)
   }
 
-  parsed = read_sheet(file, options)
+  parsed = read_sheet(file, options, options.resaved.has(side))
   may_be_renamed = not options.not_renamed.has(options.key)
   {
     if may_be_renamed and renames.key_candidates(original, parsed) is [key_column] {
@@ -100,9 +105,15 @@ fn read_grid(options: Options) -> Grid {
       and result.original.key_name() == options.key
   }
 
+  // Only a copy that's named is taken to be resaved.
+  claim if succeeds {
+    result.ours.sheet.is_resaved == options.resaved.has(:ours)
+      and result.theirs.sheet.is_resaved == options.resaved.has(:theirs)
+  }
+
   original = read_original(options)
-  ours = read_copy(options.ours, original, options)
-  theirs = read_copy(options.theirs, original, options)
+  ours = read_copy(:ours, options.ours, original, options)
+  theirs = read_copy(:theirs, options.theirs, original, options)
   Grid(original, ours, theirs, options.not_renamed)
 }
 

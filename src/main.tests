@@ -261,3 +261,37 @@ test "the summary says what each side did, and what's left to do" with scenarios
     expect run_command(command).stderr.ends_with("\nmerged.csv is finished.\n")
   })
 }
+
+fn with_tables(first: Str, ours: Str, theirs: Str, scene: fn()) {
+  with_copies(ours, theirs, () => {
+    write_file("original.csv", first)
+    scene()
+  })
+}
+
+test "only a resaved copy's reformatting is left out of the summary's rows" with scenarios {
+  sizes = "sku,size\nA,7\nB,1.200\nC,100\nD,1.20\nE,5\n"
+  with_tables(sizes, "sku,size\nE,5\n", "sku,size\nA,007\nB,1.20\nC,1\nD,1.2\nE,5\n", () => {
+    ended = run_command("{command} --resaved theirs")
+    expect ended.exit_code == 1
+    expect ended.stderr.lines().first_items(4) == [
+      "ours (ours.csv) changed 0 rows, added 0 and deleted 4",
+      "theirs (theirs.csv) changed 3 rows, added 0 and deleted 0",
+      "theirs (theirs.csv) had 1 cell reformatted",
+      "merged.csv has 3 open conflicts.",
+    ]
+    expect read_file("merged.csv") == "sku,size\nA,007\nB,1.20\nC,1\nE,5\n"
+
+    stderr = run_command("{command} --resaved ours").stderr
+    expect stderr.contains("ours (ours.csv) had 0 cells reformatted\n")
+    expect stderr.contains("merged.csv has 4 open conflicts.\n")
+  })
+}
+
+test "--resaved has to name a copy" with scenarios {
+  with_copies(original, original, () => {
+    ended = run_command("{command} --resaved {each("original", "both", "theirs.csv", "Ours")}")
+    expect ended.exit_code == 2 and ended.stderr.contains("--resaved")
+    expect read_file("merged.csv") is none and read_file("conflicts.csv") is none
+  })
+}

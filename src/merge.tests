@@ -168,3 +168,41 @@ test "an answer can't change what isn't in dispute" {
   expect answered(grid, [(:row(0), :delete), (:row(1), :keep), (:cell(0, 2), :text("9"))])
     == "sku,name,price/a,Pen,5"
 }
+
+// As `outcome`, where the second copy went through a spreadsheet.
+fn resaved_outcome(original: Str, plain: Str, resaved: Str) -> (Text, List<Conflict>) {
+  grid = grid_of(original, plain, resaved, [:theirs])
+  mirrored = grid_of(original, resaved, plain, [:ours])
+  expect answered(grid, []) == answered(mirrored, []) and conflicts(grid) == conflicts(mirrored)
+  (answered(grid, []), conflicts(grid))
+}
+
+const stock = "sku,price,sold/a,1.20,true/b,4.00,false"
+const resaved_stock = "sku,price,sold/a,1.2,TRUE/b,4,FALSE"
+
+test "reformatting doesn't collide with an edit, or with deleting its row or column" {
+  other = each(stock, stock.replace("1.20", "1.25"), "sku,price,sold/a,1.20,true", "sku/a/b")
+  expect resaved_outcome(stock, other, resaved_stock) == (other, [])
+}
+
+test "a resaved copy's own edit arrives as it's saved, and collides as any other does" {
+  edited = resaved_stock.replace("b,4", "b,4.0")
+  expect resaved_outcome(stock, stock, edited) == (stock.replace("4.00", "4.0"), [])
+  expect resaved_outcome(stock, stock.replace("4.00", "5"), edited) == (stock, [:cell(1, 1)])
+  expect resaved_outcome(stock, "sku,price,sold/a,1.20,true", edited).1 == [:row(1)]
+  expect resaved_outcome(stock, "sku,sold/a,true/b,false", edited).1 == [:column(1)]
+}
+
+test "only a copy that's named has its reformatting left out" {
+  expect resaved_outcome(stock, resaved_stock, stock) == (resaved_stock, [])
+}
+
+test "the decimal mark is the resaved copy's" {
+  original = "sku|x|y/a|1.20|1,20"
+  expect resaved_outcome(original, original, "sku;x;y/a;1.2;1,2").0 == "sku,x,y/a,1.2,1,20"
+  expect resaved_outcome(original, original, "sku|x|y/a|1.2|1,2").0 == "sku,x,y/a,1.20,1,2"
+}
+
+test "a heading is never a reformatting" {
+  expect resaved_outcome("sku,01/a,x/b,y", "sku,01/a,x/b,y", "sku,1/a,x/b,y").0 == "sku,1/a,x/b,y"
+}

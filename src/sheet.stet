@@ -1,6 +1,7 @@
 // Reads and writes a CSV file that has a header. No cell is ever trimmed or converted.
 import csv
 import ./lists
+import ./reformat { Mark }
 
 const byte_order_mark = "\u{feff}"
 
@@ -23,9 +24,24 @@ pub type Sheet {
   pub readonly rows: List<List<Text>>,
   pub readonly lines: List<Size>,  // The line of the file on which each row starts.
   pub readonly style: Style,
+  pub readonly is_resaved: Bool,  // The user says that it went through a spreadsheet.
 }
   claim @names.all_distinct(name => name)
   claim every row in @rows { row.size == @names.size }
+
+pub fn Sheet.mark(self) -> Mark {
+  if @style.separator == ';' { :comma } else { :point }
+}
+
+// True if this sheet was resaved, and its `text` is what a spreadsheet makes of `original`.
+pub fn Sheet.has_reformatted(self, text: Str, original: Str) -> Bool {
+  @is_resaved and reformat.is_reformatting(text, original, @mark())
+}
+
+// True if a cell of this sheet that has `text` counts as having `original`.
+pub fn Sheet.counts_as(self, text: Str, original: Str) -> Bool {
+  text == original or @has_reformatted(text, original)
+}
 
 pub type Unreadable =
   | not_utf8
@@ -80,8 +96,12 @@ pub spec fn Sheet.is_read_from(self, bytes: [u8]) -> Bool {
 }
 
 // Spreadsheets save stray empty rows, and empty columns with no name. Both are left out.
-pub fn parse(bytes: [u8], separator: Separator? = none) -> Sheet fails Unreadable {
-  claim if succeeds { result.is_read_from(bytes) }
+pub fn parse(bytes: [u8], separator: Separator? = none, is_resaved: Bool = false) -> Sheet
+    fails Unreadable {
+  claim if succeeds {
+    result.is_read_from(bytes) and result.is_resaved == is_resaved
+  }
+
   claim if succeeds and separator is some(given) { result.style.separator == given.byte }
 
   text = bytes.utf8() else fail Unreadable.not_utf8
@@ -111,7 +131,7 @@ pub fn parse(bytes: [u8], separator: Separator? = none) -> Sheet fails Unreadabl
 
   drop_unused_columns(edit names, edit rows, proof_only(records))
   if lists.first_repeated(names) is some(name) { fail Unreadable.repeated_name(name) }
-  Sheet { names, rows, lines, style }
+  Sheet { names, rows, lines, style, is_resaved }
 }
 
 fn next_filled_row(edit reader: csv.Reader) -> Bool fails Unreadable {

@@ -2,7 +2,11 @@
 import ./grid { Grid, Side }
 
 pub fn changes(grid: Grid, side: Side) -> List<Text> {
-  [row_changes(grid, side)] + grid.columns.filter_map(column => {
+  [row_changes(grid, side)] + reformatting(grid, side) + column_changes(grid, side)
+}
+
+fn column_changes(grid: Grid, side: Side) -> List<Text> {
+  grid.columns.filter_map(column => {
     if grid.edited_name(side, column) is some(name) {
       "renamed the column \"{column.label}\" to \"{name}\""
     } else if column.is_added_by(side) {
@@ -20,4 +24,11 @@ fn row_changes(grid: Grid, side: Side) -> Text {
   deleted = grid.rows.count(row => row.is_deleted_by(side))
   changed = grid.rows.count(row => row.original is not none and grid.is_row_edited(side, row))
   "changed {changed.with_noun("row", "rows")}, added {added} and deleted {deleted}"
+}
+
+fn reformatting(grid: Grid, side: Side) -> List<Text> {
+  if not grid.copy_of(side).sheet.is_resaved { return [] }
+  count =
+    grid.rows.sum(row => grid.columns.count(column => grid.looks_reformatted(side, row, column)))
+  ["had {count.with_noun("cell", "cells")} reformatted"]
 }

@@ -1,8 +1,10 @@
 // The spec's words, for the merge's claims. These read the three sheets directly, and share no
-// code with what they judge.
+// code with what they judge, apart from which texts are reformattings.
 import ./grid { Grid, Line, Side }
 import ./keyed { Table }
 import ./merge { Answer }
+import ./reformat
+import ./sheet { Sheet }
 
 spec fn cell_at(source: Table, row: Size?, column: Size?) -> Text? {
   if row is some(r) and column is some(c) and r < source.sheet.rows.size {
@@ -25,8 +27,23 @@ pub spec fn after(grid: Grid, side: Side, row: Line, column: Line) -> Text? {
   }
 }
 
+// True if `text` is `original`, or else the sheet was resaved and it's a reformatting of it.
+pub spec fn stands_for(saved: Sheet, text: Text, original: Text) -> Bool {
+  mark: reformat.Mark = if saved.style.separator == ';' { :comma } else { :point }
+  text == original or saved.is_resaved and reformat.is_reformatting(text, original, mark)
+}
+
+// True if this side has the cell, with a text that stands for the given one.
+spec fn shows(grid: Grid, side: Side, row: Line, column: Line, given: Text?) -> Bool {
+  after(grid, side, row, column) is some(text) and given is some(original) and match side {
+    :ours => stands_for(grid.ours.sheet, text, original)
+    :theirs => stands_for(grid.theirs.sheet, text, original)
+  }
+}
+
 pub spec fn changed(grid: Grid, side: Side, row: Line, column: Line) -> Bool {
-  after(grid, side, row, column) is some(text) and text != before(grid, row, column)
+  after(grid, side, row, column) is not none
+    and not shows(grid, side, row, column, before(grid, row, column))
 }
 
 pub spec fn changed_by_either(grid: Grid, row: Line, column: Line) -> Bool {
