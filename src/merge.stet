@@ -2,7 +2,7 @@
 import ./grid { Grid, Line, Side }
 import ./lists
 import ./terms {
-  after, before, changed, changed_by_either, changed_differently, column_changed, deleted_by_either,
+  agreed, changed_by_either, changed_differently, column_changed, deleted_by_either,
   is_disputed_column, is_disputed_row, is_merged, is_merged_name, renamed,
 }
 
@@ -50,21 +50,16 @@ fn combine(original: Str, ours: Str?, theirs: Str?) -> Str? {
 
 fn combined_cell(grid: Grid, row: Line, column: Line) -> Str? {
   claim (result is none) == changed_differently(grid, row, column)
-  claim if result is some(text) {
-    if changed(grid, :ours, row, column) {
-      after(grid, :ours, row, column) == text
-    } else if changed(grid, :theirs, row, column) {
-      after(grid, :theirs, row, column) == text
-    } else {
-      before(grid, row, column) == text
-    }
+  claim if result is some(text) { agreed(grid, row, column) == text }
+
+  ours = grid.edited_text(:ours, row, column)
+  theirs = grid.edited_text(:theirs, row, column)
+  if ours is some(mine) and theirs is some(other) {
+    if grid.theirs.sheet.has_reformatted(other, mine) { return mine }
+    if grid.ours.sheet.has_reformatted(mine, other) { return other }
   }
 
-  combine(
-    grid.original_text(row, column),
-    grid.edited_text(:ours, row, column),
-    grid.edited_text(:theirs, row, column),
-  )
+  combine(grid.original_text(row, column), ours, theirs)
 }
 
 // Returns each column's name, or none if that's disputed. A disputed column goes by its label for

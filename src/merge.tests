@@ -206,3 +206,23 @@ test "the decimal mark is the resaved copy's" {
 test "a heading is never a reformatting" {
   expect resaved_outcome("sku,01/a,x/b,y", "sku,01/a,x/b,y", "sku,1/a,x/b,y").0 == "sku,1/a,x/b,y"
 }
+
+test "two changes agree if the resaved one is a reformatting of the other" {
+  typed = stock.replace("1.20", "1.30") + "/c,2.50,True"
+  saved = resaved_stock.replace("1.2", "1.3") + "/c,2.5,TRUE"
+  expect resaved_outcome(stock, typed, saved) == (typed, [])
+  expect answered(grid_of(stock, typed, saved, [:ours, :theirs]), []) == typed
+  expect answered(grid_of(stock, saved, typed, [:ours, :theirs]), []) == typed
+}
+
+test "two changes collide if the resaved one isn't a reformatting, even of the same number" {
+  (plain, resaved) = each(("1.3", "1.30"), ("1.300", "1.30"))
+  expect resaved_outcome(stock, stock.replace("1.20", plain), stock.replace("1.20", resaved))
+    == (stock, [:cell(0, 1)])
+}
+
+test "a change to how a number is written arrives, past the other copy's reformatting" {
+  expect resaved_outcome("sku,n/a,7", "sku,n/a,007", "sku,n/a,7") == ("sku,n/a,007", [])
+  expect resaved_outcome("sku,n/a,07", "sku,n/a,007", "sku,n/a,7") == ("sku,n/a,007", [])
+  expect resaved_outcome("sku,n/a,07", "sku,n/a,7", "sku,n/a,7") == ("sku,n/a,7", [])
+}

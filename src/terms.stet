@@ -53,7 +53,21 @@ pub spec fn changed_by_either(grid: Grid, row: Line, column: Line) -> Bool {
 pub spec fn changed_differently(grid: Grid, row: Line, column: Line) -> Bool {
   changed(grid, :ours, row, column)
     and changed(grid, :theirs, row, column)
-    and after(grid, :ours, row, column) != after(grid, :theirs, row, column)
+    and not shows(grid, :ours, row, column, after(grid, :theirs, row, column))
+    and not shows(grid, :theirs, row, column, after(grid, :ours, row, column))
+}
+
+// The text of a cell that isn't in dispute. Of two changes that agree, it's the unreformatted one.
+pub spec fn agreed(grid: Grid, row: Line, column: Line) -> Text? {
+  ours = after(grid, :ours, row, column)
+  if not changed_by_either(grid, row, column) {
+    before(grid, row, column)
+  } else if not changed(grid, :theirs, row, column)
+      or changed(grid, :ours, row, column) and shows(grid, :theirs, row, column, ours) {
+    ours
+  } else {
+    after(grid, :theirs, row, column)
+  }
 }
 
 pub spec fn deleted_by_either(line: Line) -> Bool {
@@ -101,12 +115,8 @@ pub spec fn column_changed(grid: Grid, column: Line) -> Bool {
 pub spec fn is_merged(text: Text, grid: Grid, row: Line, column: Line, answer: Answer?) -> Bool {
   if changed_differently(grid, row, column) {
     if answer is some(:text(chosen)) { text == chosen } else { text == before(grid, row, column) }
-  } else if changed(grid, :ours, row, column) {
-    after(grid, :ours, row, column) == text
-  } else if changed(grid, :theirs, row, column) {
-    after(grid, :theirs, row, column) == text
   } else {
-    text == before(grid, row, column)
+    agreed(grid, row, column) == text
   }
 }
 
