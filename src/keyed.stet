@@ -1,20 +1,23 @@
 // A sheet in which one column tells the rows apart.
 import ./lists
 import ./sheet { Sheet }
+import ./terms { stands_for }
 
 pub type Table {
   pub readonly sheet: Sheet,
   pub readonly key_column: Size,
-  pub readonly row_of: Map<Text, Size>,  // Each key, with the position of its row.
+  pub readonly row_of: Map<Text, Size>,  // Each key, unreformatted, with the position of its row.
 }
   claim @key_column < @sheet.names.size
-  claim lists.is_numbered(@row_of)
+  claim lists.is_numbered(@row_of) and @row_of.size == @sheet.rows.size
   // Every row is found by its key, and a key never leads to another row.
   claim every at, row in @sheet.rows {
-    @key_column < row.size and @row_of.get(row[@key_column]) == at
+    @key_column < row.size and (@sheet.is_resaved or @row_of.get(row[@key_column]) == at)
   }
   claim every key, at in @row_of {
-    at < @sheet.rows.size and @sheet.rows[at].get(@key_column) == key
+    at < @sheet.rows.size
+      and @sheet.rows[at].get(@key_column) is some(text)
+      and stands_for(@sheet, text, key)
   }
 
 pub fn Table.key_name(self) -> Str { @sheet.names[@key_column] }
@@ -23,38 +26,82 @@ pub type BadKey =
   | no_column(wanted: Text, names: List<Text>)
   | blank(line: Size)
   | repeated(key: Text, first_line: Size, line: Size)
+  | ambiguous(text: Text, keys: List<Text>, line: Size)
+  | rounded(text: Text, line: Size)
 
 pub fn BadKey.message(self) -> Text {
   match self {
-    :no_column(wanted, names) =>
-      "there's no column \"{wanted}\". It has {names.map(name => "\"{name}\"").join(", ")}"
+    :no_column(wanted, names) => "there's no column \"{wanted}\". It has {quoted(names).join(", ")}"
     :blank(line) => "line {line}: the row has no key"
     :repeated(key, first_line, line) => "line {line}: the key \"{key}\" is on line {first_line} too"
+    :ambiguous(text, keys, line) =>
+      "line {line}: the key \"{text}\" could stand for {quoted(keys).join(" or ")}"
+    :rounded(text, line) => "line {line}: the key \"{text}\" was rounded, so its digits are lost"
   }
 }
 
-pub fn by_name(take sheet: Sheet, key_name: Str) -> Table fails BadKey {
+fn quoted(texts: [Text]) -> List<Text> { texts.map(text => "\"{text}\"") }
+
+pub fn by_name(take sheet: Sheet, key_name: Str, original: Map<Text, Size> = Map()) -> Table
+    fails BadKey {
   claim if succeeds { result.sheet == sheet and result.key_name() == key_name }
 
   key_column = sheet.names.find_where(name => name == key_name)
     else fail BadKey.no_column(key_name, sheet.names)
-  by_position(sheet, key_column)
+  by_position(sheet, key_column, original)
 }
 
-pub fn by_position(take sheet: Sheet, key_column: Size) -> Table fails BadKey {
+// A resaved sheet's keys are matched with the `original` ones, or failing that with the `other`.
+pub fn by_position(
+  take sheet: Sheet,
+  key_column: Size,
+  original: Map<Text, Size> = Map(),
+  other: Map<Text, Size> = Map(),
+) -> Table fails BadKey {
   require key_column < sheet.names.size
   claim if succeeds { result.sheet == sheet and result.key_column == key_column }
 
+  in_original = meanings(sheet, key_column, original)
+  in_other = meanings(sheet, key_column, other)
   var row_of = Map<Text, Size>()
   for at, row in sheet.rows {
-    key = row[key_column]
-    if key.is_blank() { fail BadKey.blank(sheet.lines[at]) }
-    if row_of.get(key) is some(first) {
-      fail BadKey.repeated(key, sheet.lines[first], sheet.lines[at])
-    }
-
+    text = row[key_column]
+    line = sheet.lines[at]
+    if text.is_blank() { fail BadKey.blank(line) }
+    key = sole_meaning(text, in_original, line) else sole_meaning(text, in_other, line) else text
+    if sheet.has_lost_digits(text) and not original.has(text) { fail BadKey.rounded(text, line) }
+    if row_of.get(key) is some(first) { fail BadKey.repeated(text, sheet.lines[first], line) }
     row_of[key] = at
   }
 
   Table { sheet, key_column, row_of }
+}
+
+// Matches the keys that are new in a resaved copy with those that are new in the other copy.
+pub fn match_new_keys(take edited: Table, original: Table, other: Table) -> Table fails BadKey {
+  if not edited.sheet.is_resaved { return edited }
+  Table { sheet, key_column, .. } = take edited
+  by_position(sheet, key_column, original.row_of, other.row_of)
+}
+
+// Texts in a resaved sheet, each with the keys that it could stand for.
+type Meanings = Map<Text, List<Text>>
+
+// A key that the sheet still has can only be meant by that very text.
+fn meanings(sheet: Sheet, key_column: Size, known: Map<Text, Size>) -> Meanings {
+  var found = Meanings()
+  if not sheet.is_resaved { return found }
+  written = Set.of(sheet.rows.map(row => row[key_column][..]))
+  for key, _ in known {
+    texts: List<Text> = if written.has(key) { [key] } else { sheet.reformattings(key) }
+    for text in texts { found.get_or_insert(text, []).push(key) }
+  }
+
+  found
+}
+
+fn sole_meaning(text: Str, found: Meanings, line: Size) -> Str? fails BadKey {
+  keys = try found.get(text)
+  [key] = keys else fail BadKey.ambiguous(text, keys.sorted(), line)
+  key
 }

@@ -88,11 +88,17 @@ fn read_copy(side: Side, file: cli.File, original: Table, options: Options) -> T
   may_be_renamed = not options.not_renamed.has(options.key)
   {
     if may_be_renamed and renames.key_candidates(original, parsed) is [key_column] {
-      keyed.by_position(parsed, key_column)
+      keyed.by_position(parsed, key_column, original.row_of)
     } else {
-      keyed.by_name(parsed, options.key)
+      keyed.by_name(parsed, options.key, original.row_of)
     }
   } catch problem {
+    fail refusal(file, problem.message())
+  }
+}
+
+fn match_new_keys(file: cli.File, take edited: Table, original: Table, other: Table) -> Table {
+  keyed.match_new_keys(edited, original, other) catch problem {
     fail refusal(file, problem.message())
   }
 }
@@ -112,8 +118,10 @@ fn read_grid(options: Options) -> Grid {
   }
 
   original = read_original(options)
-  ours = read_copy(:ours, options.ours, original, options)
-  theirs = read_copy(:theirs, options.theirs, original, options)
+  var ours = read_copy(:ours, options.ours, original, options)
+  var theirs = read_copy(:theirs, options.theirs, original, options)
+  ours = match_new_keys(options.ours, ours, original, theirs)
+  theirs = match_new_keys(options.theirs, theirs, original, ours)
   Grid(original, ours, theirs, options.not_renamed)
 }
 

@@ -295,3 +295,71 @@ test "--resaved has to name a copy" with scenarios {
     expect read_file("merged.csv") is none and read_file("conflicts.csv") is none
   })
 }
+
+const products = """
+  sku,name,price,ean,active
+  001,Pen,1.20,4006381333931,true
+  002,Ink,4.00,5000000000001,false
+  003,Pad,2.50,4006385000000,true
+  004,Clip,0.50,012345678905,true
+
+  """
+
+const edited_products = """
+  sku,name,price,ean,active
+  001,Pen,1.25,4006381333931,true
+  002,Ink,4.00,5000000000001,false
+  003,Pad,2.50,4006385000000,true
+
+  """
+
+const resaved_products = """
+  sku,name,price,ean,active
+  4,Clip,0.5,12345678905,TRUE
+  2,Ink,4,5E+12,FALSE
+  3,Pad,2.6,4.00639E+12,TRUE
+  1,Pen,1.2,4.00638E+12,TRUE
+
+  """
+
+test "only the real edits of a resaved copy are merged" with scenarios {
+  with_tables(products, edited_products, resaved_products, () => {
+    ended = run_command("{command} --resaved theirs")
+    expect ended.exit_code == 0
+      and ended.stderr.lines() == [
+        "ours (ours.csv) changed 1 row, added 0 and deleted 1",
+        "theirs (theirs.csv) changed 1 row, added 0 and deleted 0",
+        "theirs (theirs.csv) had 15 cells reformatted",
+        "merged.csv is finished.",
+      ]
+    expect read_file("merged.csv") == edited_products.replace("2.50", "2.6")
+  })
+}
+
+test "both outputs use the unreformatted key" with scenarios {
+  typed = "sku,name\n007,Biro\n008,Ink\n"
+  saved = "sku,name\n7,Quill\n8,Nib\n"
+  (side, ours, theirs) = each(("ours", saved, typed), ("theirs", typed, saved))
+  with_tables("sku,name\n007,Pen\n", ours, theirs, () => {
+    expect run_command("{command} --resaved {side}").exit_code == 1
+    expect read_file("merged.csv") == "sku,name\n007,Pen\n008,\n"
+    expect conflicts_text().lines().map(line => line.split(',').list()[2]) == ["key", "007", "008"]
+  })
+}
+
+test "a resaved copy is refused if a key is in doubt, and nothing is written" with scenarios {
+  twins = "sku,name\n007,Pen\n7,Ink\n12,Pad\n"
+  edited = twins.replace("Pad", "Notepad")
+  with_tables(twins, edited, "sku,name\n7,Pen\n12,Pad\n", () => {
+    expect run_command("{command} --resaved theirs")
+      == refused(`theirs.csv: line 2: the key "7" could stand for "007" or "7"`)
+    write_file("theirs.csv", "{twins}5E+12,Cap\n")
+    expect run_command("{command} --resaved theirs")
+      == refused(`theirs.csv: line 5: the key "5E+12" was rounded, so its digits are lost`)
+    write_file("ours.csv", "{twins}8,Cap\n")
+    write_file("theirs.csv", "{twins}08,Cap\n008,Nib\n")
+    expect run_command("{command} --resaved ours")
+      == refused(`ours.csv: line 5: the key "8" could stand for "008" or "08"`)
+    expect read_file("merged.csv") is none and read_file("conflicts.csv") is none
+  })
+}

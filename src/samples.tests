@@ -9,14 +9,17 @@ pub fn sheet_of(text: Str, is_resaved: Bool = false) -> Sheet {
 }
 
 // Reads a table whose key column is "sku".
-pub fn table_of(text: Str, is_resaved: Bool = false) -> Table {
-  keyed.by_name(sheet_of(text, is_resaved), "sku")
+pub fn table_of(text: Str) -> Table { keyed.by_name(sheet_of(text), "sku") }
+
+pub fn copy_of(original: Table, text: Str, is_resaved: Bool) -> Table {
+  keyed.by_name(sheet_of(text, is_resaved), "sku", original.row_of)
 }
 
 pub fn grid_of(original: Str, ours: Str, theirs: Str, resaved: [Side] = []) -> Grid {
-  Grid(
-    table_of(original),
-    table_of(ours, resaved.has(:ours)),
-    table_of(theirs, resaved.has(:theirs)),
-  )
+  first = table_of(original)
+  var our_copy = copy_of(first, ours, resaved.has(:ours))
+  var their_copy = copy_of(first, theirs, resaved.has(:theirs))
+  our_copy = keyed.match_new_keys(our_copy, first, their_copy)
+  their_copy = keyed.match_new_keys(their_copy, first, our_copy)
+  Grid(first, our_copy, their_copy)
 }

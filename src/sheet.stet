@@ -33,6 +33,11 @@ pub fn Sheet.mark(self) -> Mark {
   if @style.separator == ';' { :comma } else { :point }
 }
 
+// The other texts that this sheet may have for `original`. There are none unless it was resaved.
+pub fn Sheet.reformattings(self, original: Str) -> List<Text> {
+  if @is_resaved { reformat.reformattings(original, @mark()) } else { [] }
+}
+
 // True if this sheet was resaved, and its `text` is what a spreadsheet makes of `original`.
 pub fn Sheet.has_reformatted(self, text: Str, original: Str) -> Bool {
   @is_resaved and reformat.is_reformatting(text, original, @mark())
@@ -41,6 +46,11 @@ pub fn Sheet.has_reformatted(self, text: Str, original: Str) -> Bool {
 // True if a cell of this sheet that has `text` counts as having `original`.
 pub fn Sheet.counts_as(self, text: Str, original: Str) -> Bool {
   text == original or @has_reformatted(text, original)
+}
+
+// True if this sheet was resaved, and its `text` is in the rounded form.
+pub fn Sheet.has_lost_digits(self, text: Str) -> Bool {
+  @is_resaved and reformat.is_rounded(text, @mark())
 }
 
 pub type Unreadable =
