@@ -363,3 +363,18 @@ test "a resaved copy is refused if a key is in doubt, and nothing is written" wi
     expect read_file("merged.csv") is none and read_file("conflicts.csv") is none
   })
 }
+
+test "renames are recognized when both copies were resaved with decimal commas" with scenarios {
+  with_tables(
+    "sku;name;price\n01;Pen;1,20\n02;Ink;4,00\n03;Pad;2,50\n04;Clip;0,50\n05;Tape;3,10\n",
+    "code;name;unit price\n1;Pen;1,2\n2;Ink;4\n3;Pad;2,5\n4;Clip;0,5\n5;Tape;3,1\n",
+    "sku;name;price\n1;Pen;1,2\n2;Ink;4,15\n3;Pad;2,5\n5;Tape;3,1\n",
+    () => {
+      ended = run_command("{command} --resaved ours --resaved theirs")
+      expect ended.exit_code == 0
+      expect ended.stderr.contains(`renamed the column "price" to "unit price"`)
+      expect read_file("merged.csv")
+        == "code;name;unit price\n01;Pen;1,20\n02;Ink;4,15\n03;Pad;2,50\n05;Tape;3,10\n"
+    },
+  )
+}

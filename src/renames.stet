@@ -6,6 +6,7 @@
 import ./keyed { Table }
 import ./sheet { Sheet }
 import ./lists
+import ./terms { stands_for }
 
 // With fewer, flipping two columns of yes and no could pass for swapping their headings.
 const min_moved_texts = 3
@@ -21,14 +22,18 @@ pub spec fn is_key_column(original: Table, edited: Sheet, at: Int) -> Bool {
 }
 
 // True if the original's column `before` and the copy's column `after` have the same name, and the
-// same text for every key that both tables have.
+// same text for every key that both tables have, apart from a resaved copy's reformatting.
 pub spec fn is_untouched(original: Table, before: Int, edited: Table, after: Int) -> Bool {
   0 <= before < original.sheet.names.size
     and 0 <= after < edited.sheet.names.size
     and original.sheet.names[before] == edited.sheet.names[after]
     and every key, at in original.row_of {
       if edited.row_of.get(key) is some(edited_at) {
-        original.sheet.rows[at][before] == edited.sheet.rows[edited_at][after]
+        stands_for(
+          edited.sheet,
+          edited.sheet.rows[edited_at][after],
+          original.sheet.rows[at][before],
+        )
       }
     }
 }
@@ -43,20 +48,36 @@ pub fn key_candidates(original: Table, edited: Sheet) -> List<Size> {
     return lists.indexes_where(edited.names.size, at => edited.names[at] == key_name)
   }
 
+  key_counts = saved_counts(edited, original.sheet.rows.map(row => row[original.key_column][..]))
   lists.indexes_where(
     edited.names.size,
-    at => not original.sheet.names.has(edited.names[at]) and holds_keys(original, edited, at),
+    at => not original.sheet.names.has(edited.names[at])
+      and holds_keys(original, edited, at, key_counts),
   )
 }
 
-// True if the column has the keys of more than half of the shorter table's rows.
-fn holds_keys(original: Table, edited: Sheet, column: Size) -> Bool {
-  var found = Set<Size>()
-  for row in edited.rows {
-    if original.row_of.get(row[column]) is some(at) { found.add(at) }
+// For each text that the copy could have, the number of the original's cells that it counts as.
+fn saved_counts(edited: Sheet, cells: [Str]) -> Map<Text, Int> {
+  var counts = Map<Text, Int>()
+  for cell in cells {
+    counts.increment(cell)
+    for text in edited.reformattings(cell) { counts.increment(text) }
   }
 
-  2 * found.size > min(original.sheet.rows.size, edited.rows.size)
+  counts
+}
+
+// True if the column has the keys of more than half of the shorter table's rows.
+fn holds_keys(original: Table, edited: Sheet, column: Size, key_counts: Map<Text, Int>) -> Bool {
+  var uses = Map<Str, Int>(), found = 0
+  for row in edited.rows {
+    keys = key_counts.get(row[column]) else continue
+    edit used = uses.get_or_insert(row[column], 0)
+    used += 1
+    if used <= keys { found += 1 }
+  }
+
+  2 * found > min(original.sheet.rows.size, edited.rows.size)
 }
 
 // A column's cells in the rows that both tables have, in the original's order.
@@ -88,7 +109,7 @@ fn likeness(before: Contents, after: Contents) -> Int? {
   rows = before.cells.size
   var differing = 0, shares_text = false
   for at, cell in before.cells {
-    if cell != after.cells[at] {
+    if not after.sheet.counts_as(after.cells[at], cell) {
       differing += 1
       if 2 * differing > rows { return none }
     } else if cell != "" {
@@ -96,31 +117,63 @@ fn likeness(before: Contents, after: Contents) -> Int? {
     }
   }
 
-  var equal_pairs = 0
-  for text, count in before.counts { equal_pairs += count * (after.counts.get(text) else 0) }
-  differing_across_rows = rows * rows - equal_pairs - differing
+  differing_across_rows = rows * rows - equal_pairs(before, after) - differing
   beats_chance = differing_across_rows > 0 and 2 * differing * (rows - 1) <= differing_across_rows
   if shares_text and beats_chance { rows - differing } else { none }
+}
+
+// The number of ways to pick a cell from each column, in any rows, so that the two are the same.
+fn equal_pairs(before: Contents, after: Contents) -> Int {
+  var pairs = 0
+  if not after.sheet.is_resaved {
+    for text, count in before.counts { pairs += count * (after.counts.get(text) else 0) }
+    return pairs
+  }
+
+  // A reformatted cell has its own row's text, even if rounding made the whole column alike. Any
+  // other cell may have been reformatted too, as when TRUE is in a row that had false.
+  counts = saved_counts(after.sheet, before.cells)
+  for at, cell in before.cells {
+    text = after.cells[at]
+    pairs += if after.sheet.counts_as(text, cell) {
+      before.counts[cell]
+    } else {
+      counts.get(text) else 0
+    }
+  }
+
+  pairs
+}
+
+// True if the column has the original's text in every row.
+fn is_unchanged(before: Contents, after: Contents) -> Bool {
+  for at, cell in before.cells {
+    if not after.sheet.counts_as(after.cells[at], cell) { return false }
+  }
+
+  true
 }
 
 // True if two columns of one name have so much in common that neither needs another match. Being
 // alike isn't enough if each is closer to some other column, since "price" and "new price" may have
 // mostly agreed before their headings were moved.
 fn is_same_column(before: Contents, after: Contents) -> Bool {
-  if before.cells == after.cells { return true }
+  if is_unchanged(before, after) { return true }
   agreeing = likeness(before, after) else return false
   differing = before.cells.size - agreeing
-  not (has_closer_column(after.sheet, after.rows, before.cells, differing)
-    and has_closer_column(before.sheet, before.rows, after.cells, differing))
+  edited = after.sheet
+  not (has_closer_column(after, differing, (at, text) => edited.counts_as(text, before.cells[at]))
+    and has_closer_column(before, differing, (at, text) => edited.counts_as(after.cells[at], text)))
 }
 
-// True if one of the sheet's columns differs from these cells in fewer than `limit` of the rows.
-fn has_closer_column(sheet: Sheet, rows: [Size], cells: [Str], limit: Int) -> Bool {
+// True if some column of the same sheet fails to agree in fewer than `limit` of the shared rows.
+fn has_closer_column(compared: Contents, limit: Int, agrees: fn(Size, Str) -> Bool) -> Bool {
+  sheet = compared.sheet
   var differing = List.filled(sheet.names.size, 0)
   var close = lists.indexes_where(sheet.names.size, _ => true)
-  for at, row in rows {
+  for at, row in compared.rows {
     for column in close {
-      if sheet.rows[row][column] != cells[at] { differing[column] += 1 }
+      if not agrees(at, sheet.rows[row][column]) { differing[column] += 1 }
     }
 
     close.retain(column => differing[column] < limit)
@@ -243,8 +296,8 @@ fn outweighs_heading(pairing: Pairing, original: Table, edited: Table) -> Bool {
     edited_at = edited.row_of.get(key) else continue
     row = edited.sheet.rows[edited_at]
     text = original.sheet.rows[at][pairing.before]
-    has_moved = row[pairing.after] == text
-    has_stayed = row[namesake] == text
+    has_moved = edited.sheet.counts_as(row[pairing.after], text)
+    has_stayed = edited.sheet.counts_as(row[namesake], text)
     if has_stayed and not has_moved { return false }
     if has_moved and not has_stayed { moved.add(text) }
   }

@@ -1,5 +1,5 @@
 import random
-import ./samples { table_of }
+import ./samples { copy_of, sheet_of, table_of }
 import ./sheet
 
 // The original's names for the copy's columns.
@@ -146,4 +146,56 @@ test "the key column is found by its name, or else by its keys" {
   expect keys("code,again/a,a/b,b") == [0, 1]
   expect keys("code/a/x/y") == []
   expect keys("name/a/b/c") == []
+}
+
+fn resaved_names(original: Str, resaved: Str) -> Text {
+  first = table_of(original)
+  original_names(first, copy_of(first, resaved, true), []).join(",")
+}
+
+test "a reformatted column is recognized in a resaved copy, and in no other" {
+  original = "sku,price/a,1.20/b,4.00/c,2.50"
+  reformatted = "sku,cost/a,1.2/b,4/c,2.5"
+  expect resaved_names(original, reformatted) == "sku,price"
+  expect names(original, reformatted) == "sku,cost"
+  expect resaved_names(reformatted, original) == "sku,price"
+}
+
+test "a column is recognized even if rounding has made its cells alike" {
+  expect resaved_names(
+    "sku,ean/a,4006381333931/b,4006381333948/c,4006381333955",
+    "sku,barcode/a,4.00638E+12/b,4.00638E+12/c,4.00638E+12",
+  ) == "sku,ean"
+}
+
+test "reformatting doesn't change what chance explains" {
+  var patterns = List<Text>()
+  for n in 0..32 { patterns.push(n.to_radix(2, 5)) }
+  before = each("00000", "00001", "00011")
+  for after in patterns {
+    original = column("old", before).replace(",0", ",true").replace(",1", ",false")
+    resaved = column("new", after).replace(",0", ",TRUE").replace(",1", ",FALSE")
+    expect (resaved_names(original, resaved) == "sku,old") == is_renamed(before, after)
+  }
+}
+
+test "swapped headings are followed through reformatting" {
+  agreeing = each("", "/d,4.0,4.0/e,5.0,5.0/f,6.0,6.0/g,7.0,7.0/h,8.0,8.0")
+  rows = "/a,1.0,1.50/b,2.0,2.50/c,3.0,3.50{agreeing}"
+  resaved = "sku,y,x" + rows.replace(".0", "").replace("50", "5")
+  expect resaved_names("sku,x,y{rows}", resaved) == "sku,x,y"
+}
+
+test "a reformatted text that stayed under its heading shows that none were swapped" {
+  expect resaved_names("sku,x,y/a,1,p/b,2,q/c,3,r/d,04,s", "sku,x,y/a,p,1/b,q,2/c,r,3/d,4,t")
+    == "sku,x,y"
+}
+
+test "a renamed key column is found by its reformatted keys" {
+  original = table_of("sku/01/02/03")
+  expect key_candidates(original, sheet_of("count,code/1,3/1,2/1,1", true)) == [1]
+  expect key_candidates(original, sheet_of("count,code/1,3/1,2/1,1", false)) == []
+
+  // It's found even if its keys are in doubt, so that the refusal can name them.
+  expect key_candidates(table_of("sku/07/007"), sheet_of("code/7/7", true)) == [0]
 }
