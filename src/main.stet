@@ -7,7 +7,7 @@ import system
 import ./conflict_file
 import ./grid { Grid, Side }
 import ./keyed { Table }
-import ./outcome
+import ./outcome { Outcome }
 import ./renames
 import ./sheet { Sheet }
 import ./summary
@@ -228,13 +228,20 @@ fn run(options: Options) -> Int {
   refuse_to_overwrite(options.out, options.conflicts)
   io.save(options.out.path(), decided.merged_file)
 
-  print_summary(options, grid, decided.open_count)
+  print_summary(options, grid, decided)
   decided.open_count
 }
 
-fn print_summary(options: Options, grid: Grid, open_count: Int) {
+fn print_summary(options: Options, grid: Grid, decided: Outcome) {
   for change in summary.changes(grid, :ours) { say("ours ({options.ours.text()}) {change}") }
   for change in summary.changes(grid, :theirs) { say("theirs ({options.theirs.text()}) {change}") }
+  for cell in decided.rounded_edits {
+    say(
+      "warning: \"{cell.text}\" has lost digits, at the key \"{cell.key}\" in the column \"{cell.heading}\""
+    )
+  }
+
+  open_count = decided.open_count
   if open_count == 0 {
     say_finished(options.out)
   } else {

@@ -378,3 +378,24 @@ test "renames are recognized when both copies were resaved with decimal commas" 
     },
   )
 }
+
+test "lost digits are warned of, and the merge is still finished" with scenarios {
+  typed = "sku,price,ean\n001,1.30,96385074\n002,3,73513537\n008,2.50,40170725\n"
+  with_tables(
+    "sku,price,ean\n001,1.20,96385074\n002,3,73513537\n",
+    typed,
+    "sku,price,ean\n1,1.3,96385074\n2,3,73513537\n8,2.5,40170725\n9,6,4.00638E+12\n",
+    () => {
+      ended = run_command("{command} --resaved theirs")
+      expect ended.exit_code == 0
+        and ended.stderr.lines() == [
+          "ours (ours.csv) changed 1 row, added 1 and deleted 0",
+          "theirs (theirs.csv) changed 1 row, added 2 and deleted 0",
+          "theirs (theirs.csv) had 2 cells reformatted",
+          `warning: "4.00638E+12" has lost digits, at the key "9" in the column "ean"`,
+          "merged.csv is finished.",
+        ]
+      expect read_file("merged.csv") == "{typed}9,6,4.00638E+12\n"
+    },
+  )
+}

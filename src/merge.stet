@@ -281,3 +281,31 @@ fn settle(combined: Str?, answers: Answers, conflict: Conflict, original: Str) -
   if combined is some(text) { return text }
   if answers.get(conflict) is some(:text(text)) { text } else { original }
 }
+
+// A cell of the merged table, by its key and its heading there.
+pub data RoundedEdit { key: Text, heading: Text, text: Text }
+
+// Returns the changes of a resaved copy that are in the rounded form, and reached the
+// `merged_rows`.
+pub fn rounded_edits(grid: Grid, answers: Answers, merged_rows: [List<Text>]) -> List<RoundedEdit> {
+  var found = List<RoundedEdit>()
+  if not grid.ours.sheet.is_resaved and not grid.theirs.sheet.is_resaved { return found }
+  columns = kept_columns(grid, answers)
+  for i, r in kept_rows(grid, answers) {
+    for j, c in columns {
+      text = merged_rows[i + 1][j]
+      if is_rounded_edit(grid, grid.rows[r], grid.columns[c], text) {
+        found.push(RoundedEdit { key: grid.rows[r].label, heading: merged_rows[0][j], text })
+      }
+    }
+  }
+
+  found
+}
+
+fn is_rounded_edit(grid: Grid, row: Line, column: Line, text: Str) -> Bool {
+  Side.all.any(
+    side => grid.copy_of(side).sheet.has_lost_digits(text)
+      and grid.edited_text(side, row, column) == text
+  )
+}

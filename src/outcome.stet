@@ -1,7 +1,7 @@
 // Works out all that a run writes and reports, before any of it is written.
 import ./conflict_file { Problem, Replies, is_filled_in }
 import ./grid { Grid }
-import ./merge { Conflict }
+import ./merge { Conflict, RoundedEdit }
 import ./questions { Question }
 import ./sheet
 
@@ -9,6 +9,7 @@ pub type Outcome {
   pub readonly merged_file: Text,
   pub readonly conflict_file: Text?,  // This is none if the file is to be left as it is.
   pub readonly open_count: Size,
+  pub readonly rounded_edits: List<RoundedEdit>,
 }
 
 spec fn has_filled_line(conflict: Conflict, asked: [Question], replies: Replies) -> Bool {
@@ -78,15 +79,16 @@ pub fn decide(grid: Grid, saved: [u8]?) -> Outcome fails Problem {
     answers.has(conflict) == has_filled_line(conflict, asked, replies)
   }
 
-  merged_file = style.format(merge.merged(grid, answers) catch repeated {
+  merged_rows = merge.merged(grid, answers) catch repeated {
     fail Problem { message: "these answers leave two columns named \"{repeated.name}\"" }
-  })
+  }
 
   // A file that already asks the right questions is left as the user arranged it.
   is_current = saved is not none and conflict_file.lists_exactly(replies, asked)
   Outcome {
-    merged_file,
+    merged_file: style.format(merged_rows),
     conflict_file: if is_current { none } else { conflict_file.format(asked, replies, style) },
     open_count: asked.count(question => not answers.has(question.conflict)),
+    rounded_edits: merge.rounded_edits(grid, answers, merged_rows),
   }
 }
