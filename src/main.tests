@@ -399,3 +399,16 @@ test "lost digits are warned of, and the merge is still finished" with scenarios
     },
   )
 }
+
+test "without --resaved, reformatting is an edit, and one line suggests the option" with scenarios {
+  with_tables(products, edited_products, resaved_products, () => {
+    ended = run_command(command)
+    expect ended.exit_code == 1
+    expect ended.stderr.lines().filter(line => line.contains("--resaved")) == [
+      "theirs (theirs.csv) looks reformatted. "
+        + "If a spreadsheet did that, run this again with --resaved theirs",
+    ]
+    expect ended.stderr.contains("theirs (theirs.csv) changed 0 rows, added 4 and deleted 4\n")
+    expect not ended.stderr.contains("lost digits")
+  })
+}

@@ -1,5 +1,6 @@
 // Says what one person did to their copy, so that a wrongly recognized rename doesn't go unseen.
 import ./grid { Grid, Side }
+import ./reformat
 
 pub fn changes(grid: Grid, side: Side) -> List<Text> {
   [row_changes(grid, side)] + reformatting(grid, side) + column_changes(grid, side)
@@ -27,8 +28,23 @@ fn row_changes(grid: Grid, side: Side) -> Text {
 }
 
 fn reformatting(grid: Grid, side: Side) -> List<Text> {
-  if not grid.copy_of(side).sheet.is_resaved { return [] }
   count =
     grid.rows.sum(row => grid.columns.count(column => grid.looks_reformatted(side, row, column)))
-  ["had {count.with_noun("cell", "cells")} reformatted"]
+  if grid.copy_of(side).sheet.is_resaved {
+    ["had {count.with_noun("cell", "cells")} reformatted"]
+  } else if count > 0 or has_reformatted_new_key(grid, side) {
+    ["looks reformatted. If a spreadsheet did that, run this again with --resaved {side.name}"]
+  } else {
+    []
+  }
+}
+
+fn has_reformatted_new_key(grid: Grid, side: Side) -> Bool {
+  added =
+    Set.of(grid.rows.filter_map(row => if row.is_added_by(side) { row.label[..] } else { none }))
+  mark = grid.copy_of(side).sheet.mark()
+  not added.is_empty()
+    and grid.original.row_of.any(
+      (key, _) => reformat.reformattings(key, mark).any(text => added.has(text))
+    )
 }
