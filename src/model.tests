@@ -1,6 +1,6 @@
 // Generated merges, from the text of the three files to the merged rows and the questions.
 import random
-import ./grid { Grid }
+import ./grid { Grid, Side }
 import ./merge
 import ./questions
 import ./samples { grid_of }
@@ -10,10 +10,41 @@ data Draft {
   keys: List<Text>,
   names: Map<Text, Text>,  // Each column's identity, with its heading.
   cells: Map<(Text, Text), Text>,
+  is_resaved: Bool = false,
 }
 
 fn Draft.text(self, key: Str, column: Str) -> Text {
-  if column == "sku" { key } else { @cells.get((key, column)) else "" }
+  @cells.get((key, column)) else if column == "sku" { key } else { "" }
+}
+
+// What a spreadsheet makes of each text that these tests use, if it changes it.
+table saved_form(text: Str) -> Str? {
+  "01" or "1.0"   => "1"
+  "02"            => "2"
+  "03"            => "3"
+  "04"            => "4"
+  "2.50"          => "2.5"
+  "3.50"          => "3.5"
+  "4.50"          => "4.5"
+  "5.50"          => "5.5"
+  "true"          => "TRUE"
+  "5000000000001" => "5E+12"
+  else            => none
+}
+
+fn Draft.has_reformatted(self, text: Str, source: Str) -> Bool {
+  @is_resaved and saved_form(source) == text
+}
+
+// Reformats most of the cells for which `may_change` is true of the key and the column.
+fn Draft.resave(edit self, edit rng: random.Rng, may_change: fn(Str, Str) -> Bool) {
+  @is_resaved = true
+  for key in copy @keys {
+    for column in @names.keys() {
+      saved = Text(saved_form(@text(key, column)) else continue)
+      if may_change(key, column) and rng.below(4) > 0 { @cells[(key, column)] = saved }
+    }
+  }
 }
 
 // Writes the table with its rows and columns in a random order.
@@ -31,23 +62,35 @@ fn Draft.written(self, keys: [Text], columns: [Text]) -> Text {
 
 // The rows p to s are never edited, so a renamed column can always be recognized.
 fn starting_table() -> Draft {
-  keys: List<Text> = ["s", "b", "r", "a", "q", "p"]
+  keys: List<Text> = ["s", "02", "r", "01", "q", "p"]
+  names = ["s name", "true", "r name", "a name", "q name", "p name"]
+  prices = ["3.50", "5000000000001", "4.50", "2.50", "5.50", "6"]
   var cells = Map<(Text, Text), Text>()
-  for key in keys {
-    for column in ["name", "price"] { cells[(key, column)] = "{key} {column}" }
+  for at, key in keys {
+    cells[(key, "name")] = names[at]
+    cells[(key, "price")] = prices[at]
   }
 
   Draft { keys, names: Map.of_pairs([("price", "price"), ("sku", "sku"), ("name", "name")]), cells }
 }
 
 // The original has the rows a and b, and the columns name and price. The others can be added.
-type Row = a | b | c | d
+table Row | key: Str {
+  a       | "01"
+  b       | "02"
+  c       | "03"
+  d       | "04"
+}
+
 type Column = name | price | note | unit
 
 table Value | text: Str {
   blank     | ""
   one       | "1"
   padded    | " 1"
+  decimal   | "1.0"
+  short     | "2.5"
+  long      | "5000000000001"
 }
 
 type Step = write(Row, Column, Value) | drop_row(Row) | drop_column(Column) | rename(Column, Bool)
@@ -58,11 +101,11 @@ fn edited(steps: [Step]) -> Draft {
   for step in steps {
     match step {
       :write(row, column, value) => {
-        draft.keys.push_unique(row.name)
+        draft.keys.push_unique(row.key)
         if not draft.names.has(column.name) { draft.names[column.name] = column.name }
-        draft.cells[(row.name, column.name)] = value.text
+        draft.cells[(row.key, column.name)] = value.text
       }
-      :drop_row(row) => draft.keys.retain(key => key != row.name)
+      :drop_row(row) => draft.keys.retain(key => key != row.key)
       :drop_column(column) => draft.names.retain((id, _) => id != column.name)
       :rename(column, which) => if column is :name | :price and draft.names.has(column.name) {
         draft.names[column.name] = "{column.name} {which}"
@@ -92,7 +135,8 @@ fn model(ours: Draft, theirs: Draft) -> (Text, List<Text>) {
       if heading != column { headings.get_or_insert(column, []).push_unique(heading) }
       for key in draft.keys {
         text = draft.text(key, column)
-        if text != original.text(key, column) {
+        before = original.text(key, column)
+        if text != before and not draft.has_reformatted(text, before) {
           edits.get_or_insert((key, column), []).push_unique(text)
         }
       }
@@ -102,6 +146,10 @@ fn model(ours: Draft, theirs: Draft) -> (Text, List<Text>) {
   for (key, column), texts in edits {
     if texts is [text] {
       merged.cells[(key, column)] = text
+    } else if theirs.has_reformatted(texts[1], texts[0]) {
+      merged.cells[(key, column)] = texts[0]
+    } else if ours.has_reformatted(texts[0], texts[1]) {
+      merged.cells[(key, column)] = texts[1]
     } else {
       asked.push("cell {key} {column}")
     }
@@ -131,7 +179,7 @@ fn model(ours: Draft, theirs: Draft) -> (Text, List<Text>) {
     }
   }
 
-  keys = ["s", "b", "r", "a", "q", "p", "c", "d"]
+  keys = ["s", "02", "r", "01", "q", "p", "03", "04"]
     .map(key => Text(key))
     .filter(key => merged.keys.has(key))
   columns =
@@ -143,20 +191,66 @@ fn merged_text(grid: Grid, answers: merge.Answers = Map()) -> Text {
   merge.merged(grid, answers).map(row => row.join(",")).join("/")
 }
 
-test "the merge agrees with a model that's told the renames" (one: Steps, other: Steps, seed: u64) {
-  var rng = random.new(seed)
+fn shuffled_grid(ours: Draft, theirs: Draft, edit rng: random.Rng) -> Grid {
   original = starting_table()
-  ours = edited(one)
-  theirs = edited(other)
-  grid = grid_of(
+  grid_of(
     original.written(original.keys, original.names.keys()),
     ours.shuffled(edit rng),
     theirs.shuffled(edit rng),
+    Side.all.filter(side => if side == :ours { ours.is_resaved } else { theirs.is_resaved }),
   )
+}
 
+fn expect_as_modeled(ours: Draft, theirs: Draft, edit rng: random.Rng) {
+  grid = shuffled_grid(ours, theirs, edit rng)
   asked = questions.all(grid)
     .map(each => "{each.facts.problem.cut(' ').0} {each.facts.key} {each.facts.column}")
   expect (merged_text(grid), asked.sorted()) == model(ours, theirs)
+}
+
+test "the merge agrees with a model that's told the renames" (one: Steps, other: Steps, seed: u64) {
+  var rng = random.new(seed)
+  expect_as_modeled(edited(one), edited(other), edit rng)
+}
+
+test "so does a merge of resaved copies" (one: Steps, other: Steps, side: Side?, seed: u64) {
+  var rng = random.new(seed), ours = edited(one), theirs = edited(other)
+
+  // The model finds a row by its first key, so one of the three tables has to keep that.
+  original = starting_table()
+  if side != :ours {
+    theirs.resave(
+      edit rng,
+      (key, column) => column != "sku" or original.keys.has(key) or ours.keys.has(key),
+    )
+  }
+
+  if side != :theirs {
+    ours.resave(
+      edit rng,
+      (key, column) => column != "sku"
+        or original.keys.has(key)
+        or theirs.keys.has(key) and theirs.text(key, column) == key,
+    )
+  }
+
+  expect_as_modeled(ours, theirs, edit rng)
+}
+
+test "reformatting untouched cells changes neither output" (one: Steps, other: Steps, seed: u64) {
+  var rng = random.new(seed), ours = edited(one)
+  original = starting_table()
+  typed = edited(one)
+  theirs = edited(other)
+  ours.resave(edit rng, (_, _) => false)
+  before = shuffled_grid(ours, theirs, edit rng)
+  ours.resave(
+    edit rng,
+    (key, column) => original.keys.has(key)
+      and typed.text(key, column) == original.text(key, column),
+  )
+  after = shuffled_grid(ours, theirs, edit rng)
+  expect merged_text(after) == merged_text(before) and questions.all(after) == questions.all(before)
 }
 
 // What each side has done to the cell, row or column that a question names. It's worked out from
@@ -271,6 +365,21 @@ test "if one side only reorders, the merge is the other side's table" (seed: u64
   keys = rows[1..].map(row => copy row[key_at])
   expect rows[0].sorted() == ours.names.keys().sorted() and keys.sorted() == ours.keys
   expect merged_text(grid) == ours.written(keys, rows[0])
+}
+
+test "reformatting never changes how confusing columns are matched" (seed: u64) {
+  var rng = random.new(seed)
+  (original, ours, theirs) = confusing_tables(edit rng)
+  our_text = ours.shuffled(edit rng)
+  their_text = theirs.shuffled(edit rng)
+  plain = grid_of(original, our_text, their_text)
+  resaved = grid_of(with_zeros(original), with_zeros(our_text), their_text, [:theirs])
+  expect resaved.columns == plain.columns and merge.conflicts(resaved) == merge.conflicts(plain)
+  expect merged_text(resaved).replace(".0", "") == merged_text(plain)
+}
+
+fn with_zeros(text: Str) -> Text {
+  text.replace("1", "1.0").replace("2", "2.0").replace("3", "3.0")
 }
 
 test "every merge can be finished" (seed: u64) {
