@@ -79,16 +79,21 @@ pub fn decide(grid: Grid, saved: [u8]?) -> Outcome fails Problem {
     answers.has(conflict) == has_filled_line(conflict, asked, replies)
   }
 
-  merged_rows = merge.merged(grid, answers) catch repeated {
-    fail Problem { message: "these answers leave two columns named \"{repeated.name}\"" }
+  // The rows are dropped here, before the conflict file needs the memory.
+  (merged_file, rounded_edits) = {
+    rows = merge.merged(grid, answers) catch repeated {
+      fail Problem { message: "these answers leave two columns named \"{repeated.name}\"" }
+    }
+
+    (style.format(rows), merge.rounded_edits(grid, answers, rows))
   }
 
   // A file that already asks the right questions is left as the user arranged it.
   is_current = saved is not none and conflict_file.lists_exactly(replies, asked)
   Outcome {
-    merged_file: style.format(merged_rows),
+    merged_file,
     conflict_file: if is_current { none } else { conflict_file.format(asked, replies, style) },
     open_count: asked.count(question => not answers.has(question.conflict)),
-    rounded_edits: merge.rounded_edits(grid, answers, merged_rows),
+    rounded_edits,
   }
 }

@@ -48,36 +48,39 @@ pub fn key_candidates(original: Table, edited: Sheet) -> List<Size> {
     return lists.indexes_where(edited.names.size, at => edited.names[at] == key_name)
   }
 
-  key_counts = saved_counts(edited, original.sheet.rows.map(row => row[original.key_column][..]))
+  keys = original.sheet.rows.map(row => row[original.key_column][..])
+  reformatted = reformatted_counts(edited, keys)
   lists.indexes_where(
     edited.names.size,
     at => not original.sheet.names.has(edited.names[at])
-      and holds_keys(original, edited, at, key_counts),
+      and holds_keys(original, edited, at, reformatted),
   )
 }
 
-// For each text that the copy could have, the number of the original's cells that it counts as.
-fn saved_counts(edited: Sheet, cells: [Str]) -> Map<Text, Int> {
+// For each text that the copy could have, how many of the original's cells it's a reformatting of.
+fn reformatted_counts(edited: Sheet, cells: [Str]) -> Map<Text, Int> {
   var counts = Map<Text, Int>()
   for cell in cells {
-    counts.increment(cell)
     for text in edited.reformattings(cell) { counts.increment(text) }
   }
 
   counts
 }
 
-// True if the column has the keys of more than half of the shorter table's rows.
-fn holds_keys(original: Table, edited: Sheet, column: Size, key_counts: Map<Text, Int>) -> Bool {
-  var uses = Map<Str, Int>(), found = 0
+// True if the column has the keys of more than half of the shorter table's rows. A text that
+// several keys are reformatted to can count once for each.
+fn holds_keys(original: Table, edited: Sheet, column: Size, reformatted: Map<Text, Int>) -> Bool {
+  var found = Set<Size>(), uses = Map<Str, Int>()
   for row in edited.rows {
-    keys = key_counts.get(row[column]) else continue
-    edit used = uses.get_or_insert(row[column], 0)
-    used += 1
-    if used <= keys { found += 1 }
+    text = row[column]
+    if reformatted.get(text) is some(keys) and (uses.get(text) else 0) < keys {
+      uses.increment(text)
+    } else if original.row_of.get(text) is some(at) {
+      found.add(at)
+    }
   }
 
-  2 * found > min(original.sheet.rows.size, edited.rows.size)
+  2 * (found.size + uses.values().sum()) > min(original.sheet.rows.size, edited.rows.size)
 }
 
 // A column's cells in the rows that both tables have, in the original's order.
@@ -132,13 +135,13 @@ fn equal_pairs(before: Contents, after: Contents) -> Int {
 
   // A reformatted cell has its own row's text, even if rounding made the whole column alike. Any
   // other cell may have been reformatted too, as when TRUE is in a row that had false.
-  counts = saved_counts(after.sheet, before.cells)
+  reformatted = reformatted_counts(after.sheet, before.cells)
   for at, cell in before.cells {
     text = after.cells[at]
     pairs += if after.sheet.counts_as(text, cell) {
       before.counts[cell]
     } else {
-      counts.get(text) else 0
+      (before.counts.get(text) else 0) + (reformatted.get(text) else 0)
     }
   }
 

@@ -3,7 +3,7 @@ import ./grid { Grid, Side }
 import ./reformat
 
 pub fn changes(grid: Grid, side: Side) -> List<Text> {
-  [row_changes(grid, side)] + reformatting(grid, side) + column_changes(grid, side)
+  row_changes(grid, side) + column_changes(grid, side)
 }
 
 fn column_changes(grid: Grid, side: Side) -> List<Text> {
@@ -20,16 +20,22 @@ fn column_changes(grid: Grid, side: Side) -> List<Text> {
   })
 }
 
-fn row_changes(grid: Grid, side: Side) -> Text {
+fn row_changes(grid: Grid, side: Side) -> List<Text> {
+  // These are counted together, since fetching a sorted copy's rows is most of the work.
+  var changed = 0, reformatted = 0
+  for row in grid.rows {
+    if row.original is none { continue }
+    if grid.is_row_edited(side, row) { changed += 1 }
+    reformatted += grid.columns.count(column => grid.looks_reformatted(side, row, column))
+  }
+
   added = grid.rows.count(row => row.is_added_by(side))
   deleted = grid.rows.count(row => row.is_deleted_by(side))
-  changed = grid.rows.count(row => row.original is not none and grid.is_row_edited(side, row))
-  "changed {changed.with_noun("row", "rows")}, added {added} and deleted {deleted}"
+  ["changed {changed.with_noun("row", "rows")}, added {added} and deleted {deleted}"]
+    + reformatting(grid, side, reformatted)
 }
 
-fn reformatting(grid: Grid, side: Side) -> List<Text> {
-  count =
-    grid.rows.sum(row => grid.columns.count(column => grid.looks_reformatted(side, row, column)))
+fn reformatting(grid: Grid, side: Side, count: Int) -> List<Text> {
   if grid.copy_of(side).sheet.is_resaved {
     ["had {count.with_noun("cell", "cells")} reformatted"]
   } else if count > 0 or has_reformatted_new_key(grid, side) {
