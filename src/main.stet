@@ -98,6 +98,10 @@ fn read_copy(side: Side, file: cli.File, original: Table, options: Options) -> T
 }
 
 fn match_new_keys(file: cli.File, take edited: Table, original: Table, other: Table) -> Table {
+  claim if succeeds {
+    result.sheet == (old edited).sheet and result.is_matched_with(original.row_of, other.row_of)
+  }
+
   keyed.match_new_keys(edited, original, other) catch problem {
     fail refusal(file, problem.message())
   }
@@ -115,6 +119,14 @@ fn read_grid(options: Options) -> Grid {
   claim if succeeds {
     result.ours.sheet.is_resaved == options.resaved.has(:ours)
       and result.theirs.sheet.is_resaved == options.resaved.has(:theirs)
+  }
+
+  // Each copy's keys stand for the original's, or else for the other copy's.
+  claim if succeeds {
+    result.theirs.is_matched_with(result.original.row_of, result.ours.row_of)
+      and any read_copy(side, _, _, _) returned other {
+        side == :theirs and result.ours.is_matched_with(result.original.row_of, other.row_of)
+      }
   }
 
   original = read_original(options)

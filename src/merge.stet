@@ -135,6 +135,16 @@ fn column_conflicts(grid: Grid) -> List<Conflict> {
   names = combined_names(grid)
   var found = List<Conflict>()
   for c, column in grid.columns {
+    invariant every conflict in found {
+      conflict is :column(at) and at < c and is_disputed_column(grid, grid.columns[at])
+        or conflict is :name(named) and named < c and names[named] is none
+    }
+
+    invariant every at in 0..c {
+      (if is_disputed_column(grid, grid.columns[at]) { found.has(:column(at)) })
+        and if names[at] is none { found.has(:name(at)) }
+    }
+
     if column_fate(grid, column) == :disputed { found.push(:column(c)) }
     if names[c] is none { found.push(:name(c)) }
   }
@@ -156,13 +166,32 @@ fn row_conflicts(grid: Grid) -> List<Conflict> {
 
   var found = List<Conflict>()
   for r, row in grid.rows {
+    invariant every conflict in found { is_true_of_row(grid, conflict) }
+    invariant every done in 0..r { lists_row(found, grid, done) }
+
     if row_fate(grid, row) == :disputed { found.push(:row(r)) }
     for c, column in grid.columns {
+      invariant every conflict in found { is_true_of_row(grid, conflict) }
+      invariant every done in 0..r { lists_row(found, grid, done) }
+      invariant if is_disputed_row(grid, row) { found.has(:row(r)) }
+      invariant every done in 0..c {
+        if changed_differently(grid, row, grid.columns[done]) { found.has(:cell(r, done)) }
+      }
+
       if combined_cell(grid, row, column) is none { found.push(:cell(r, c)) }
     }
   }
 
   found
+}
+
+// True if the list has every conflict of this row.
+spec fn lists_row(found: [Conflict], grid: Grid, r: Size) -> Bool {
+  r < grid.rows.size
+    and (if is_disputed_row(grid, grid.rows[r]) { found.has(:row(r)) })
+    and every c, column in grid.columns {
+      if changed_differently(grid, grid.rows[r], column) { found.has(:cell(r, c)) }
+    }
 }
 
 spec fn is_true_of_row(grid: Grid, conflict: Conflict) -> Bool {

@@ -4,9 +4,10 @@ import ./grid { Grid, Line, Side }
 import ./keyed { Table }
 import ./merge
 import ./renames
-import ./terms { changed, deleted_by_either, row_changed }
+import ./terms { changed, deleted_by_either, row_changed, stands_for }
 
 // True if the copy has just the original's keys and headings, with the same text under each pair.
+// If it was resaved, any of its keys and cells may have been reformatted.
 spec fn is_reordering(original: Table, edited: Table) -> Bool {
   (every key: Text { original.row_of.has(key) == edited.row_of.has(key) })
     and (every before in 0..original.sheet.names.size {
@@ -17,7 +18,8 @@ spec fn is_reordering(original: Table, edited: Table) -> Bool {
     and every name in edited.sheet.names { original.sheet.names.has(name) }
 }
 
-// Someone who only reorders their copy hasn't added, deleted, renamed or changed anything.
+// Someone who only reorders or resaves their copy hasn't added, deleted, renamed or changed a
+// thing.
 pub proof fn reordering_is_no_edit(grid: Grid, side: Side) {
   require is_reordering(grid.original, grid.copy_of(side))
 
@@ -69,7 +71,10 @@ proof fn column_is_carried_over(grid: Grid, side: Side, column: Line) {
 pub proof fn new_text_outlasts_a_deletion(grid: Grid, side: Side, r: Size, text: Text) {
   require r < grid.rows.size, text != ""
   require grid.rows[r].ours is none or grid.rows[r].theirs is none
-  require grid.rows[r].original is some(at) and not grid.original.sheet.rows[at].has(text)
+  require grid.rows[r].original is some(at) and every cell in grid.original.sheet.rows[at] {
+    not stands_for(grid.copy_of(side).sheet, text, cell)
+  }
+
   require grid.rows[r].on(side) is some(at) and grid.copy_of(side).sheet.rows[at].has(text)
 
   claim if merge.conflicts(grid) returns found { found.has(:row(r)) }
@@ -95,7 +100,9 @@ pub proof fn lost_text_outlasts_a_deletion(grid: Grid, side: Side, r: Size, colu
   require deleted_by_either(row), terms.before(grid, row, column) != ""
   require row.on(side) is some(at)
     and at < grid.copy_of(side).sheet.rows.size
-    and not grid.copy_of(side).sheet.rows[at].has(terms.before(grid, row, column))
+    and every cell in grid.copy_of(side).sheet.rows[at] {
+      not stands_for(grid.copy_of(side).sheet, cell, terms.before(grid, row, column))
+    }
 
   claim if merge.conflicts(grid) returns found and not found.has(:row(r)) {
     not terms.has_line(side, column) and column.label != "" and not terms.added_a_column(grid, side)

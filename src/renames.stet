@@ -93,6 +93,7 @@ type Contents {
 }
 
 fn contents(sheet: Sheet, rows: [Size], column: Size) -> Contents {
+  claim identical(result.sheet, sheet)
   claim result.cells.size == rows.size
     and every at, row in rows { result.cells[at] == sheet.rows[row][column] }
 
@@ -150,6 +151,9 @@ fn equal_pairs(before: Contents, after: Contents) -> Int {
 
 // True if the column has the original's text in every row.
 fn is_unchanged(before: Contents, after: Contents) -> Bool {
+  require before.cells.size == after.cells.size
+  claim result == every at, cell in before.cells { stands_for(after.sheet, after.cells[at], cell) }
+
   for at, cell in before.cells {
     if not after.sheet.counts_as(after.cells[at], cell) { return false }
   }

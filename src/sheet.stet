@@ -2,6 +2,7 @@
 import csv
 import ./lists
 import ./reformat { Mark }
+import ./terms { stands_for }
 
 const byte_order_mark = "\u{feff}"
 
@@ -35,6 +36,11 @@ pub fn Sheet.mark(self) -> Mark {
 
 // The other texts that this sheet may have for `original`. There are none unless it was resaved.
 pub fn Sheet.reformattings(self, original: Str) -> List<Text> {
+  claim every text in result { stands_for(self, text, original) }
+  claim every text: Text {
+    if stands_for(self, text, original) { text == original or result.has(text) }
+  }
+
   if @is_resaved { reformat.reformattings(original, @mark()) } else { [] }
 }
 

@@ -29,8 +29,15 @@ pub spec fn after(grid: Grid, side: Side, row: Line, column: Line) -> Text? {
 
 // True if `text` is `original`, or else the sheet was resaved and it's a reformatting of it.
 pub spec fn stands_for(saved: Sheet, text: Text, original: Text) -> Bool {
-  mark: reformat.Mark = if saved.style.separator == ';' { :comma } else { :point }
-  text == original or saved.is_resaved and reformat.is_reformatting(text, original, mark)
+  text == original or saved.is_resaved and reformat.is_reformatting(text, original, mark_of(saved))
+}
+
+pub spec fn is_rounded(saved: Sheet, text: Text) -> Bool {
+  saved.is_resaved and reformat.is_rounded(text, mark_of(saved))
+}
+
+spec fn mark_of(saved: Sheet) -> reformat.Mark {
+  if saved.style.separator == ';' { :comma } else { :point }
 }
 
 // True if this side has the cell, with a text that stands for the given one.
