@@ -3,7 +3,7 @@ import ./grid { Grid, Line, Side }
 import ./lists
 import ./terms {
   agreed, changed_by_either, changed_differently, column_changed, deleted_by_either,
-  is_disputed_column, is_disputed_row, is_merged, is_merged_name, renamed,
+  is_disputed_column, is_disputed_row, is_merged, is_merged_name, renamed, was_rounded_to,
 }
 
 // The numbers are positions in the grid's rows and columns.
@@ -317,11 +317,27 @@ pub data RoundedEdit { key: Text, heading: Text, text: Text }
 // Returns the changes of a resaved copy that are in the rounded form, and reached the
 // `merged_rows`.
 pub fn rounded_edits(grid: Grid, answers: Answers, merged_rows: [List<Text>]) -> List<RoundedEdit> {
+  spec rows = kept_rows(grid, answers)
+  spec columns = kept_columns(grid, answers)
+  proved require merged_rows.size == 1 + rows.size
+  proved require every row in merged_rows { row.size == columns.size }
+
+  // No such change is passed over.
+  claim every i, r in rows {
+    every j, c in columns {
+      if was_rounded_to(merged_rows[i + 1][j], grid, grid.rows[r], grid.columns[c]) {
+        any cell in result {
+          cell.key == grid.rows[r].label and cell.heading == merged_rows[0][j]
+        }
+      }
+    }
+  }
+
   var found = List<RoundedEdit>()
   if not grid.ours.sheet.is_resaved and not grid.theirs.sheet.is_resaved { return found }
-  columns = kept_columns(grid, answers)
+  kept = kept_columns(grid, answers)
   for i, r in kept_rows(grid, answers) {
-    for j, c in columns {
+    for j, c in kept {
       text = merged_rows[i + 1][j]
       if is_rounded_edit(grid, grid.rows[r], grid.columns[c], text) {
         found.push(RoundedEdit { key: grid.rows[r].label, heading: merged_rows[0][j], text })
@@ -333,6 +349,8 @@ pub fn rounded_edits(grid: Grid, answers: Answers, merged_rows: [List<Text>]) ->
 }
 
 fn is_rounded_edit(grid: Grid, row: Line, column: Line, text: Str) -> Bool {
+  claim result == was_rounded_to(text, grid, row, column)
+
   Side.all.any(
     side => grid.copy_of(side).sheet.has_lost_digits(text)
       and grid.edited_text(side, row, column) == text

@@ -108,3 +108,46 @@ pub proof fn lost_text_outlasts_a_deletion(grid: Grid, side: Side, r: Size, colu
     not terms.has_line(side, column) and column.label != "" and not terms.added_a_column(grid, side)
   }
 }
+
+spec fn other_than(side: Side) -> Side {
+  if side == :ours { :theirs } else { :ours }
+}
+
+// A cell that one side left alone, or only had reformatted, is no conflict. The merged table has
+// the original's text there, or else a change of the other side's.
+pub proof fn reformatting_never_arrives(grid: Grid, side: Side, r: Size, c: Size, merged: Text) {
+  require r < grid.rows.size, c < grid.columns.size
+
+  spec row = grid.rows[r]
+  spec column = grid.columns[c]
+
+  require terms.after(grid, side, row, column) is some(text)
+    and stands_for(grid.copy_of(side).sheet, text, terms.before(grid, row, column))
+  require terms.is_merged(merged, grid, row, column, none)
+
+  claim if merge.conflicts(grid) returns found { not found.has(:cell(r, c)) }
+  claim merged == terms.before(grid, row, column)
+    or terms.after(grid, other_than(side), row, column) == merged
+      and not stands_for(
+        grid.copy_of(other_than(side)).sheet,
+        merged,
+        terms.before(grid, row, column),
+      )
+}
+
+// Any other text that only one side wrote arrives exactly, and conflicts with deleting its row.
+pub proof fn real_edit_arrives(grid: Grid, side: Side, r: Size, column: Line, text: Text) {
+  require r < grid.rows.size, grid.columns.has(column)
+
+  spec row = grid.rows[r]
+
+  require terms.after(grid, side, row, column) == text
+  require not stands_for(grid.copy_of(side).sheet, text, terms.before(grid, row, column))
+  require not changed(grid, other_than(side), row, column)
+
+  claim every merged: Text {
+    terms.is_merged(merged, grid, row, column, none) == (merged == text)
+  }
+
+  claim if merge.conflicts(grid) returns found { found.has(:row(r)) == deleted_by_either(row) }
+}

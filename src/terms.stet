@@ -151,3 +151,13 @@ pub spec fn is_merged_name(name: Text, grid: Grid, column: Line) -> Bool {
 pub spec fn is_disputed_column(grid: Grid, column: Line) -> Bool {
   deleted_by_either(column) and (column_changed(grid, column) or renamed(grid, column))
 }
+
+// True if a resaved copy changed this cell to `text`, which is in the rounded form.
+pub spec fn was_rounded_to(text: Text, grid: Grid, row: Line, column: Line) -> Bool {
+  (changed(grid, :ours, row, column)
+      and after(grid, :ours, row, column) == text
+      and is_rounded(grid.ours.sheet, text))
+    or (changed(grid, :theirs, row, column)
+      and after(grid, :theirs, row, column) == text
+      and is_rounded(grid.theirs.sheet, text))
+}
