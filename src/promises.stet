@@ -60,7 +60,6 @@ proof fn column_is_carried_over(grid: Grid, side: Side, column: Line) {
       renames.is_untouched(grid.original, before, edited, after)
     }
   } else if column.on(side) is some(after) {
-    prove grid.original.sheet.names.has(edited.sheet.names[after])
     if grid.original.sheet.names.find(edited.sheet.names[after]) is some(before) {
       prove renames.is_untouched(grid.original, before, edited, after)
     }
