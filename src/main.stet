@@ -248,9 +248,8 @@ fn print_summary(options: Options, grid: Grid, decided: Outcome) {
   for change in summary.changes(grid, :ours) { say("ours ({options.ours.text()}) {change}") }
   for change in summary.changes(grid, :theirs) { say("theirs ({options.theirs.text()}) {change}") }
   for cell in decided.rounded_edits {
-    say(
-      "warning: \"{cell.text}\" has lost digits, at the key \"{cell.key}\" in the column \"{cell.heading}\""
-    )
+    place = "the key \"{cell.key}\" in the column \"{cell.heading}\""
+    say("warning: \"{cell.text}\" has lost digits, at {place}")
   }
 
   open_count = decided.open_count
