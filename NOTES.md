@@ -17,7 +17,7 @@
 7. Running the command never overwrites one of the three tables, or an answer that I've filled in.
    The one exception is an editor's save that lands just as the conflict file is written anew.
 8. With `--resaved`, a spreadsheet's reformatting of cells that I didn't touch changes nothing in
-   the merged table or the conflicts, unless the copy is refused for its keys.
+   the merged table or the conflicts, unless it has made two keys or two columns look the same.
 9. Any other change that only I made still arrives with exactly my text, and still conflicts with
    your deleting its row.
 10. Without `--resaved`, every cell and key is compared as exact text. Looking like a reformatting
@@ -85,7 +85,8 @@ reformatting of the other person's text isn't a different one.
   tables use. Headings are compared exactly.
 - The *rounded form* is just what that rounding can give, so `1E+5` and `1.50E+12` aren't in it.
 - A cell that's a reformatting of the original's counts as having the original's text, also when
-  renames are recognized, including the key column's.
+  renames are recognized, including the key column's. So a renamed column that matches two old ones
+  equally well, once they're reformatted, is the rename of neither.
 - A key stands for the original's key that it equals, or for one that the copy lacks and that it's a
   reformatting of. Keys that are still new are matched likewise with the other copy's new keys. Both
   outputs use the unreformatted key.
@@ -98,4 +99,5 @@ reformatting of the other person's text isn't a different one.
 - The summary's counts of rows leave reformatting out. Its count of reformatted cells, which may be
   0, includes keys, and leaves out what's only a reformatting of the other copy's text.
 - A copy that isn't named as resaved gets one line that suggests it, if it has a changed cell or a
-  new key that's a reformatting of the original's.
+  new key that's a reformatting of the original's. That's part of the summary, so a run that's
+  refused doesn't print it.

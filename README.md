@@ -36,8 +36,7 @@ The exit code is 0 when the merge is finished, 1 while conflicts are open, and 2
 ## The tables
 - They're UTF-8 with a header, and every row has a key of its own. `--key` is the original's name
   for that column.
-- Cells and keys are compared as exact text, so `1.5` isn't `1.50`. A spreadsheet that reformats
-  numbers as it saves has edited them.
+- Cells and keys are compared as exact text, so `1.5` isn't `1.50`, unless you pass `--resaved`.
 - Each header shows whether its file uses commas, semicolons, tabs or bars. If one has two of
   those, say which with `--separator semicolon`.
 - A column with a new name is an old one if about half of its cells or more are the same, beyond
@@ -50,9 +49,40 @@ The exit code is 0 when the merge is finished, 1 while conflicts are open, and 2
 Everything is held in memory. 100,000 rows of 10 columns take about 2 seconds and 240 MB, and a
 million take about 30 seconds and 2.3 GB. NOTES.md has the finer rules.
 
+## If a copy went through a spreadsheet
+A spreadsheet rewrites cells that nobody touched. Add `--resaved ours`, `--resaved theirs` or both
+to keep that out of the merge. The command suggests it if a copy looks reformatted.
+
+    tmp/main original.csv ann.csv bob.csv --key sku --out merged.csv --conflicts conflicts.csv \
+      --resaved theirs
+
+In that copy, these count as the original's text, in cells and in keys:
+
+| Reformatting | Original | Saved as |
+|-|-|-|
+| A number loses its plus sign and all needless zeros | `007`, `0.50`, `4.00` | `7`, `0.5`, `4` |
+| A whole number of 12 digits or more is rounded to six figures | `4006381333931` | `4.00638E+12` |
+| True or false is put in capitals | `true`, `False` | `TRUE`, `FALSE` |
+
+The decimal mark is a comma if the copy is separated by semicolons. If you both made the same edit,
+and one was reformatted, the other's text is used. The summary has a line such as
+`theirs (bob.csv) had 15 cells reformatted`.
+
+It has limits:
+- **Dates aren't recognized.** A rewritten date is an edit, and so is `7` to `007`, or `1.200` to
+  `1.20`.
+- **A deliberate edit that looks just like reformatting is left out,** such as `007` to `7`.
+- **So is one that rounding hides.** If you change `4006381333931` to `4006381333948`, the file has
+  `4.00638E+12` either way. If a rounded change does reach the merged table, you get a warning that
+  it has "lost digits", and have to type them again. That doesn't affect the exit code.
+- **The copy is refused if a key is in doubt:** if `7` could be `007` or `07`, or if a key was
+  rounded. Put those keys back, and have the spreadsheet treat that column as text.
+
 ## What's proved, and what's tested
 The proofs are about runs that don't crash. They don't say that a valid file or answer is accepted,
-which is only tested.
+which is only tested. Nor do they say which texts are reformattings, or in the rounded form, which
+is only tested too. Below, a resaved copy's reformatting of the original's text isn't a change, a
+new text or a lost one.
 
 **Reading and writing**
 - The merge is of the three files that you named, and every cell is read with exactly its text.
@@ -65,22 +95,29 @@ which is only tested.
 **Matching rows and columns**
 - Rows are matched by key alone. No row is missed or matched twice, and no column is left out of
   the comparison.
+- A resaved copy's key is matched with the one key of the original that it can stand for, or if
+  there's none, with the other copy's. No copy is merged with a key that could stand for two, or a
+  resaved one with a rounded key that the original lacks.
 - A column that kept its name and contents is matched with itself, wherever it has moved. How any
   other column is matched, such as a renamed one, is only tested.
-- A copy that was only reordered has no edits: nothing in it is added, deleted, renamed or changed.
-  The merged table has the original's order, and then what's new in sorted order. That reordering an
-  *edited* copy leaves both outputs the same is only tested.
+- A copy that was only reordered, or resaved, has no edits: nothing in it is added, deleted, renamed
+  or changed. The merged table has the original's order, and then what's new in sorted order. That
+  reordering or resaving an *edited* copy leaves both outputs the same is only tested.
+- A copy that isn't named by `--resaved` has its keys matched, and its changes found, by exact text.
 
 **Merging, given how the columns were matched**
 - A row is a conflict exactly when one side deleted it, and the other changed it or may have. They
   may have if it had text in a column that they deleted, and either they added a column or that one
   had no name.
-- A cell is a conflict exactly when both changed it differently. A column is one exactly when one
-  side deleted it and the other changed or renamed it.
+- A cell is a conflict exactly when both changed it differently, unless a resaved copy's text is a
+  reformatting of the other's, which is then used. A column is one exactly when one side deleted it
+  and the other changed or renamed it.
 - A cell that only one side changed has exactly that text in the merged table, and one that nobody
   changed has the original's. An edit's row or column goes only if an answer deletes it.
 - A column that stays has the name that it was renamed to, unless you're asked about that name.
   That you're asked only when there are two new names, or the name is taken, is only tested.
+- Each rounded change of a resaved copy that reaches the merged table is found. Printing its warning
+  is only tested, as are the summary's counts and its suggesting `--resaved`.
 - The merged table never has two columns of one name, which is checked on every run.
 
 **Deleted rows, however the columns were matched**
