@@ -1,10 +1,7 @@
 # Notes
 
 ## Open questions about the spec
-- **Is a rounded key refused even if only one of the original's keys rounds to it?** For now it is.
-  The ticket refuses one "that the original lacks", which is taken to mean that exact text. With six
-  figures left, `4.00638E+12` could as well be a new product as the original's `4006381333931`, and
-  a wrong guess would put one product's cells in another's row.
+There are none.
 
 ## Rules that must always hold
 1. Sorting my copy, or moving its columns, changes nothing in the merged table or the conflicts.
@@ -91,7 +88,8 @@ reformatting of the other person's text isn't a different one.
   reformatting of. Keys that are still new are matched likewise with the other copy's new keys. Both
   outputs use the unreformatted key.
 - The copy is refused if a key could stand for two, which are named, or if it has a key of the
-  rounded form that the original lacks.
+  rounded form that the original lacks. That's so even if only one of the original's keys rounds to
+  it, since it could as well be a new product's.
 - If both changed a cell, and this copy's text is a reformatting of the other's, they agree, and the
   other's text is used.
 - Each cell in which this copy's change reaches the merged table in the rounded form gets one
