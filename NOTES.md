@@ -19,6 +19,9 @@ There are none.
    your deleting its row.
 10. Without `--resaved`, every cell and key is compared as exact text. Looking like a reformatting
     changes neither output, nor the exit code.
+11. The list of changes has each added row, deleted row and differing cell between the original and
+    the merged table once, and nothing else.
+12. Asking for that list changes nothing in the merged table or the conflicts.
 
 In rules 2 to 4, a resaved copy's reformatting of the original's text isn't a change, and its
 reformatting of the other person's text isn't a different one.
@@ -99,3 +102,23 @@ reformatting of the other person's text isn't a different one.
 - A copy that isn't named as resaved gets one line that suggests it, if it has a changed cell or a
   new key that's a reformatting of the original's. That's part of the summary, so a run that's
   refused doesn't print it.
+
+## Rules for the list of changes
+- `--changes` is written anew whenever the merged table is, even with conflicts open. It's saved
+  just before the merged table, which is left as it was if the list can't be saved.
+- A row that's in only one of the two tables has one line, `added` or `deleted`, with just its key
+  and who did it. So a row that both added is by `both`, even if an answer chose one of its cells.
+- A row that's in both has a `changed` line for each cell that differs, under the merged table's
+  heading. A new column's cells count as having been empty. Renaming or deleting a column gives no
+  line.
+- `by` is `answer` if an answer chose the cell's text or deleted the row, even by naming a side.
+  An edit that stays because an answer kept its row or column is still by whoever made it.
+- Otherwise it's `ours`, `theirs`, or `both` if both made that change or added that key. Two changes
+  that agree through a resaved copy's reformatting are by `both`.
+- A disputed cell has no line while it has the original's text, whether it's open or answered so.
+- Lines follow the original's rows, and then the new ones in the merged table's order. Within a row
+  they follow the merged table's columns. With no differences, there's only the header.
+- The list has the original's separator, line ending and byte-order mark, and unreformatted keys.
+  Like the conflict file, it puts a ' before a text that a spreadsheet could run as a formula.
+- `--changes` is refused if it's one of the three tables, `--out`, or any conflict file. Like
+  `--out`, it may be a pipe.
