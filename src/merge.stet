@@ -266,7 +266,13 @@ fn kept_rows(grid: Grid, answers: Answers) -> List<Size> {
     }
   }
 
-  lists.indexes_where(grid.rows.size, r => survives(row_fate(grid, grid.rows[r]), answers, :row(r)))
+  lists.indexes_where(grid.rows.size, r => is_row_kept(grid, answers, r))
+}
+
+fn is_row_kept(grid: Grid, answers: Answers, r: Size) -> Bool {
+  require r < grid.rows.size
+
+  survives(row_fate(grid, grid.rows[r]), answers, :row(r))
 }
 
 fn kept_columns(grid: Grid, answers: Answers) -> List<Size> {
@@ -355,4 +361,52 @@ fn is_rounded_edit(grid: Grid, row: Line, column: Line, text: Str) -> Bool {
     side => grid.copy_of(side).sheet.has_lost_digits(text)
       and grid.edited_text(side, row, column) == text
   )
+}
+
+pub type Author = ours | theirs | both | answer
+pub type Change = added | deleted | changed(column: Size)
+
+// The row and the column are positions in the grid.
+pub data Difference { row: Size, change: Change, by: Author }
+
+// Returns how the merged table differs from the original, in the order of the grid.
+pub fn differences(grid: Grid, answers: Answers) -> List<Difference> {
+  columns = kept_columns(grid, answers)
+  var found = List<Difference>()
+  for r, row in grid.rows {
+    if row.original is none {
+      found.push(Difference { row: r, change: :added, by: who(side => row.is_added_by(side)) })
+    } else if not is_row_kept(grid, answers, r) {
+      found.push(Difference { row: r, change: :deleted, by: who_deleted(grid, row) })
+    } else {
+      for c in columns {
+        column = grid.columns[c]
+        if merged_cell(grid, answers, r, c) == grid.original_text(row, column) { continue }
+        found.push(Difference { row: r, change: :changed(c), by: who_changed(grid, row, column) })
+      }
+    }
+  }
+
+  found
+}
+
+// A disputed row stays until an answer deletes it.
+fn who_deleted(grid: Grid, row: Line) -> Author {
+  if row_fate(grid, row) == :disputed { return :answer }
+  who(side => row.is_deleted_by(side))
+}
+
+// A disputed cell has the original's text until an answer chooses another.
+fn who_changed(grid: Grid, row: Line, column: Line) -> Author {
+  if combined_cell(grid, row, column) is none { return :answer }
+  who(side => grid.edited_text(side, row, column) is not none)
+}
+
+fn who(did_it: fn(Side) -> Bool) -> Author {
+  match (did_it(:ours), did_it(:theirs)) {
+    (true, true) => :both
+    (true, false) => :ours
+    (false, true) => :theirs
+    (false, false) => panic("every difference comes from a copy")
+  }
 }
