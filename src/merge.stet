@@ -242,8 +242,8 @@ pub fn merged(grid: Grid, answers: Answers) -> List<List<Text>> fails RepeatedNa
 
   rows = kept_rows(grid, answers)
   columns = kept_columns(grid, answers)
-  names = combined_names(grid)
-  header = columns.map(c => settle(names[c], answers, :name(c), grid.columns[c].label))
+  headings = merged_headings(grid, answers)
+  header = columns.map(c => copy headings[c])
   if lists.first_repeated(header) is some(name) { fail RepeatedName { name } }
   [header] + rows.map(r => columns.map(c => merged_cell(grid, answers, r, c)))
 }
@@ -303,7 +303,13 @@ fn survives(outcome: Fate, answers: Answers, conflict: Conflict) -> Bool {
   }
 }
 
-fn merged_cell(grid: Grid, answers: Answers, r: Size, c: Size) -> Text {
+// Returns the heading that each of the grid's columns has in the merged table, if it stays.
+pub fn merged_headings(grid: Grid, answers: Answers) -> List<Text> {
+  names = combined_names(grid)
+  List.filled_by(names.size, c => settle(names[c], answers, :name(c), grid.columns[c].label))
+}
+
+pub fn merged_cell(grid: Grid, answers: Answers, r: Size, c: Size) -> Text {
   require r < grid.rows.size, c < grid.columns.size
   claim is_merged(result, grid, grid.rows[r], grid.columns[c], answers.get(:cell(r, c)))
 
