@@ -20,6 +20,7 @@ data Options {
   key: Text,                    // the original's column that tells rows apart
   out: cli.File,                // where to write the merged table
   conflicts: cli.File,          // the conflict file: fill it in, and run the same command again
+  changes: cli.File?,           // where to list what the merge changed, and who changed it
   not_renamed: List<Text>,      // match this column of the original only by its name
   resaved: List<Side>,          // this copy went through a spreadsheet, which reformats cells
   separator: sheet.Separator?,  // the tables' separator, if their headers don't show it
@@ -32,6 +33,7 @@ Options is cli.Cli {
   key as "-k --key COLUMN",
   out as "-o --out FILE",
   conflicts as "-c --conflicts FILE",
+  changes as "--changes FILE",
   not_renamed as "--not-renamed COLUMN",
   resaved as "--resaved",
   separator as "--separator"
@@ -154,9 +156,20 @@ fn may_hold_answers(path: Path) -> Bool {
   io.stat(path)?.kind == :file and conflict_file.may_hold_answers(io.read(path))
 }
 
+fn refuse_to_overwrite_answers(output: cli.File, options: Options) {
+  refuse_to_overwrite(output, options.conflicts)
+  if may_hold_answers(output.path()) {
+    fail refusal(output, "it's a conflict file, and writing it would lose any answers in it")
+  }
+}
+
+spec fn was_saved(file: cli.File, text: Text) -> Bool {
+  any io.save(path, bytes, _) returned _ { path == file.path() and bytes == text }
+}
+
 // Returns the number of conflicts that are still open.
 fn run(options: Options) -> Int {
-  // Neither output is written until it's known not to be one of the three tables.
+  // No output is written until it's known not to be one of the three tables.
   claim before io.save(path, _, _) {
     io.is_same_file(path, options.original.path()) returned false
       and io.is_same_file(path, options.ours.path()) returned false
@@ -169,7 +182,7 @@ fn run(options: Options) -> Int {
       and io.is_same_file(path, options.theirs.path()) returned false
   }
 
-  // The merged table doesn't replace this run's conflict file, or any other.
+  // Neither the merged table nor the list replaces this run's conflict file, or any other.
   claim before io.save(path, _, _) {
     last io.is_same_file(path, options.conflicts.path()) returned false
       and last may_hold_answers(path) returned false
@@ -182,7 +195,7 @@ fn run(options: Options) -> Int {
 
   // The outcome is decided once, from the three tables and the conflict file as they were read.
   claim outcome.decide.calls.size <= 1
-  claim before outcome.decide(grid, saved) {
+  claim before outcome.decide(grid, saved, _) {
     (any read_grid(given) returned read { given == options and identical(read, grid) })
       and any file_changes.snapshot(path, _) returned seen {
         path == options.conflicts.path() and seen.bytes == saved
@@ -191,35 +204,42 @@ fn run(options: Options) -> Int {
 
   // Each output gets exactly what was decided, and the conflict file only if it hasn't changed.
   claim before io.save(path, bytes, _) {
-    path == options.out.path()
-      and any outcome.decide returned decided { bytes == decided.merged_file }
+    any outcome.decide returned decided {
+      path == options.out.path() and bytes == decided.merged_file
+        or options.changes?.path() == path and decided.change_list is some(text) and bytes == text
+    }
   }
 
   claim before file_changes.Snapshot.replace_if_unchanged(seen, path, bytes, _) {
-    path == options.conflicts.path() and any outcome.decide(_, saved) returned decided {
+    path == options.conflicts.path() and any outcome.decide(_, saved, _) returned decided {
       seen.bytes == saved and decided.conflict_file is some(text) and bytes == text
     }
   }
 
   // A run only succeeds once it has saved both, and returns the count that was decided.
   claim if succeeds {
-    io.save returned _ and any outcome.decide returned decided {
-      result == decided.open_count
+    any outcome.decide returned decided {
+      was_saved(options.out, decided.merged_file)
+        and result == decided.open_count
         and (decided.conflict_file is none or file_changes.Snapshot.replace_if_unchanged returned _)
     }
   }
 
   claim before say_finished(_) {
-    io.save returned _ and any outcome.decide returned decided { decided.open_count == 0 }
+    any outcome.decide returned decided {
+      was_saved(options.out, decided.merged_file) and decided.open_count == 0
+    }
   }
 
   claim never uses files except [files.read, io.save, file_changes.Snapshot.replace_if_unchanged]
 
   refuse_to_overwrite_tables(options.out, options)
   refuse_to_overwrite_tables(options.conflicts, options)
-  refuse_to_overwrite(options.out, options.conflicts)
-  if may_hold_answers(options.out.path()) {
-    fail refusal(options.out, "it's a conflict file, and writing it would lose any answers in it")
+  refuse_to_overwrite_answers(options.out, options)
+  if options.changes is some(list) {
+    refuse_to_overwrite_tables(list, options)
+    refuse_to_overwrite_answers(list, options)
+    refuse_to_overwrite(list, options.out)
   }
 
   if io.stat(options.conflicts.path()) is some(found) and found.kind != :file {
@@ -228,7 +248,7 @@ fn run(options: Options) -> Int {
 
   grid = read_grid(options)
   seen = file_changes.snapshot(options.conflicts.path())
-  decided = outcome.decide(grid, seen.bytes) catch problem {
+  decided = outcome.decide(grid, seen.bytes, options.changes is not none) catch problem {
     fail refusal(options.conflicts, problem.message)
   }
 
@@ -236,8 +256,15 @@ fn run(options: Options) -> Int {
     seen.replace_if_unchanged(options.conflicts.path(), text)
   }
 
-  // This check only sees files that exist, and the conflict file may be new.
+  // These checks only see files that exist, and the conflict file and the list may be new.
   refuse_to_overwrite(options.out, options.conflicts)
+  if options.changes is some(list) {
+    // The list goes first, so that a new merged table is never left beside an old list.
+    refuse_to_overwrite(list, options.conflicts)
+    io.save(list.path(), decided.change_list else panic("the list was asked for"))
+    refuse_to_overwrite(options.out, list)
+  }
+
   io.save(options.out.path(), decided.merged_file)
 
   print_summary(options, grid, decided)

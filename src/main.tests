@@ -1,4 +1,5 @@
 // These tests run the real main on a simulated machine.
+import csv
 import sim
 import server/scenarios {
   CommandResult, check_all_or_nothing, check_concurrent, read_file, run_command, write_file,
@@ -410,5 +411,151 @@ test "without --resaved, reformatting is an edit, and one line suggests the opti
     ]
     expect ended.stderr.contains("theirs (theirs.csv) changed 0 rows, added 4 and deleted 4\n")
     expect not ended.stderr.contains("lost digits")
+  })
+}
+
+const listing = "{command} --changes changes.csv"
+const list_header = "change|key|column|original|merged|by"
+
+// The list's lines, however they're quoted.
+fn listed_lines(separator: csv.Separator = ',') -> List<Text> {
+  list = read_file("changes.csv") else panic("there's a list")
+  csv.rows(list, separator).map(line => line.join("|"))
+}
+
+test "the list has each difference and who made it, in the original's order" with scenarios {
+  with_tables(
+    "sku,name,price\nB2,Ink,4.00\nA1,Pen,1.20\nD4,Clip,0.50\nC3,Pad,2.50\nG7,Glue,1.10\n",
+    "sku,name,price\nA1,Pen,1.25\nB2,Ink,4.00\nC3,Notepad,2.50\nF6,Ruler,0.90\n",
+    "sku,name,price\nF6,Ruler,0.90\nE5,Eraser,0.80\nD4,Clip,0.50\nC3,Notepad,2.50\n"
+      + "B2,\"Ink, black\",4.00\nA1,Pen,1.20\n",
+    () => {
+      ended = run_command(listing)
+      expect ended.exit_code == 0 and ended.stderr.ends_with("merged.csv is finished.\n")
+      expect listed_lines() == [
+        list_header,
+        "changed|B2|name|Ink|Ink, black|theirs",
+        "changed|A1|price|1.20|1.25|ours",
+        "deleted|D4||||ours",
+        "changed|C3|name|Pad|Notepad|both",
+        "deleted|G7||||both",
+        "added|E5||||theirs",
+        "added|F6||||both",
+      ]
+    },
+  )
+}
+
+test "the list has the merged headings, and none of a resaved copy's reformatting" with scenarios {
+  with_tables(
+    "sku;name;price;shelf\n01;Pen;1,20;a\n02;Ink;4,00;b\n03;Pad;2,50;c\n04;Clip;0,50;d\n"
+      + "05;Tape;3,10;e\n",
+    "sku;name;unit price;note\n01;Pen;1,20;\n02;Ink;4,00;\n03;Pad;2,50;\n04;Clip;0,50;=new\n"
+      + "05;Tape;3,10;\n",
+    "sku;name;price;shelf\n1;Pen;1,2;a\n2;Ink;4,15;b\n3;Pad;2,5;c\n4;Clip;0,5;d\n5;;3,1;e\n",
+    () => {
+      expect run_command("{listing} --resaved theirs").exit_code == 0
+      expect listed_lines(';') == [
+        list_header,
+        "changed|02|unit price|4,00|4,15|theirs",
+        "changed|04|note||'=new|ours",
+        "changed|05|name|Tape||theirs",
+      ]
+    },
+  )
+}
+
+test "the list is written while a conflict is open, and shows what answers did" with scenarios {
+  answers = """
+    id,choice,custom
+    id-1b1ba69e48b89fa8,theirs,
+    id-f0a91d36cc8fea0a,,
+    id-5c710d3df757e09b,delete,
+    id-a5ecb2f24493c3dc,keep,
+    id-b40f839cc380e435,original,
+
+    """
+
+  with_tables(
+    "sku,name,price\nA1,Pen,1.20\nB2,Ink,4.00\nC3,Pad,2.50\nD4,Clip,0.50\nE5,Tape,3.10\n",
+    "sku,name,price\nA1,Pen,1.25\nB2,Ink,4.10\nE5,Tape,3.15\n",
+    "sku,name,price\nA1,Pen,1.30\nB2,Ink,4.20\nC3,Pad,2.75\nD4,Clip,0.55\nE5,Tape,3.20\n",
+    () => {
+      write_file("conflicts.csv", answers)
+      ended = run_command(listing)
+      expect ended.exit_code == 1 and ended.stderr.contains("has 1 open conflict.")
+      expect listed_lines() == [
+        list_header,
+        "changed|A1|price|1.20|1.30|answer",
+        "deleted|C3||||answer",
+        "changed|D4|price|0.50|0.55|theirs",
+      ]
+    },
+  )
+}
+
+test "an earlier list is replaced, even if nothing differs now" with scenarios {
+  pens = "sku,name,price\nA1,Pen,1.20\nB2,Ink,4.00\n"
+  with_tables(pens, "price,sku,name\n4.00,B2,Ink\n1.20,A1,Pen\n", pens, () => {
+    write_file(
+      "changes.csv",
+      "change,key,column,original,merged,by\nchanged,A1,price,1.20,1.25,ours\n",
+    )
+    expect run_command(listing).exit_code == 0
+    expect listed_lines() == [list_header]
+  })
+}
+
+test "asking for the list changes nothing else" with scenarios {
+  with_copies(our_edits, their_edits, () => {
+    without = (run_command(command), read_file("merged.csv"), conflicts_text())
+    expect read_file("changes.csv") is none
+    for output in ["merged.csv", "conflicts.csv"] { write_file(output, "") }
+    expect (run_command(listing), read_file("merged.csv"), conflicts_text()) == without
+  })
+}
+
+test "the list doesn't replace a table or an answer, and then nothing is written" with scenarios {
+  other = each("original.csv", "ours.csv", "theirs.csv", "merged.csv", "conflicts.csv")
+  with_copies(our_edits, their_edits, () => {
+    _ = run_command(command)
+    fill_in("keep/delete", "delete,")
+    before = (read_file(other), read_file("merged.csv"))
+    expect run_command("{command} --changes ./{other}")
+      == refused("./{other}: writing it would overwrite {other}")
+    expect (read_file(other), read_file("merged.csv")) == before
+  })
+}
+
+test "a conflict file from another run isn't replaced by the list" with scenarios {
+  with_copies(our_edits, their_edits, () => {
+    _ = run_command(command)
+    fill_in("keep/delete", "delete,")
+    filled = conflicts_text()
+    expect run_command("{command.replace("conflicts.csv", "other.csv")} --changes conflicts.csv")
+      == refused("conflicts.csv: it's a conflict file, and writing it would lose any answers in it")
+    expect conflicts_text() == filled and read_file("other.csv") is none
+  })
+}
+
+test "the list can't share a file with another output, even one that's new" with scenarios {
+  with_copies(our_edits, their_edits, () => {
+    expect run_command("{command} --changes ./conflicts.csv")
+      == refused("./conflicts.csv: writing it would overwrite conflicts.csv")
+    expect conflicts_text().starts_with("id,") and read_file("merged.csv") is none
+    expect run_command("{command} --changes ./merged.csv")
+      == refused("merged.csv: writing it would overwrite ./merged.csv")
+  })
+}
+
+test "a refused run leaves the list, and a list that can't be saved stops the run" with scenarios {
+  with_copies(our_edits, their_edits, () => {
+    expect run_command("{command} --changes gone/changes.csv").exit_code == 2
+    expect read_file("merged.csv") is none
+
+    write_file("changes.csv", "the earlier list")
+    fill_in("keep/delete", "maybe,")
+    expect run_command(listing).exit_code == 2
+    expect read_file("changes.csv") == "the earlier list"
   })
 }

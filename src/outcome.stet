@@ -1,4 +1,5 @@
 // Works out all that a run writes and reports, before any of it is written.
+import ./change_list
 import ./conflict_file { Problem, Replies, is_filled_in }
 import ./grid { Grid }
 import ./merge { Conflict, RoundedEdit }
@@ -8,6 +9,7 @@ import ./sheet
 pub type Outcome {
   pub readonly merged_file: Text,
   pub readonly conflict_file: Text?,  // This is none if the file is to be left as it is.
+  pub readonly change_list: Text?,    // This is none unless it was asked for.
   pub readonly open_count: Size,
   pub readonly rounded_edits: List<RoundedEdit>,
 }
@@ -30,7 +32,7 @@ spec fn keeps_answers(earlier: Replies, later: Replies) -> Bool {
 }
 
 // `saved` is the conflict file, if there is one yet.
-pub fn decide(grid: Grid, saved: [u8]?) -> Outcome fails Problem {
+pub fn decide(grid: Grid, saved: [u8]?, lists_changes: Bool) -> Outcome fails Problem {
   // The merged file is the merge under the saved answers, and the count is of the conflicts left.
   claim if succeeds {
     conflict_file.parse(saved else []) returns replies
@@ -93,6 +95,7 @@ pub fn decide(grid: Grid, saved: [u8]?) -> Outcome fails Problem {
   Outcome {
     merged_file,
     conflict_file: if is_current { none } else { conflict_file.format(asked, replies, style) },
+    change_list: if lists_changes { change_list.format(grid, answers) } else { none },
     open_count: asked.count(question => not answers.has(question.conflict)),
     rounded_edits,
   }
