@@ -559,3 +559,24 @@ test "a refused run leaves the list, and a list that can't be saved stops the ru
     expect read_file("changes.csv") == "the earlier list"
   })
 }
+
+test "whatever fails, a new merged table isn't left beside the old list" with scenarios {
+  with_copies(our_edits, their_edits, () => {
+    _ = run_command(listing)
+    before = (read_file("merged.csv"), read_file("changes.csv"))
+    fill_in("keep/delete", "delete,")
+    ended = simulate(() => run_command(listing))
+    if read_file("changes.csv") == before.1 {
+      expect read_file("merged.csv") == before.0 and ended.exit_code != 1
+    } else {
+      expect listed_lines()
+        == [list_header, "changed|a|name|Pen|Biro|theirs", "deleted|b||||answer"]
+    }
+  })
+}
+
+test "two runs that list their changes act as if one ran after the other" with scenarios {
+  with_copies(our_edits, their_edits, () => {
+    check_concurrent(listing, listing, busy: ["conflicts.csv: it has changed since it was read"])
+  })
+}
