@@ -1,5 +1,8 @@
-// Generated merges, from the text of the three files to the merged rows and the questions.
+// Generated merges, from the text of the three files to the merged rows, the questions and the list
+// of changes.
+import csv
 import random
+import ./change_list
 import ./grid { Grid, Side }
 import ./merge
 import ./questions
@@ -123,8 +126,23 @@ fn Draft.has_replaced_a_column(self) -> Bool {
     and @names.any((id, _) => not original.names.has(id))
 }
 
-// Lists each side's edits, and applies them to the original one at a time.
+fn Draft.is_edit(self, key: Str, column: Str) -> Bool {
+  text = @text(key, column)
+  before = starting_table().text(key, column)
+  @keys.has(key) and @names.has(column) and text != before and not @has_reformatted(text, before)
+}
+
+const key_order: List<Text> = ["s", "02", "r", "01", "q", "p", "03", "04"]
+const column_order: List<Text> = ["price", "sku", "name", "note", "unit"]
+
 fn model(ours: Draft, theirs: Draft) -> (Text, List<Text>) {
+  (merged, asked) = merged_draft(ours, theirs)
+  keys = key_order.filter(key => merged.keys.has(key))
+  (merged.written(keys, column_order.filter(id => merged.names.has(id))), asked.sorted())
+}
+
+// Lists each side's edits, and applies them to the original one at a time.
+fn merged_draft(ours: Draft, theirs: Draft) -> (Draft, List<Text>) {
   original = starting_table()
   var merged = copy original, asked = List<Text>()
   var edits = Map<(Text, Text), List<Text>>(), headings = Map<Text, List<Text>>()
@@ -134,10 +152,8 @@ fn model(ours: Draft, theirs: Draft) -> (Text, List<Text>) {
       merged.names[column] = column
       if heading != column { headings.get_or_insert(column, []).push_unique(heading) }
       for key in draft.keys {
-        text = draft.text(key, column)
-        before = original.text(key, column)
-        if text != before and not draft.has_reformatted(text, before) {
-          edits.get_or_insert((key, column), []).push_unique(text)
+        if draft.is_edit(key, column) {
+          edits.get_or_insert((key, column), []).push_unique(draft.text(key, column))
         }
       }
     }
@@ -179,12 +195,78 @@ fn model(ours: Draft, theirs: Draft) -> (Text, List<Text>) {
     }
   }
 
-  keys = ["s", "02", "r", "01", "q", "p", "03", "04"]
-    .map(key => Text(key))
-    .filter(key => merged.keys.has(key))
-  columns =
-    ["price", "sku", "name", "note", "unit"].map(id => Text(id)).filter(id => merged.names.has(id))
-  (merged.written(keys, columns), asked.sorted())
+  (merged, asked)
+}
+
+// Compares the merged table with the original. `answered` has the key and the column of each cell
+// that an answer chose, and the key alone of each row that one deleted.
+fn model_list(
+  merged: Draft,
+  ours: Draft,
+  theirs: Draft,
+  answered: Set<(Text, Text)>,
+) -> List<Text> {
+  original = starting_table()
+  var lines: List<Text> = ["change,key,column,original,merged,by"]
+  for key in key_order {
+    if merged.keys.has(key) and not original.keys.has(key) {
+      lines.push("added,{key},,,,{credit(false, ours.keys.has(key), theirs.keys.has(key))}")
+    } else if original.keys.has(key) and not merged.keys.has(key) {
+      by = credit(answered.has((key, "")), not ours.keys.has(key), not theirs.keys.has(key))
+      lines.push("deleted,{key},,,,{by}")
+    } else if original.keys.has(key) {
+      for column in column_order.filter(id => merged.names.has(id)) {
+        (before, after) = (original.text(key, column), merged.text(key, column))
+        if before == after { continue }
+        by = credit(
+          answered.has((key, column)),
+          ours.is_edit(key, column),
+          theirs.is_edit(key, column),
+        )
+        lines.push("changed,{key},{merged.names[column]},{before},{after},{by}")
+      }
+    }
+  }
+
+  lines
+}
+
+table credit(by_answer: Bool, by_us: Bool, by_them: Bool) -> Str {
+  true  | _     | _     => "answer"
+  false | true  | true  => "both"
+  false | true  | false => "ours"
+  false | false | true  => "theirs"
+  false | false | false => "nobody"
+}
+
+// Answers most of the questions at random, in the program and in the model.
+fn expect_listed_as_modeled(grid: Grid, ours: Draft, theirs: Draft, edit rng: random.Rng) {
+  var merged = merged_draft(ours, theirs).0
+  var answers = merge.Answers(), answered = Set<(Text, Text)>()
+  for question in questions.all(grid) {
+    if rng.below(4) == 0 { continue }
+    facts = question.facts
+    if question.conflict is :cell(_, _) | :name(_) {
+      text = [facts.ours, facts.theirs, facts.original, "custom {facts.column}"][rng.below(4)]
+      answers[question.conflict] = :text(text)
+      if facts.key == "" {
+        merged.names[facts.column] = text
+      } else {
+        merged.cells[(facts.key, facts.column)] = text
+      }
+    } else if rng.below(2) == 0 {
+      answers[question.conflict] = :keep
+    } else {
+      answers[question.conflict] = :delete
+      merged.keys.retain(key => key != facts.key)
+      merged.names.retain((id, _) => id != facts.column)
+    }
+
+    answered.add((facts.key, facts.column))
+  }
+
+  expect csv.rows(change_list.format(grid, answers), ',').map(line => line.join(","))
+    == model_list(merged, ours, theirs, answered)
 }
 
 fn merged_text(grid: Grid, answers: merge.Answers = Map()) -> Text {
@@ -206,6 +288,7 @@ fn expect_as_modeled(ours: Draft, theirs: Draft, edit rng: random.Rng) {
   asked = questions.all(grid)
     .map(each => "{each.facts.problem.cut(' ').0} {each.facts.key} {each.facts.column}")
   expect (merged_text(grid), asked.sorted()) == model(ours, theirs)
+  expect_listed_as_modeled(grid, ours, theirs, edit rng)
 }
 
 test "the merge agrees with a model that's told the renames" (one: Steps, other: Steps, seed: u64) {
@@ -311,6 +394,16 @@ test "across colliding merges, two conflicts share an id exactly if they're the 
   expect dispute_of.size > 30
 }
 
+test "across colliding merges, the list is the model's, however they're answered" {
+  var rng = random.new(1)
+  drafts = colliding_drafts()
+  for ours in drafts {
+    for theirs in drafts {
+      expect_listed_as_modeled(shuffled_grid(ours, theirs, edit rng), ours, theirs, edit rng)
+    }
+  }
+}
+
 // Returns a small table with few names and texts, so that its columns are often alike, tied or
 // swapped. With `source`, most columns are copied from that table, under any name.
 fn confusing_table(edit rng: random.Rng, source: Draft?) -> Draft {
@@ -351,6 +444,7 @@ test "the order of a copy never shows, however confusing its columns are" (seed:
   mirrored = grid_of(original, theirs.shuffled(edit rng), ours.shuffled(edit rng))
   expect merged_text(first) == merged_text(second) and merged_text(first) == merged_text(mirrored)
   expect questions.all(first) == questions.all(second)
+  expect change_list.format(first, Map()) == change_list.format(second, Map())
 }
 
 test "if one side only reorders, the merge is the other side's table" (seed: u64) {
@@ -396,4 +490,5 @@ test "every merge can be finished" (seed: u64) {
   }
 
   expect merged_text(grid, answers) succeeds
+  expect change_list.format(grid, answers) succeeds
 }
