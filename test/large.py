@@ -1,5 +1,5 @@
 #!/usr/bin/env python3
-"""Merges a long table and a wide one with the built program, and checks every cell.
+"""Merges a long table and a wide one with the built program, and checks every cell and change.
 
 Each is sorted differently in both copies, and has every column renamed. Each is then merged again
 with a copy that a spreadsheet has reformatted. An argument multiplies the number of rows.
@@ -43,12 +43,17 @@ def check(height, width):
     original = [header] + [[f"{r:07}"] + [f"{r}/{c}" for c in range(1, width)] for r in range(height)]
     ours, theirs, expected = ([row[:] for row in original] for _ in range(3))
     ours[0] = expected[0] = [name.upper() for name in header]
+    changes = [["change", "key", "column", "original", "merged", "by"]]
     for r in range(1, height + 1):
         c = random.randrange(1, width)
         if r % 3 != 0:
             ours[r][c] = expected[r][c] = f' "é",\r\n{r} '
         if r % 3 != 1:
             theirs[r][c] = expected[r][c] = f"=-{r}"
+        by = ["theirs", "ours", "answer"][r % 3]
+        guard = "" if by == "ours" else "'"
+        key, heading = original[r][0], expected[0][c]
+        changes.append(["changed", key, heading, original[r][c], guard + expected[r][c], by])
 
     write("original.csv", original)
     write("ours.csv", shuffled(ours))
@@ -60,8 +65,9 @@ def check(height, width):
     for line in conflicts:
         line[names.index("choice")] = "theirs"
     write("conflicts.csv", [names] + conflicts)
-    assert merge().returncode == 0
+    assert merge("--changes", "changes.csv").returncode == 0
     assert read("merged.csv") == expected
+    assert read("changes.csv") == changes
     os.remove("conflicts.csv")
 
 
