@@ -2,7 +2,7 @@
 // code with what they judge, apart from which texts are reformattings.
 import ./grid { Grid, Line, Side }
 import ./keyed { Table }
-import ./merge { Answer }
+import ./merge { Answer, Answers, Author, Change }
 import ./reformat
 import ./sheet { Sheet }
 
@@ -160,4 +160,66 @@ pub spec fn was_rounded_to(text: Text, grid: Grid, row: Line, column: Line) -> B
     or (changed(grid, :theirs, row, column)
       and after(grid, :theirs, row, column) == text
       and is_rounded(grid.theirs.sheet, text))
+}
+
+pub spec fn row_stays(grid: Grid, answers: Answers, r: Size) -> Bool {
+  r < grid.rows.size
+    and (not deleted_by_either(grid.rows[r])
+      or is_disputed_row(grid, grid.rows[r]) and answers.get(:row(r)) is not some(:delete))
+}
+
+pub spec fn column_stays(grid: Grid, answers: Answers, c: Size) -> Bool {
+  c < grid.columns.size
+    and (not deleted_by_either(grid.columns[c])
+      or is_disputed_column(grid, grid.columns[c]) and answers.get(:column(c)) is not some(:delete))
+}
+
+// True if the original's text isn't what the merged table should have in this cell.
+pub spec fn cell_differs(grid: Grid, answers: Answers, r: Size, c: Size) -> Bool {
+  if r >= grid.rows.size or c >= grid.columns.size { return false }
+  (row, column) = (grid.rows[r], grid.columns[c])
+  not is_merged(before(grid, row, column), grid, row, column, answers.get(:cell(r, c)))
+}
+
+// True if the merged table differs from the original by this change to a row.
+pub spec fn differs(grid: Grid, answers: Answers, r: Size, change: Change) -> Bool {
+  if r >= grid.rows.size { return false }
+  was_there = grid.rows[r].original is not none
+  match change {
+    :added => not was_there and row_stays(grid, answers, r)
+    :deleted => was_there and not row_stays(grid, answers, r)
+    :changed(c) => was_there
+      and row_stays(grid, answers, r)
+      and column_stays(grid, answers, c)
+      and cell_differs(grid, answers, r, c)
+  }
+}
+
+// True if this change to a row is to be put down to `by`.
+pub spec fn is_author(by: Author, grid: Grid, answers: Answers, r: Size, change: Change) -> Bool {
+  if r >= grid.rows.size { return false }
+  row = grid.rows[r]
+  match change {
+    :added => names_sides(by, row.ours is not none, row.theirs is not none)
+    :deleted => if is_disputed_row(grid, row) {
+      by == :answer and answers.get(:row(r)) is some(:delete)
+    } else {
+      names_sides(by, row.ours is none, row.theirs is none)
+    }
+    :changed(c) => grid.columns.get(c) is some(column)
+      and if changed_differently(grid, row, column) {
+        by == :answer and answers.get(:cell(r, c)) is some(:text(_))
+      } else {
+        names_sides(by, changed(grid, :ours, row, column), changed(grid, :theirs, row, column))
+      }
+  }
+}
+
+spec fn names_sides(by: Author, ours: Bool, theirs: Bool) -> Bool {
+  match by {
+    :ours => ours and not theirs
+    :theirs => theirs and not ours
+    :both => ours and theirs
+    :answer => false
+  }
 }
