@@ -216,10 +216,26 @@ fn run(options: Options) -> Int {
     }
   }
 
-  // A run only succeeds once it has saved both, and returns the count that was decided.
+  // The merged table is only saved after any list that's asked for, and never over it.
+  claim before io.save(path, bytes, _) {
+    if options.changes is some(list) {
+      any outcome.decide returned decided {
+        decided.change_list is some(text)
+          and (path == list.path()
+              and bytes == text
+              and io.is_same_file(path, options.out.path()) returned false
+            or was_saved(list, text) and last io.is_same_file(path, list.path()) returned false)
+      }
+    }
+  }
+
+  // A run only succeeds once it has saved each output, and returns the count that was decided.
   claim if succeeds {
     any outcome.decide returned decided {
       was_saved(options.out, decided.merged_file)
+        and (if options.changes is some(list) {
+          decided.change_list is some(text) and was_saved(list, text)
+        })
         and result == decided.open_count
         and (decided.conflict_file is none or file_changes.Snapshot.replace_if_unchanged returned _)
     }

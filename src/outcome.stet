@@ -42,6 +42,14 @@ pub fn decide(grid: Grid, saved: [u8]?, lists_changes: Bool) -> Outcome fails Pr
       and result.open_count == merge.conflicts(grid).count(conflict => not answers.has(conflict))
   }
 
+  // The list is made just if it's asked for, and under the same answers as the merged file.
+  claim if succeeds { (result.change_list is not none) == lists_changes }
+  claim if succeeds and result.change_list is some(list) {
+    conflict_file.parse(saved else []) returns replies
+      and conflict_file.answers(grid, questions.all(grid), replies) returns answers
+      and list == change_list.format(grid, answers)
+  }
+
   // A merge is finished exactly when the user has filled in a line for every conflict.
   claim if succeeds {
     conflict_file.parse(saved else []) returns replies
