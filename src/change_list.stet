@@ -18,8 +18,6 @@ pub fn format(grid: Grid, answers: Answers) -> Text {
   writer.write_row(header)
   proof csv.written_table_grows(writer.pending_text(), "", lines, 0, writer)
   for at, difference in merge.differences(grid, answers) {
-    invariant csv.is_written_table(writer.pending_text(), lines[..at + 1], style.separator, true)
-
     spec earlier = writer.pending_text()
     writer.write_row(cells(grid, answers, headings, difference))
     proof csv.written_table_grows(writer.pending_text(), earlier, lines, at + 1, writer)

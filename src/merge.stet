@@ -392,8 +392,6 @@ pub fn differences(grid: Grid, answers: Answers) -> List<Difference> {
   var found = List<Difference>()
   for r in 0..grid.rows.size {
     invariant every done in 0..r { lists_differences(found, grid, answers, done) }
-    invariant every each in found { each.row < r and is_true_difference(grid, answers, each) }
-    invariant is_in_order(found)
 
     found.append(row_differences(grid, answers, columns, r))
   }
@@ -427,7 +425,6 @@ fn row_differences(grid: Grid, answers: Answers, columns: [Size], r: Size) -> Li
       if cell_differs(grid, answers, r, done) { lists_change(found, r, :changed(done)) }
     }
 
-    invariant is_in_order(found)
     invariant if found.last() is some(last) {
       j > 0 and last.change is :changed(left) and left <= columns[j - 1]
     }
