@@ -47,14 +47,14 @@ cmp ours.csv ours.before
 
 # Nor does one hide that the list of changes is an input, or a filled-in conflict file.
 for list in link.csv answers.csv; do
-  expect_exit 2 original.csv ours.csv theirs.csv -k sku -o merged.csv -c conflicts.csv --changes $list
+  expect_exit 2 original.csv ours.csv theirs.csv -k sku -o merged.csv -c none.csv --changes $list
 done
 cmp ours.csv ours.before
 cmp filled.csv filled.before
 
 # The list may go to a pipe.
-"$PROGRAM" original.csv ours.csv original.csv -k sku -o merged.csv -c none.csv --changes /dev/stdout \
-  | tr -d '"' > piped.csv
+"$PROGRAM" original.csv ours.csv original.csv -k sku -o merged.csv -c none.csv \
+  --changes /dev/stdout | tr -d '"' > piped.csv
 printf 'change,key,column,original,merged,by\nchanged,a,price,1,5,ours\n' | diff - piped.csv
 
 expect_exit 0 --help
