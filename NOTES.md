@@ -120,5 +120,6 @@ reformatting of the other person's text isn't a different one.
   they follow the merged table's columns. With no differences, there's only the header.
 - The list has the original's separator, line ending and byte-order mark, and unreformatted keys.
   Like the conflict file, it puts a ' before a text that a spreadsheet could run as a formula.
-- `--changes` is refused if it's one of the three tables, `--out`, or any conflict file. Like
-  `--out`, it may be a pipe.
+- `--changes` is refused if it's one of the three tables, `--out`, or any conflict file. If two
+  outputs name one file that doesn't exist yet, the run is refused once the first has been saved.
+- Like `--out`, `--changes` may be a pipe.

@@ -33,6 +33,24 @@ answer a few at a time. With `theirs` and `delete`, tmp/merged.csv is finished:
 
 The exit code is 0 when the merge is finished, 1 while conflicts are open, and 2 for an error.
 
+## Listing what changed
+Add `--changes tmp/changes.csv` to save a list of how the merged table differs from the original,
+and whose change each is. For the finished example above, that's:
+
+    change,key,column,original,merged,by
+    changed,A1,unit price,1.20,1.30,answer
+    changed,B2,name,Ink,"Ink, black",theirs
+    changed,C3,unit price,2.50,2.75,theirs
+    deleted,D4,,,,answer
+    added,E5,,,,ours
+
+`by` is `ours`, `theirs`, `both`, or `answer` if an answer chose the cell's text or deleted the row.
+A text that a spreadsheet could run as a formula has a ' before it. Before you sign a list off:
+- **Check that the merge is finished.** The list is written anew whenever the merged table is, even
+  with conflicts open, and it doesn't show them. After exit code 2, the two may not match.
+- **Read the summary too.** Renaming or deleting a column gives no line. A new column's cells are
+  listed as having been empty, and a new row's cells aren't listed.
+
 ## The tables
 - They're UTF-8 with a header, and every row has a key of its own. `--key` is the original's name
   for that column.
@@ -47,7 +65,8 @@ The exit code is 0 when the merge is finished, 1 while conflicts are open, and 2
   headings were swapped. If you reuse a heading, check the renames that the command lists.
 
 Everything is held in memory. 100,000 rows of 10 columns take about 2 seconds and 240 MB, and a
-million take about 30 seconds and 2.3 GB. NOTES.md has the finer rules.
+million take about 30 seconds and 2.3 GB. Listing their changes adds up to 5 seconds and 200 MB, if
+every cell differs. NOTES.md has the finer rules.
 
 ## If a copy went through a spreadsheet
 A spreadsheet rewrites cells that nobody touched. Add `--resaved ours`, `--resaved theirs` or both
@@ -89,8 +108,9 @@ new text or a lost one.
   Only empty rows, and empty columns with no name, are left out. Guessing the separator is only
   tested.
 - What's saved to `--out` is CSV that reads back as exactly the merged rows.
-- Before either output is written, it has been checked not to be one of the three tables. `--out`
-  has also been checked not to be a conflict file, though recognizing one is only tested.
+- Before any output is written, it has been checked not to be one of the three tables. `--out` and
+  `--changes` have also been checked not to be each other or a conflict file, though recognizing one
+  is only tested.
 
 **Matching rows and columns**
 - Rows are matched by key alone. No row is missed or matched twice, and no column is left out of
@@ -138,6 +158,17 @@ new text or a lost one.
 - The conflict file is replaced only if it still holds what was read, and each of its lines has an
   id. Recognizing an id is only tested. An editor takes no lock, so a save in the instant between
   that comparison and the replacement can still be lost.
+
+**The list of changes, given how the columns were matched**
+- It has one line for each added row and each deleted row, and one for each cell of the merged
+  table's other rows whose text isn't the original's. It has no others. They follow the original's
+  rows and then the new ones, and within a row the merged table's columns.
+- A line says `answer` exactly when an answer chose that cell's text or deleted that row. Any other
+  names just the side or sides that made the change.
+- What's saved to `--changes` reads back as those lines, with their exact keys, headings and texts,
+  once the guards against formulas are taken off. Which texts are guarded, the line ending and the
+  byte-order mark are only tested.
+- With `--changes`, the merged table is only saved after its list has been.
 
 Saving through a crash, and two runs at once, are only tested. The tests also compare generated
 merges with a separate model, and run large ones through the built program.
