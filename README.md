@@ -98,42 +98,49 @@ It has limits:
   rounded. Put those keys back, and have the spreadsheet treat that column as text.
 
 ## What's proved, and what's tested
-The proofs are about runs that don't crash. They don't say that a valid file or answer is accepted,
-which is only tested. Nor do they say which texts are reformattings, or in the rounded form, which
-is only tested too. Below, a resaved copy's reformatting of the original's text isn't a change, a
-new text or a lost one.
+The proofs are about runs that don't crash. They rest on these, which are only tested:
+- **That a valid file or answer is accepted.**
+- **Which texts count as reformatted or rounded.** Below, a resaved copy's reformatting of the
+  original's text isn't a change.
+- **Which column is which, if its heading or contents changed.** That includes finding a renamed key
+  column, and so matching that copy's rows. Check the renames in the summary.
+
+A column whose rename was missed counts as deleted, and so does one with no name once a copy has no
+text left in it. Its old text can then be lost, even from a row that you keep. A row with a changed
+key counts as deleted too. What takes the place of such a column or row is new, so it arrives with
+any reformatting. REVIEWS.md has examples.
 
 **Reading and writing**
 - The merge is of the three files that you named, and every cell is read with exactly its text.
-  Only empty rows, and empty columns with no name, are left out. Guessing the separator is only
-  tested.
+  Only empty rows, and empty columns with no name, are left out. The first row with any text is
+  taken as the header, whatever it holds. Guessing the separator is only tested.
 - What's saved to `--out` is CSV that reads back as exactly the merged rows.
-- Before any output is written, it has been checked not to be one of the three tables. `--out` and
-  `--changes` have also been checked not to be each other or a conflict file, though recognizing one
-  is only tested.
+- No output is written without a check that it isn't one of the three tables. `--out` and
+  `--changes` are also checked not to be each other, or a conflict file. Recognizing another run's
+  conflict file is only tested.
 
 **Matching rows and columns**
 - Rows are matched by key alone. No row is missed or matched twice, and no column is left out of
   the comparison.
-- A resaved copy's key is matched with the one key of the original that it can stand for, or if
-  there's none, with the other copy's. No copy is merged with a key that could stand for two, or a
-  resaved one with a rounded key that the original lacks.
-- A column that kept its name and contents is matched with itself, wherever it has moved. How any
-  other column is matched, such as a renamed one, is only tested.
-- A copy that was only reordered, or resaved, has no edits: nothing in it is added, deleted, renamed
-  or changed. The merged table has the original's order, and then what's new in sorted order. That
-  reordering or resaving an *edited* copy leaves both outputs the same is only tested.
+- A resaved copy's key is matched with the original's key that it stands for, as `7` may for `007`.
+  Failing that, it's matched with the other copy's. The copy is refused if a key could stand for
+  two, or if it has a rounded key that the original lacks.
+- A named column that kept its name and contents is matched with itself, wherever it has moved.
+- A copy that was only reordered or resaved, with its header still on top, has no edits. For a copy
+  that was also edited, it's only tested that reordering or resaving it makes no difference.
+- The merged table has the original's order, and then what's new in sorted order.
 - A copy that isn't named by `--resaved` has its keys matched, and its changes found, by exact text.
 
 **Merging, given how the columns were matched**
-- A row is a conflict exactly when one side deleted it, and the other changed it or may have. They
-  may have if it had text in a column that they deleted, and either they added a column or that one
-  had no name.
-- A cell is a conflict exactly when both changed it differently, unless a resaved copy's text is a
-  reformatting of the other's, which is then used. A column is one exactly when one side deleted it
-  and the other changed or renamed it.
-- A cell that only one side changed has exactly that text in the merged table, and one that nobody
-  changed has the original's. An edit's row or column goes only if an answer deletes it.
+- A row is a conflict exactly when one side deleted it, and the other changed it or may have emptied
+  a cell. "May have" means that the row had text in a column that their copy lacks, and either that
+  column had no name or they added another.
+- A cell is a conflict exactly when both changed it differently. If a resaved copy's text is just a
+  reformatting of the other's, they agree, and the other's is used.
+- Deleting a column is a conflict exactly when the other side changed or renamed it.
+- In the rows and columns that stay, a cell that only one side changed has exactly that text, and
+  one that nobody changed has the original's. An edit's row or column goes only if an answer
+  deletes it.
 - A column that stays has the name that it was renamed to, unless you're asked about that name.
   That you're asked only when there are two new names, or the name is taken, is only tested.
 - Each rounded change of a resaved copy that reaches the merged table is found. Printing its warning
@@ -141,10 +148,10 @@ new text or a lost one.
 - The merged table never has two columns of one name, which is checked on every run.
 
 **Deleted rows, however the columns were matched**
-- If one of you deleted a row, and the other's has a text that it didn't have before, you're asked.
-- You're also asked if it has lost a text, unless that went with a named column and no column was
-  added. Moving text within the row, or emptying one of two equal cells, is only sure to be seen if
-  the columns were matched correctly.
+- If one of you deleted a row, and the other put a new text in it, you're asked.
+- You're also asked if one of its texts is gone, unless the other person deleted that named column
+  and added none. Moving text within the row, or emptying one of two equal cells, is only sure to be
+  seen if the columns were matched correctly.
 
 **Conflicts and answers**
 - A merge exits with 0 only once the merged table is saved and every conflict has a filled-in line.
@@ -154,19 +161,20 @@ new text or a lost one.
   hash, and is only tested.
 - After a run that exits with 0 or 1, the conflict file has a line for every conflict, and every
   answer that was read from it. When it's written anew, that's checked by reading the new text back
-  first. Its wording is only tested.
+  first. That a line shows the right key, column and texts is only tested.
 - The conflict file is replaced only if it still holds what was read, and each of its lines has an
   id. Recognizing an id is only tested. An editor takes no lock, so a save in the instant between
   that comparison and the replacement can still be lost.
 
 **The list of changes, given how the columns were matched**
-- It has one line for each added row and each deleted row, and one for each cell of the merged
-  table's other rows whose text isn't the original's. It has no others. They follow the original's
-  rows and then the new ones, and within a row the merged table's columns.
+- It has one line for each added or deleted row. In the other rows, it has one for each cell of the
+  merged table that differs from the original. It has no other lines.
+- The lines follow the original's rows and then the new ones. Within a row, they follow the merged
+  table's columns.
 - A line says `answer` exactly when an answer chose that cell's text or deleted that row. Any other
-  names just the side or sides that made the change.
+  line names just the side or sides that made the change.
 - What's saved to `--changes` reads back as those lines, with their exact keys, headings and texts,
-  once the guards against formulas are taken off. Which texts are guarded, the line ending and the
+  once each ' that guards against a formula is taken off. Where those go, the line ending and the
   byte-order mark are only tested.
 - With `--changes`, the merged table is only saved after its list has been.
 
