@@ -580,3 +580,42 @@ test "two runs that list their changes act as if one ran after the other" with s
     check_concurrent(listing, listing, busy: ["conflicts.csv: it has changed since it was read"])
   })
 }
+
+const stationery = "sku,name\nA1,Pen\nB2,Ink\nC3,Pad\n"
+
+fn expect_header_refused(file: Str, ended: CommandResult) {
+  expect ended.exit_code == 2 and ended.stderr.starts_with("tablemerge: {file}: ")
+  expect ended.stderr.ends_with(", but the header must be the first line\n")
+  expect ["merged.csv", "conflicts.csv", "changes.csv"].all(output => read_file(output) is none)
+}
+
+test "a copy whose first line isn't its header is refused, and nothing is written" with scenarios {
+  file = each("ours.csv", "theirs.csv")
+  edited = each(
+    "A1,Pen\nB2,Ink\nC3,Pad\nsku,name\n",
+    "A1,Pen\nB2,Ink\nC3,Pad\n",
+    "Price list,\n{stationery}",
+    "{stationery}sku,title\n",
+  )
+
+  with_tables(stationery, stationery, stationery, () => {
+    write_file(file, edited)
+    expect_header_refused(file, run_command(listing))
+  })
+}
+
+test "a resaved copy with no header is refused, though its keys were reformatted" with scenarios {
+  padded = "sku,name\n007,Pen\n008,Ink\n009,Pad\n010,Clip\n"
+  with_tables(padded, padded, "7,Pen\n8,Ink\n9,Pad\n10,Clip\n", () => {
+    expect_header_refused("theirs.csv", run_command("{listing} --resaved theirs"))
+  })
+}
+
+test "a product of the original may have the key column's name as its key" with scenarios {
+  samples = "sku,name\nA1,Pen\nsku,Sample\nB2,Ink\n"
+  ours = "code,name\nA1,Pen\nB2,Ink\nsku,Sample\n"
+  with_tables(samples, ours, samples.replace("Sample", "Free sample"), () => {
+    expect run_command(command).exit_code == 0
+    expect read_file("merged.csv") == "code,name\nA1,Pen\nsku,Free sample\nB2,Ink\n"
+  })
+}
