@@ -11,6 +11,7 @@ import ./outcome { Outcome }
 import ./renames
 import ./sheet { Sheet }
 import ./summary
+import ./terms
 
 // Merges two edited copies of a CSV file, cell by cell.
 data Options {
@@ -84,6 +85,11 @@ fn read_copy(side: Side, file: cli.File, original: Table, options: Options) -> T
   claim if succeeds { result.sheet.is_resaved == options.resaved.has(side) }
   claim if succeeds {
     renames.is_key_column(original, result.sheet, result.key_column)
+  }
+
+  // Sorting a copy, header and all, never makes a product the header.
+  claim if succeeds and terms.is_plainly_sorted(result.sheet, original) {
+    result.sheet.names == original.sheet.names
   }
 
   parsed = read_sheet(file, options, options.resaved.has(side))

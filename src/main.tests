@@ -1,5 +1,6 @@
 // These tests run the real main on a simulated machine.
 import csv
+import random
 import sim
 import server/scenarios {
   CommandResult, check_all_or_nothing, check_concurrent, read_file, run_command, write_file,
@@ -617,5 +618,33 @@ test "a product of the original may have the key column's name as its key" with 
   with_tables(samples, ours, samples.replace("Sample", "Free sample"), () => {
     expect run_command(command).exit_code == 0
     expect read_file("merged.csv") == "code,name\nA1,Pen\nsku,Free sample\nB2,Ink\n"
+  })
+}
+
+// The keys, headings and cells come from a few letters, so a key may be a heading too, and any
+// column may hold most of the keys.
+fn confusing_lines(edit rng: random.Rng) -> List<Text> {
+  var lines: List<Text> = ["sku,a,b"], columns = List<List<Text>>()
+  for _ in 0..3 {
+    var letters: List<Text> = ["a", "b", "c", "d", "e", "f"]
+    rng.shuffle(edit letters)
+    columns.push(letters)
+  }
+
+  for r in 0..=rng.below(5) { lines.push(columns.map(cells => copy cells[r]).join(",")) }
+  lines
+}
+
+test "a copy that was sorted, header and all, has no edits or is refused" (
+  seed: u64,
+  is_resaved: Bool,
+) with scenarios {
+  var rng = random.new(seed), lines = confusing_lines(edit rng)
+  first = lines.join("\n") + "\n"
+  rng.shuffle(edit lines)
+  with_tables(first, first, lines.join("\n"), () => {
+    ended = run_command(if is_resaved { "{command} --resaved theirs" } else { command })
+    expect (ended.exit_code, read_file("merged.csv"))
+      == if lines[0] == "sku,a,b" { (0, first) } else { (2, none) }
   })
 }

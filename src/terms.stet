@@ -40,6 +40,14 @@ spec fn mark_of(saved: Sheet) -> reformat.Mark {
   if saved.style.separator == ';' { :comma } else { :point }
 }
 
+// True if the copy has the original's header and rows, though it may have taken a row for its
+// header. That can't be told from a rename if a product's cell holds the key column's name.
+pub spec fn is_plainly_sorted(edited: Sheet, original: Table) -> Bool {
+  (edited.names == original.sheet.names
+      or edited.rows.has(original.sheet.names) and original.sheet.rows.has(edited.names))
+    and every row in original.sheet.rows { not row.has(original.sheet.names[original.key_column]) }
+}
+
 // True if this side has the cell, with a text that stands for the given one.
 spec fn shows(grid: Grid, side: Side, row: Line, column: Line, given: Text?) -> Bool {
   after(grid, side, row, column) is some(text) and given is some(original) and match side {
