@@ -22,6 +22,8 @@ There are none.
 11. The list of changes has each added row, deleted row and differing cell between the original and
     the merged table once, and nothing else.
 12. Asking for that list changes nothing in the merged table or the conflicts.
+13. A copy that was only sorted, header and all, has no edits or is refused, unless a product's cell
+    holds the key column's name.
 
 In rules 2 to 4, a resaved copy's reformatting of the original's text isn't a change, and its
 reformatting of the other person's text isn't a different one.
@@ -54,6 +56,10 @@ reformatting of the other person's text isn't a different one.
   different names give two columns, and no conflict.
 - A copy that has the key column's name is matched by that column. Otherwise exactly one column
   with a new name has to hold most of the keys, or the copy is refused.
+- A copy is refused for a misplaced header if its key column has a new heading that's one of the
+  original's keys, or in a resaved copy a reformatting of one, or if it has a new key that's the
+  original's name for that column. For rule 13, so is one whose key column has a new heading, and
+  that has a row with all of the original's headings in it, unless the original has such a row too.
 - A table is refused if it repeats a column's name, or has a row with too few or too many cells. So
   is one with a quote in an unquoted cell, as in `5" nail`, or whose lines end in a lone CR.
 - Rows with only empty cells are left out, and so are empty columns with no name.

@@ -54,6 +54,11 @@ A text that a spreadsheet could run as a formula has a ' before it. Before you s
 ## The tables
 - They're UTF-8 with a header, and every row has a key of its own. `--key` is the original's name
   for that column.
+- The header must be the first line. A copy is refused if its key column is headed by one of the
+  original's keys, or has the original's heading as a new key, as after a sort or below a title.
+  That check misses a copy that has lost its header and begins with a new product. It can also miss
+  a title if you renamed the key column, or a product's key is that column's name. The first line
+  then passes for new headings, so check the renames that the command lists.
 - Cells and keys are compared as exact text, so `1.5` isn't `1.50`, unless you pass `--resaved`.
 - Each header shows whether its file uses commas, semicolons, tabs or bars. If one has two of
   those, say which with `--separator semicolon`.
@@ -128,6 +133,9 @@ any reformatting. REVIEWS.md has examples.
 - A named column that kept its name and contents is matched with itself, wherever it has moved.
 - A copy that was only reordered or resaved, with its header still on top, has no edits. For a copy
   that was also edited, it's only tested that reordering or resaving it makes no difference.
+- A copy that's read with one of the original's rows as its header, and the original's header as a
+  row, is refused, unless a product's cell holds the key column's name. Noticing a missing header or
+  a title is only tested.
 - The merged table has the original's order, and then what's new in sorted order.
 - A copy that isn't named by `--resaved` has its keys matched, and its changes found, by exact text.
 

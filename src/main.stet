@@ -6,6 +6,7 @@ import printf
 import system
 import ./conflict_file
 import ./grid { Grid, Side }
+import ./header
 import ./keyed { Table }
 import ./outcome { Outcome }
 import ./renames
@@ -94,7 +95,7 @@ fn read_copy(side: Side, file: cli.File, original: Table, options: Options) -> T
 
   parsed = read_sheet(file, options, options.resaved.has(side))
   may_be_renamed = not options.not_renamed.has(options.key)
-  {
+  edited = {
     if may_be_renamed and renames.key_candidates(original, parsed) is [key_column] {
       keyed.by_position(parsed, key_column, original.row_of)
     } else {
@@ -103,6 +104,9 @@ fn read_copy(side: Side, file: cli.File, original: Table, options: Options) -> T
   } catch problem {
     fail refusal(file, problem.message())
   }
+
+  if header.misplacement(original, edited) is some(sign) { fail refusal(file, sign.message()) }
+  edited
 }
 
 fn match_new_keys(file: cli.File, take edited: Table, original: Table, other: Table) -> Table {
