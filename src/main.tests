@@ -648,3 +648,24 @@ test "a copy that was sorted, header and all, has no edits or is refused" (
       == if lines[0] == "sku,a,b" { (0, first) } else { (2, none) }
   })
 }
+
+const recalls = "sku,price,\nA,1,recalled\nB,2,\n"
+
+test "a row that's kept has its text in a column with no name" with scenarios {
+  theirs = recalls.replace("1", "5")
+  with_tables(recalls, "sku,price,\nB,2,\n", theirs, () => {
+    ended = run_command(command)
+    expect ended.exit_code == 1 and ended.stderr.contains("has 1 open conflict.")
+    expect read_file("merged.csv") == theirs and not ended.stderr.contains("deleted the column")
+    fill_in("keep/delete", "keep,")
+    expect run_command(command).exit_code == 0 and read_file("merged.csv") == theirs
+  })
+}
+
+test "emptying a column with no name is an ordinary edit, which is listed" with scenarios {
+  with_tables(recalls, recalls.replace("recalled", ""), recalls.replace("2,", "2,new"), () => {
+    expect run_command(listing).exit_code == 0
+    expect read_file("merged.csv") == "sku,price,\nA,1,\nB,2,new\n"
+    expect listed_lines() == [list_header, "changed|A||recalled||ours", "changed|B|||new|theirs"]
+  })
+}
