@@ -492,3 +492,48 @@ test "every merge can be finished" (seed: u64) {
   expect merged_text(grid, answers) succeeds
   expect change_list.format(grid, answers) succeeds
 }
+
+// Adds a column that has text in few rows, or none. No other column has those texts.
+fn Draft.add_remarks(edit self, edit rng: random.Rng) {
+  @names["remarks"] = "remarks"
+  for key in copy @keys {
+    @cells[(key, "remarks")] = if rng.below(4) == 0 {
+      ["recalled", "new"][rng.below(2)]
+    } else {
+      ""
+    }
+  }
+}
+
+test "a column that all three tables have merges the same with no name" (seed: u64) {
+  var rng = random.new(seed), original = confusing_table(edit rng, none)
+  var ours = confusing_table(edit rng, original), theirs = confusing_table(edit rng, original)
+  original.add_remarks(edit rng)
+  ours.add_remarks(edit rng)
+  theirs.add_remarks(edit rng)
+
+  // With no text in the original, the column would be left out as a stray one.
+  original.keys.push_unique("a")
+  original.cells[("a", "remarks")] = "recalled"
+
+  texts = (original.shuffled(edit rng), ours.shuffled(edit rng), theirs.shuffled(edit rng))
+  named = grid_of(texts.0, texts.1, texts.2)
+  unnamed = grid_of(without_name(texts.0), without_name(texts.1), without_name(texts.2))
+  expect merged_text(unnamed) == without_name(merged_text(named))
+  expect merge.conflicts(unnamed) == merge.conflicts(named)
+  expect merge.differences(unnamed, Map()) == merge.differences(named, Map())
+}
+
+fn without_name(text: Str) -> Text { text.replace("remarks", "") }
+
+test "no column counts as deleted while the copy has its heading, even a blank one" (seed: u64) {
+  var rng = random.new(seed)
+  (original, ours, theirs) = confusing_tables(edit rng)
+  (our_text, their_text) = (ours.shuffled(edit rng), theirs.shuffled(edit rng))
+  grid = grid_of(original.replace("w", ""), our_text.replace("w", ""), their_text.replace("w", ""))
+  for column in grid.columns {
+    name = if column.label == "" { "w" } else { column.label[..] }
+    expect not (column.is_deleted_by(:ours) and ours.names.has(name))
+    expect not (column.is_deleted_by(:theirs) and theirs.names.has(name))
+  }
+}
