@@ -24,6 +24,8 @@ There are none.
 12. Asking for that list changes nothing in the merged table or the conflicts.
 13. A copy that was only sorted, header and all, has no edits or is refused, unless a product's cell
     holds the key column's name.
+14. In a row that stays, a cell that nobody changed keeps its text, unless its column is missing from
+    a copy.
 
 In rules 2 to 4, a resaved copy's reformatting of the original's text isn't a change, and its
 reformatting of the other person's text isn't a different one.
@@ -36,8 +38,8 @@ reformatting of the other person's text isn't a different one.
 - Filling in a new column changes a row, so it conflicts with the other person's deleting that row.
   Renaming or just deleting a column doesn't change a row.
 - If I delete one column and add another, your deleting a row that had text in the old column is a
-  conflict, even if the two are unrelated. So it is if the column had no name, since emptying such a
-  column looks like deleting it.
+  conflict, even if the two are unrelated. So it is if the column had no name, since a spreadsheet
+  may drop such a column once it's been emptied.
 - Changing a row's key deletes that row and adds another.
 - A row or a column that both people added is merged cell by cell, as if it had been empty. Added
   columns are the same one only if they have the same name.
@@ -62,7 +64,9 @@ reformatting of the other person's text isn't a different one.
   that has a row with all of the original's headings in it, unless the original has such a row too.
 - A table is refused if it repeats a column's name, or has a row with too few or too many cells. So
   is one with a quote in an unquoted cell, as in `5" nail`, or whose lines end in a lone CR.
-- Rows with only empty cells are left out, and so are empty columns with no name.
+- Rows with only empty cells are left out, and so are empty columns with no name. But a copy that
+  still has a column with no name has kept the original's, even if it's empty there, unless that
+  column is recognized under a new name. Emptying its cells is an ordinary edit.
 - The outputs have the original's separator, line ending and byte-order mark. The merged table's
   cells are quoted only where they need it.
 - The conflict file is always written, even if it's only a header. It calls a column by its name in

@@ -110,10 +110,9 @@ The proofs are about runs that don't crash. They rest on these, which are only t
 - **Which column is which, if its heading or contents changed.** That includes finding a renamed key
   column, and so matching that copy's rows. Check the renames in the summary.
 
-A column whose rename was missed counts as deleted, and so does one with no name once a copy has no
-text left in it. Its old text can then be lost, even from a row that you keep. A row with a changed
-key counts as deleted too. What takes the place of such a column or row is new, so it arrives with
-any reformatting. REVIEWS.md has examples.
+A column whose rename was missed counts as deleted. Its old text can then be lost, even from a row
+that you keep. A row with a changed key counts as deleted too. What takes the place of such a column
+or row is new, so it arrives with any reformatting. REVIEWS.md has examples.
 
 **Reading and writing**
 - The merge is of the three files that you named, and every cell is read with exactly its text.
@@ -131,6 +130,9 @@ any reformatting. REVIEWS.md has examples.
   Failing that, it's matched with the other copy's. The copy is refused if a key could stand for
   two, or if it has a rounded key that the original lacks.
 - A named column that kept its name and contents is matched with itself, wherever it has moved.
+- A copy that has an empty column with no name hasn't deleted the original's column with no name.
+  That no other column counts as deleted while the copy has its heading is only tested, if its
+  contents changed.
 - A copy that was only reordered or resaved, with its header still on top, has no edits. For a copy
   that was also edited, it's only tested that reordering or resaving it makes no difference.
 - A copy that's read with one of the original's rows as its header, and the original's header as a

@@ -3,6 +3,8 @@ import ./keyed { Table }
 import ./renames
 import ./lists
 import ./reformat
+import ./sheet { Sheet }
+import ./terms
 
 pub type Side = ours | theirs
 
@@ -46,14 +48,29 @@ pub type Grid {
   // A line's columns exist, and it's named after the original's.
   claim every column in @columns {
     (if column.original is some(at) { @original.sheet.names.get(at) == column.label })
-      and (if column.ours is some(at) { at < @ours.sheet.names.size })
-      and (if column.theirs is some(at) { at < @theirs.sheet.names.size })
+      and (if column.ours is some(at) { exists_in(@ours.sheet, at, column) })
+      and (if column.theirs is some(at) { exists_in(@theirs.sheet, at, column) })
+  }
+  // A copy that has a blank column hasn't deleted the original's column with no name.
+  claim every column in @columns {
+    if column.original is not none and column.label == "" {
+      (if @ours.sheet.has_blank_column { column.ours is not none })
+        and (if @theirs.sheet.has_blank_column { column.theirs is not none })
+    }
   }
   // A column that kept its name and contents is matched with itself, wherever it has moved.
   claim every column in @columns {
     is_self_matched(@original, column.original, @ours, column.ours)
       and is_self_matched(@original, column.original, @theirs, column.theirs)
   }
+
+spec fn exists_in(edited: Sheet, at: Size, column: Line) -> Bool {
+  at < edited.names.size
+    or at == edited.names.size
+      and edited.has_blank_column
+      and column.original is not none
+      and column.label == ""
+}
 
 spec fn is_self_matched(
   original: Table,
@@ -114,11 +131,21 @@ pub fn Grid.new(
   rows = line_up(original.row_of, ours.row_of, theirs.row_of)
   columns = line_up(
     lists.positions(original.sheet.names),
-    lists.positions(renames.original_names(original, ours, not_renamed)),
-    lists.positions(renames.original_names(original, theirs, not_renamed)),
+    lists.positions(column_labels(original, ours, not_renamed)),
+    lists.positions(column_labels(original, theirs, not_renamed)),
   )
 
   Grid { original, ours, theirs, rows, columns }
+}
+
+// A copy's blank column is the original's column with no name, unless another one is. Otherwise
+// it's a stray, and has no label.
+fn column_labels(original: Table, edited: Table, not_renamed: [Text]) -> List<Text> {
+  proved require renames.is_key_column(original, edited.sheet, edited.key_column)
+
+  var labels = renames.original_names(original, edited, not_renamed)
+  if edited.sheet.has_blank_column and original.sheet.names.has("") { labels.push_unique("") }
+  labels
 }
 
 // The original's lines come first, in its order. The new ones are sorted, so that the order of a
@@ -174,7 +201,7 @@ pub fn Grid.original_text(self, row: Line, column: Line) -> Str {
 }
 
 fn Grid.saved_text(self, side: Side, row: Line, column: Line) -> Str? {
-  @copy_of(side).sheet.rows[try row.on(side)][try column.on(side)][..]
+  @copy_of(side).sheet.cell(try row.on(side), try column.on(side))
 }
 
 // The text that this side wrote in a cell. It's none if they left the cell alone, even if their
@@ -192,12 +219,20 @@ pub fn Grid.looks_reformatted(self, side: Side, row: Line, column: Line) -> Bool
 }
 
 pub fn Grid.is_row_edited(self, side: Side, row: Line) -> Bool {
+  claim result == any column in @columns { terms.changed(self, side, row, column) }
+
   @columns.any(column => @edited_text(side, row, column) is not none)
 }
 
 // The columns in which this side may have emptied the row's cell, though they seem to be deleted. A
-// new column may be an old one whose rename was missed, and one with no name goes once it's empty.
+// new column may be an old one whose rename was missed, and a spreadsheet may drop one with no name
+// once it's empty.
 pub fn Grid.maybe_emptied(self, side: Side, row: Line) -> List<Line> {
+  claim result.is_empty() or terms.may_have_emptied(self, side, row)
+  claim if result.is_empty() and terms.may_have_emptied(self, side, row) {
+    terms.row_changed(self, row)
+  }
+
   if row.on(side) is none { return [] }
   has_empty_new_cell =
     @columns.any(column => column.is_added_by(side) and @edited_text(side, row, column) is none)
@@ -210,6 +245,6 @@ pub fn Grid.maybe_emptied(self, side: Side, row: Line) -> List<Line> {
 
 // The name that this side gave a column. It's none if they left the name alone, or don't have it.
 pub fn Grid.edited_name(self, side: Side, column: Line) -> Str? {
-  name = @copy_of(side).sheet.names[try column.on(side)][..]
+  name = @copy_of(side).sheet.heading(try column.on(side))
   if name == column.label { none } else { name }
 }

@@ -83,6 +83,24 @@ test "a deleted row conflicts with emptying a column's only text" {
   expect outcome(original, "sku,{new_heading}/a,/b,/c,", "sku,{heading}/a,/c,").1 == [:row(1)]
 }
 
+const remarked = "sku,n,/a,1,x/b,2,y/c,3,"
+
+test "a column with no name stays once it's emptied, and goes if it's deleted" {
+  emptied = "sku,n,/a,1,/b,2,/c,3,"
+  expect outcome(remarked, each(emptied, ",,n,sku/,,1,a/,,2,b/,,3,c"), remarked) == (emptied, [])
+  deleted = "sku,n/a,1/b,2/c,3"
+  expect outcome(remarked, deleted, remarked) == (deleted, [])
+  expect outcome(remarked, deleted, emptied) == (emptied, [:column(2)])
+  expect outcome(remarked, deleted, "sku,n,/b,2,y/c,3,").1 == [:row(0)]
+}
+
+test "a blank column is a stray if the original has none to match, or it was given a name" {
+  expect outcome(list, "sku,name,price,/a,Pen,1,/b,Ink,2,", list) == (list, [])
+  expect outcome("sku,/a,", "sku,/a,", "sku,/a,") == ("sku/a", [])
+  expect outcome(remarked, "sku,n,note,/a,1,x,/b,2,y,/c,3,,", "{remarked}z")
+    == ("sku,n,note/a,1,x/b,2,y/c,3,z", [])
+}
+
 test "replacing a column doesn't change a row that's empty in both" {
   expect outcome("sku,p/a,1/b,", "sku,q/a,9/b,", "sku,p/a,1") == ("sku,q/a,9", [])
 }

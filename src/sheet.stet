@@ -23,12 +23,25 @@ pub data Style {
 pub type Sheet {
   pub readonly names: List<Text>,
   pub readonly rows: List<List<Text>>,
-  pub readonly lines: List<Size>,  // The line of the file on which each row starts.
+  pub readonly lines: List<Size>,       // The line of the file on which each row starts.
+  pub readonly has_blank_column: Bool,  // The file has a column with no name and no text.
   pub readonly style: Style,
   pub readonly is_resaved: Bool,  // The user says that it went through a spreadsheet.
 }
   claim @names.all_distinct(name => name)
   claim every row in @rows { row.size == @names.size }
+
+// A blank column isn't stored. Its position is the one after the last column's.
+fn Sheet.is_blank_column(self, column: Size) -> Bool { @has_blank_column and column == @names.size }
+
+pub fn Sheet.cell(self, row: Size, column: Size) -> Str {
+  cells = @rows[row]
+  if @is_blank_column(column) { "" } else { cells[column] }
+}
+
+pub fn Sheet.heading(self, column: Size) -> Str {
+  if @is_blank_column(column) { "" } else { @names[column] }
+}
 
 pub fn Sheet.mark(self) -> Mark {
   if @style.separator == ';' { :comma } else { :point }
@@ -99,12 +112,13 @@ spec fn is_picked(row: [Text], record: [List<u8>], columns: [Int]) -> Bool {
 }
 
 // True if the sheet has every cell of this file in its place, with exactly its text. Only empty
-// rows, and empty columns with no name, are left out.
+// rows, and blank columns, are left out.
 pub spec fn Sheet.is_read_from(self, bytes: [u8]) -> Bool {
   opaque
   records = filled_rows(csv.without_bom(bytes, true), @style.separator)
   records.size == 1 + @rows.size
     and (every record in records { record.size == records[0].size })
+    and @has_blank_column == (@names.size < records[0].size)
     and is_picked(@names, records[0], used_columns(records, records[0].size))
     and every at, row in @rows {
       is_picked(row, records[at + 1], used_columns(records, records[0].size))
@@ -145,9 +159,10 @@ pub fn parse(bytes: [u8], separator: Separator? = none, is_resaved: Bool = false
     lines.push(reader.line)
   }
 
+  width = names.size
   drop_unused_columns(edit names, edit rows, proof_only(records))
   if lists.first_repeated(names) is some(name) { fail Unreadable.repeated_name(name) }
-  Sheet { names, rows, lines, style, is_resaved }
+  Sheet { names, rows, lines, has_blank_column: names.size < width, style, is_resaved }
 }
 
 fn next_filled_row(edit reader: csv.Reader) -> Bool fails Unreadable {

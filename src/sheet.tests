@@ -18,6 +18,7 @@ test "empty rows, and empty columns with no name, are left out" {
   sheet = parse(",,,,\nsku,,note,,\n\n1,x,,,\n,,,,\n")
   expect sheet.names == ["sku", "", "note"]
   expect sheet.rows == [["1", "x", ""]]
+  expect sheet.has_blank_column and not parse("sku,,note\n1,x,\n").has_blank_column
 }
 
 fn refusal(bytes: [u8]) -> Text {

@@ -6,9 +6,14 @@ import ./merge { Answer, Answers, Author, Change }
 import ./reformat
 import ./sheet { Sheet }
 
+// The text in one column of the header or of a row. A blank column comes after the others.
+spec fn text_at(sheet: Sheet, texts: [Text], column: Size) -> Text? {
+  if sheet.has_blank_column and column == sheet.names.size { "" } else { texts.get(column) }
+}
+
 spec fn cell_at(source: Table, row: Size?, column: Size?) -> Text? {
   if row is some(r) and column is some(c) and r < source.sheet.rows.size {
-    source.sheet.rows[r].get(c)
+    text_at(source.sheet, source.sheet.rows[r], c)
   } else {
     none
   }
@@ -107,7 +112,7 @@ pub spec fn added_a_column(grid: Grid, side: Side) -> Bool {
 
 // True if the row had text in a column that this side's copy lacks, and that column has no name, or
 // the copy has a new one that it could have become.
-spec fn may_have_emptied(grid: Grid, side: Side, row: Line) -> Bool {
+pub spec fn may_have_emptied(grid: Grid, side: Side, row: Line) -> Bool {
   has_line(side, row) and any gone in grid.columns {
     not has_line(side, gone)
       and before(grid, row, gone) != ""
@@ -138,8 +143,8 @@ pub spec fn is_merged(text: Text, grid: Grid, row: Line, column: Line, answer: A
 // The heading that this side gave a column, if it's not the one that the column had.
 pub spec fn new_name(grid: Grid, side: Side, column: Line) -> Text? {
   heading = match side {
-    :ours => grid.ours.sheet.names.get(try column.ours)
-    :theirs => grid.theirs.sheet.names.get(try column.theirs)
+    :ours => text_at(grid.ours.sheet, grid.ours.sheet.names, try column.ours)
+    :theirs => text_at(grid.theirs.sheet, grid.theirs.sheet.names, try column.theirs)
   }
 
   if heading == column.label { none } else { heading }
