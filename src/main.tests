@@ -669,3 +669,37 @@ test "emptying a column with no name is an ordinary edit, which is listed" with 
     expect listed_lines() == [list_header, "changed|A||recalled||ours", "changed|B|||new|theirs"]
   })
 }
+
+const stale_answer =
+  "conflicts.csv: line 2: this answer is for a conflict that has changed or gone. "
+    + "Delete the line, and run this again"
+
+// Ours deletes the product, and theirs changes its stock.
+fn write_stock_tables(product: Str) {
+  write_file("original.csv", "sku,name,stock\n1,{product},0\n2,Saw,3\n")
+  write_file("ours.csv", "sku,name,stock\n2,Saw,3\n")
+  write_file("theirs.csv", "sku,name,stock\n1,{product},5\n2,Saw,3\n")
+}
+
+test "an answer doesn't delete another table's product" with scenarios {
+  with_copies("", "", () => {
+    write_stock_tables("Pen")
+    _ = run_command(command)
+    fill_in("keep/delete", "delete,")
+    expect run_command(command).exit_code == 0
+
+    write_stock_tables("Drill")
+    write_file("merged.csv", "the earlier table")
+    expect run_command(command) == refused(stale_answer)
+    expect read_file("merged.csv") == "the earlier table"
+  })
+}
+
+test "an answer from before ids covered the original is refused" with scenarios {
+  with_copies("", "", () => {
+    write_stock_tables("Drill")
+    write_file("conflicts.csv", "id,choice,custom\nid-ff51c3bcf76c6166,delete,\n")
+    expect run_command(listing) == refused(stale_answer)
+    expect read_file("merged.csv") is none and read_file("changes.csv") is none
+  })
+}
