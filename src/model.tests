@@ -537,3 +537,45 @@ test "no column counts as deleted while the copy has its heading, even a blank o
     expect not (column.is_deleted_by(:theirs) and theirs.names.has(name))
   }
 }
+
+fn ids(original: Draft, ours: Draft, theirs: Draft, edit rng: random.Rng) -> Set<Text> {
+  grid = grid_of(original.shuffled(edit rng), ours.shuffled(edit rng), theirs.shuffled(edit rng))
+  Set.of(questions.all(grid).map(question => copy question.id))
+}
+
+fn Draft.sorted_text(self) -> Text { @written(@keys.sorted(), @names.keys().sorted()) }
+
+// Changes the table in one small way, which may happen to leave it as it was.
+fn Draft.disturb(edit self, edit rng: random.Rng) {
+  keys: List<Text> = ["a", "b", "c", "d", "e"]
+  names: List<Text> = ["w", "x", "y", "z"]
+  one = (copy keys[rng.below(5)], copy names[rng.below(4)])
+  other = (copy keys[rng.below(5)], copy names[rng.below(4)])
+  texts = (@text(one.0, one.1), @text(other.0, other.1))
+  match rng.below(6) {
+    0 => @keys.push_unique(one.0)
+    1 => @keys.retain(key => key != one.0)
+    2 => @names[one.1] = one.1.upper_ascii()
+    3 => @names.retain((id, _) => id != one.1)
+    4 => @cells[one] = "9"
+    else => {
+      @cells[one] = texts.1
+      @cells[other] = texts.0
+    }
+  }
+}
+
+test "two originals share every id if they differ only in order, and otherwise none" (seed: u64) {
+  var rng = random.new(seed)
+  original = confusing_table(edit rng, none)
+  ours = confusing_table(edit rng, original)
+  theirs = confusing_table(edit rng, original)
+  first = ids(original, ours, theirs, edit rng)
+  expect ids(original, ours, theirs, edit rng) == first
+
+  var other = copy original
+  other.disturb(edit rng)
+  if other.sorted_text() != original.sorted_text() {
+    expect not ids(other, ours, theirs, edit rng).has_any(first)
+  }
+}
