@@ -26,6 +26,7 @@ There are none.
     holds the key column's name.
 14. In a row that stays, a cell that nobody changed keeps its text, unless its column is missing from
     a copy.
+15. An answer never settles a conflict from a different original.
 
 In rules 2 to 4, a resaved copy's reformatting of the original's text isn't a change, and its
 reformatting of the other person's text isn't a different one.
@@ -75,6 +76,9 @@ reformatting of the other person's text isn't a different one.
   with no text empties the cell.
 - If the conflicts have changed, the file is written anew with the answers so far, but without any
   columns that the user added. Otherwise it's left alone.
+- An answer holds only for an original with the same headings and rows, in any order, and the same
+  `--key`. Otherwise its conflict has gone, as have all those in a file that was written before ids
+  covered the original. Editing other rows of a copy leaves an answer good.
 - An answer that's unclear, or whose conflict has changed or gone, stops the run before anything is
   written. So does a `--conflicts` file that holds something else, even one line with no
   conflict's id.

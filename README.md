@@ -31,6 +31,9 @@ answer a few at a time. With `theirs` and `delete`, tmp/merged.csv is finished:
 | Both changed a cell, or renamed a column, differently, or a new name is taken | `ours`, `theirs`, `original`, or `custom` with your text in the `custom` column | The original's text stays |
 | One deleted a row or a column, and the other changed it | `keep` or `delete`. `ours` or `theirs` does what that side did | It stays, with the changes |
 
+An answer is refused once its conflict has changed, or if the original's headings or rows have,
+apart from their order. So start each new merge with a new conflict file.
+
 The exit code is 0 when the merge is finished, 1 while conflicts are open, and 2 for an error.
 
 ## Listing what changed
@@ -167,8 +170,8 @@ or row is new, so it arrives with any reformatting. REVIEWS.md has examples.
 - A merge exits with 0 only once the merged table is saved and every conflict has a filled-in line.
   It says "is finished" only then too. If it gets that far with a conflict open, it exits with 1.
 - An answer goes only to the conflict that has its line's id, and does what the table above says.
-  No filled-in line is passed over. That an id changes whenever its dispute does rests on a 64-bit
-  hash, and is only tested.
+  No filled-in line is passed over. That an id changes whenever its dispute or the original does
+  rests on a 64-bit hash, and is only tested.
 - After a run that exits with 0 or 1, the conflict file has a line for every conflict, and every
   answer that was read from it. When it's written anew, that's checked by reading the new text back
   first. That a line shows the right key, column and texts is only tested.

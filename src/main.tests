@@ -469,11 +469,11 @@ test "the list has the merged headings, and none of a resaved copy's reformattin
 test "the list is written while a conflict is open, and shows what answers did" with scenarios {
   answers = """
     id,choice,custom
-    id-1b1ba69e48b89fa8,theirs,
-    id-f0a91d36cc8fea0a,,
-    id-5c710d3df757e09b,delete,
-    id-a5ecb2f24493c3dc,keep,
-    id-b40f839cc380e435,original,
+    id-e489b94e2baa207a,theirs,
+    id-10d45e21d524a17f,,
+    id-89908228496601ed,delete,
+    id-80d7817fbeb3108e,keep,
+    id-63307b124511efa3,original,
 
     """
 
@@ -482,6 +482,10 @@ test "the list is written while a conflict is open, and shows what answers did" 
     "sku,name,price\nA1,Pen,1.25\nB2,Ink,4.10\nE5,Tape,3.15\n",
     "sku,name,price\nA1,Pen,1.30\nB2,Ink,4.20\nC3,Pad,2.75\nD4,Clip,0.55\nE5,Tape,3.20\n",
     () => {
+      // The first conflict had this id before ids covered the original.
+      write_file("conflicts.csv", answers.replace("e489b94e2baa207a", "1b1ba69e48b89fa8"))
+      expect run_command(listing) == refused(stale_answer) and read_file("changes.csv") is none
+
       write_file("conflicts.csv", answers)
       ended = run_command(listing)
       expect ended.exit_code == 1 and ended.stderr.contains("has 1 open conflict.")

@@ -3,6 +3,8 @@ import codec
 import csv
 import sha256
 import ./grid { Grid, Line, Side }
+import ./keyed { Table }
+import ./lists
 import ./merge { Conflict }
 import ./terms
 
@@ -14,7 +16,7 @@ const hex_digits = ascii_set("0123456789abcdef")
 
 pub data Question {
   conflict: Conflict,
-  id: Text,  // A hash of all that's in dispute, so that an answer can't outlive its conflict.
+  id: Text,  // A hash of the original and the dispute, so that an answer fits no other conflict.
   facts: Facts,
 }
 
@@ -52,43 +54,75 @@ pub fn all(grid: Grid) -> List<Question> {
   claim result.map(each => each.conflict) == merge.conflicts(grid)
   claim every each in result { describes(each.facts, grid, each.conflict) }
 
-  merge.conflicts(grid).map(conflict => ask(grid, conflict))
+  conflicts = merge.conflicts(grid)
+  if conflicts.is_empty() { return [] }
+  original = fingerprint(grid.original)
+  conflicts.map(conflict => ask(grid, conflict, original))
 }
 
-fn ask(grid: Grid, conflict: Conflict) -> Question {
+type Fingerprint = [u8; 32]
+
+// A hash of the table's headings and rows, whatever their order, and of which column is its key.
+fn fingerprint(original: Table) -> Fingerprint {
+  names = original.sheet.names
+  columns = lists.indexes_where(names.size, _ => true).sorted_by(column => names[column][..])
+  var hash = sha256.Sha256.new()
+  add_row(edit hash, [original.key_name()] + names.sorted())
+  for key in original.row_of.keys().sorted() {
+    row = original.sheet.rows[original.row_of[key]]
+    add_row(edit hash, columns.map(column => copy row[column]))
+  }
+
+  hash.digest()
+}
+
+fn add_row(edit hash: sha256.Sha256, cells: [Text]) {
+  var line = ""
+  csv.add_exact_row(edit line, cells, ',')
+  hash.add(line)
+}
+
+fn ask(grid: Grid, conflict: Conflict, original: Fingerprint) -> Question {
   claim result.conflict == conflict and describes(result.facts, grid, conflict)
 
   match conflict {
-    :cell(r, c) => question(conflict, cell_facts(grid, grid.rows[r], grid.columns[c]))
-    :name(c) => question(conflict, name_facts(grid, grid.columns[c]))
+    :cell(r, c) =>
+      text_question(conflict, cell_facts(grid, grid.rows[r], grid.columns[c]), original)
+    :name(c) => text_question(conflict, name_facts(grid, grid.columns[c]), original)
     :row(r) => {
       row = grid.rows[r]
       edits = row_edits(grid, row)
-      question(conflict, Facts { ..deletion_facts("row", row, edits), key: row.label }, edits)
+      facts = Facts { ..deletion_facts("row", row, edits), key: row.label }
+      Question { conflict, id: deletion_id(original, facts, keeper(row), edits), facts }
     }
     :column(c) => {
       column = grid.columns[c]
       edits = column_edits(grid, column)
       facts = Facts { ..deletion_facts("column", column, edits), column: column.label }
-      question(conflict, facts, edits)
+      Question { conflict, id: deletion_id(original, facts, keeper(column), edits), facts }
     }
   }
 }
 
-fn question(conflict: Conflict, take facts: Facts, edits: [Edit] = []) -> Question {
-  Question { conflict, id: id_of(facts, edits), facts }
+fn text_question(conflict: Conflict, take facts: Facts, original: Fingerprint) -> Question {
+  Question { conflict, id: id_of(original, [facts.cells()]), facts }
 }
 
 pub fn Facts.cells(self) -> List<Text> { [@problem, @key, @column, @original, @ours, @theirs] }
 
-fn id_of(facts: Facts, edits: [Edit]) -> Text {
-  var text = ""
-  csv.add_exact_row(edit text, facts.cells(), ',')
-  for change in edits {
-    csv.add_exact_row(edit text, [change.place, change.before, change.after], ',')
-  }
+// The facts show only the first few edits, and in the original's order, so the id has its own list.
+fn deletion_id(original: Fingerprint, facts: Facts, editor: Side, edits: [Edit]) -> Text {
+  var dispute: List<List<Text>> = edits.map(change => [change.place, change.before, change.after])
+  dispute.sort()
+  dispute.push([facts.problem, facts.key, facts.column, editor.name])
+  id_of(original, dispute)
+}
 
-  "{id_prefix}{codec.hex(sha256.sha256(text)[..id_bytes])}"
+fn id_of(original: Fingerprint, dispute: [List<Text>]) -> Text {
+  var hash = sha256.Sha256.new()
+  hash.add(original)
+  for row in dispute { add_row(edit hash, row) }
+  "{id_prefix}{codec.hex(hash.digest()[..id_bytes])}"
 }
 
 // True if the text has the form of an id.

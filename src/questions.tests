@@ -1,4 +1,5 @@
-import ./samples { grid_of }
+import ./keyed
+import ./samples { grid_of, sheet_of }
 
 const list = "sku,name,price/a,Pen,1/b,Ink,2"
 
@@ -33,6 +34,21 @@ test "an id lasts as long as the same texts are in dispute" {
   expect only_question("price,name,sku/9,Ink,b/1,Biro,a", quill).id == id
   expect only_question(quill, biro).id != id
   expect only_question(biro, list.replace("Pen", "Quill ")).id != id
+}
+
+fn only_id(original: Str, key: Str = "sku") -> Text {
+  first = keyed.by_name(sheet_of(original), key)
+  ours = keyed.by_name(sheet_of("sku,code,n/a,a,1"), key)
+  theirs = keyed.by_name(sheet_of("sku,code,n/a,a,2"), key)
+  [only] = all(Grid(first, ours, theirs)) else panic("there's one conflict")
+  only.id
+}
+
+test "an id depends on the original's cells and key column, and not on how it's written" {
+  id = only_id("sku,code,n/a,a,0/b,b,12")
+  expect only_id("\u{feff}n;\"sku\";code;\r/12;b;b;\r/;;;\r/0;a;\"a\";\r/") == id
+  expect only_id("sku,code,n/a,a,0/b,b1,2") != id
+  expect only_id("sku,code,n/a,a,0/b,b,12", key: "code") != id
 }
 
 test is_id {
