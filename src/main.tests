@@ -707,3 +707,17 @@ test "an answer from before ids covered the original is refused" with scenarios 
     expect read_file("merged.csv") is none and read_file("changes.csv") is none
   })
 }
+
+test "a rounded custom answer is warned of, and the merge is still finished" with scenarios {
+  rounded = each("4.00638E+12", "4,00638E+12")
+  line = each(command, "{command} --resaved theirs")
+  with_tables("sku,ean\nA,1\n", "sku,ean\nA,2\n", "sku,ean\nA,3\n", () => {
+    _ = run_command(line)
+    fill_in("original/custom", "custom,\"{rounded}\"")
+    ended = run_command(line)
+    expect ended.exit_code == 0
+    expect ended.stderr.lines().filter(said => said.starts_with("warning"))
+      == ["warning: \"{rounded}\" has lost digits, at the key \"A\" in the column \"ean\""]
+    expect csv.rows(read_file("merged.csv") else "", ',') == [["sku", "ean"], ["A", rounded]]
+  })
+}
