@@ -183,7 +183,7 @@ spec fn means_for_line(reply: Reply, given: Answer, line: Line) -> Bool {
   }
 }
 
-spec fn Reply.chose(self, word: Str) -> Bool { @choice.trim().lower_ascii() == word }
+pub spec fn Reply.chose(self, word: Str) -> Bool { @choice.trim().lower_ascii() == word }
 
 // True if the answers are those on the file's filled-in lines, each for the conflict with that id.
 pub spec fn are_given(found: Answers, grid: Grid, asked: [Question], replies: Replies) -> Bool {

@@ -5,6 +5,7 @@ import ./grid { Grid }
 import ./merge { Conflict, RoundedEdit }
 import ./questions { Question }
 import ./sheet
+import ./terms
 
 pub type Outcome {
   pub readonly merged_file: Text,
@@ -56,6 +57,20 @@ pub fn decide(grid: Grid, saved: [u8]?, lists_changes: Bool) -> Outcome fails Pr
       and (result.open_count == 0) == every conflict in merge.conflicts(grid) {
         has_filled_line(conflict, questions.all(grid), replies)
       }
+  }
+
+  // No cell gets a custom text that has lost its digits without a warning.
+  claim if succeeds {
+    conflict_file.parse(saved else []) returns replies and every question in questions.all(grid) {
+      if question.conflict is :cell(_, _)
+          and replies.get(question.id) is some(reply)
+          and reply.chose("custom")
+          and terms.has_rounded_form(reply.custom) {
+        any cell in result.rounded_edits {
+          cell.key == question.facts.key and cell.text == reply.custom
+        }
+      }
+    }
   }
 
   // Afterward there's a conflict file, which has every question and has lost no answer.

@@ -41,6 +41,10 @@ pub spec fn is_rounded(saved: Sheet, text: Text) -> Bool {
   saved.is_resaved and reformat.is_rounded(text, mark_of(saved))
 }
 
+pub spec fn has_rounded_form(text: Text) -> Bool {
+  reformat.is_rounded(text, :point) or reformat.is_rounded(text, :comma)
+}
+
 spec fn mark_of(saved: Sheet) -> reformat.Mark {
   if saved.style.separator == ';' { :comma } else { :point }
 }
