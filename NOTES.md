@@ -76,6 +76,8 @@ reformatting of the other person's text isn't a different one.
   with no text empties the cell.
 - If the conflicts have changed, the file is written anew with the answers so far, but without any
   columns that the user added. Otherwise it's left alone.
+- Each merged cell whose `custom` answer has the rounded form, with either decimal mark, gets one
+  warning of lost digits, with or without `--resaved`. A `custom` heading gets none.
 - An answer holds only for an original with the same headings and rows, in any order, and the same
   `--key`. Otherwise its conflict has gone, as have all those in a file that was written before ids
   covered the original. Editing other rows of a copy leaves an answer good.

@@ -31,6 +31,9 @@ answer a few at a time. With `theirs` and `delete`, tmp/merged.csv is finished:
 | Both changed a cell, or renamed a column, differently, or a new name is taken | `ours`, `theirs`, `original`, or `custom` with your text in the `custom` column | The original's text stays |
 | One deleted a row or a column, and the other changed it | `keep` or `delete`. `ours` or `theirs` does what that side did | It stays, with the changes |
 
+A spreadsheet may round a long number that you type in `custom`, as to `4.00638E+12`. That text is
+merged as it stands, with a warning that it has "lost digits".
+
 An answer is refused once its conflict has changed, or if the original's headings or rows have,
 apart from their order. So start each new merge with a new conflict file.
 
@@ -156,8 +159,9 @@ or row is new, so it arrives with any reformatting. REVIEWS.md has examples.
   deletes it.
 - A column that stays has the name that it was renamed to, unless you're asked about that name.
   That you're asked only when there are two new names, or the name is taken, is only tested.
-- Each rounded change of a resaved copy that reaches the merged table is found. Printing its warning
-  is only tested, as are the summary's counts and its suggesting `--resaved`.
+- Each rounded change of a resaved copy that reaches the merged table is found, and so is each cell
+  with a rounded `custom` answer. Printing their warnings, and no others, is only tested, as are the
+  summary's counts and its suggesting `--resaved`.
 - The merged table never has two columns of one name, which is checked on every run.
 
 **Deleted rows, however the columns were matched**

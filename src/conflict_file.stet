@@ -165,11 +165,13 @@ pub spec fn means(reply: Reply, given: Answer, grid: Grid, question: Question) -
   match question.conflict {
     :row(r) => r < grid.rows.size and means_for_line(reply, given, grid.rows[r])
     :column(c) => c < grid.columns.size and means_for_line(reply, given, grid.columns[c])
-    :cell(_, _) | :name(_) => given is :text(text)
-      and (reply.chose("ours") and text == question.facts.ours
+    :cell(_, _) | :name(_) => match given {
+      :text(text) => reply.chose("ours") and text == question.facts.ours
         or reply.chose("theirs") and text == question.facts.theirs
         or reply.chose("original") and text == question.facts.original
-        or reply.chose("custom") and text == reply.custom)
+      :custom(text) => reply.chose("custom") and text == reply.custom
+      :keep | :delete => false
+    }
   }
 }
 
@@ -179,7 +181,7 @@ spec fn means_for_line(reply: Reply, given: Answer, line: Line) -> Bool {
       reply.chose("keep") or reply.chose(if line.is_deleted_by(:ours) { "theirs" } else { "ours" })
     :delete => reply.chose("delete")
       or reply.chose(if line.is_deleted_by(:ours) { "ours" } else { "theirs" })
-    :text(_) => false
+    :text(_) | :custom(_) => false
   }
 }
 
@@ -271,7 +273,7 @@ fn text_answer(question: Question, choice: Str, custom: Str) -> Answer? {
     "ours" => :text(question.facts.ours)
     "theirs" => :text(question.facts.theirs)
     "original" => :text(question.facts.original)
-    "custom" => :text(custom)
+    "custom" => :custom(custom)
     else => none
   }
 }

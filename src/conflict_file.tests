@@ -38,12 +38,12 @@ test "each choice gives its exact text" {
   expect fill(1, "ours") == [:text("=5")]
   expect fill(1, " Theirs ") == [:text("007")]
   expect fill(1, "original") == [:text("1")]
-  expect fill(1, "custom") == [:text("")]
-  expect fill(1, "custom", "'90s") == [:text("'90s")]
+  expect fill(1, "custom") == [:custom("")]
+  expect fill(1, "custom", "'90s") == [:custom("'90s")]
 }
 
 test "any custom text survives the file's being written again" (custom: Text) {
-  expect fill(1, "custom", custom) == [:text(custom)]
+  expect fill(1, "custom", custom) == [:custom(custom)]
 }
 
 test "a deletion is answered by what to do, or by whose side to take" {

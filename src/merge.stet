@@ -1,6 +1,7 @@
 // The rules of the merge: which changes combine, and which collide.
 import ./grid { Grid, Line, Side }
 import ./lists
+import ./reformat { Mark }
 import ./terms {
   agreed, cell_differs, column_stays, differs, is_author, row_stays, changed_by_either,
   changed_differently, column_changed, deleted_by_either, is_disputed_column, is_disputed_row,
@@ -205,8 +206,9 @@ spec fn is_true_of_row(grid: Grid, conflict: Conflict) -> Bool {
   }
 }
 
-// A row or a column is answered by `keep` or `delete`, and a cell or a name by its text.
-pub type Answer = keep | delete | text(Text)
+// A row or a column is answered by `keep` or `delete`, and a cell or a name by its text. That's one
+// of the tables' texts, or else a `custom` one from the conflict file.
+pub type Answer = keep | delete | text(Text) | custom(Text)
 pub type Answers = Map<Conflict, Answer>
 
 pub type RepeatedName { pub name: Text }
@@ -233,7 +235,7 @@ pub fn merged(grid: Grid, answers: Answers) -> List<List<Text>> fails RepeatedNa
     every j, c in kept_columns(grid, answers) {
       if combined_names(grid)[c] is not none {
         is_merged_name(result[0][j], grid, grid.columns[c])
-      } else if answers.get(:name(c)) is some(:text(chosen)) {
+      } else if answers.get(:name(c)) is some(:text(chosen) | :custom(chosen)) {
         result[0][j] == chosen
       } else {
         result[0][j] == grid.columns[c].label
@@ -326,14 +328,14 @@ pub fn merged_cell(grid: Grid, answers: Answers, r: Size, c: Size) -> Text {
 
 fn settle(combined: Str?, answers: Answers, conflict: Conflict, original: Str) -> Text {
   if combined is some(text) { return text }
-  if answers.get(conflict) is some(:text(text)) { text } else { original }
+  if answers.get(conflict) is some(:text(text) | :custom(text)) { text } else { original }
 }
 
 // A cell of the merged table, by its key and its heading there.
 pub data RoundedEdit { key: Text, heading: Text, text: Text }
 
-// Returns the changes of a resaved copy that are in the rounded form, and reached the
-// `merged_rows`.
+// Returns the changes of a resaved copy, and the custom answers, that are in the rounded form and
+// reached the `merged_rows`.
 pub fn rounded_edits(grid: Grid, answers: Answers, merged_rows: [List<Text>]) -> List<RoundedEdit> {
   spec rows = kept_rows(grid, answers)
   spec columns = kept_columns(grid, answers)
@@ -343,27 +345,55 @@ pub fn rounded_edits(grid: Grid, answers: Answers, merged_rows: [List<Text>]) ->
   // No such change is passed over.
   claim every i, r in rows {
     every j, c in columns {
-      if was_rounded_to(merged_rows[i + 1][j], grid, grid.rows[r], grid.columns[c]) {
+      if was_rounded_to(merged_rows[i + 1][j], grid, grid.rows[r], grid.columns[c])
+          or terms.is_rounded_answer(answers.get(:cell(r, c))) {
         any cell in result {
-          cell.key == grid.rows[r].label and cell.heading == merged_rows[0][j]
+          cell.key == grid.rows[r].label
+            and cell.heading == merged_rows[0][j]
+            and cell.text == merged_rows[i + 1][j]
         }
       }
     }
   }
 
   var found = List<RoundedEdit>()
-  if not grid.ours.sheet.is_resaved and not grid.theirs.sheet.is_resaved { return found }
+  has_rounded_answer = answers.any((_, answer) => is_rounded_custom(answer))
+  if not (has_rounded_answer or grid.ours.sheet.is_resaved or grid.theirs.sheet.is_resaved) {
+    return found
+  }
+
   kept = kept_columns(grid, answers)
   for i, r in kept_rows(grid, answers) {
     for j, c in kept {
       text = merged_rows[i + 1][j]
-      if is_rounded_edit(grid, grid.rows[r], grid.columns[c], text) {
+      if is_rounded_edit(grid, grid.rows[r], grid.columns[c], text)
+          or has_rounded_answer
+            and answers.get(:cell(r, c)) is some(given)
+            and is_rounded_custom(given) {
         found.push(RoundedEdit { key: grid.rows[r].label, heading: merged_rows[0][j], text })
       }
     }
   }
 
   found
+}
+
+// Both sides have a disputed cell's row and column, so its answer always reaches the merged table.
+pub proof fn rounded_answer_is_found(grid: Grid, answers: Answers, r: Size, c: Size, text: Text) {
+  require r < grid.rows.size, c < grid.columns.size
+  require changed_differently(grid, grid.rows[r], grid.columns[c])
+  require answers.get(:cell(r, c)) is some(:custom(given)) and given == text
+  require terms.has_rounded_form(text)
+
+  claim if kept_rows(grid, answers) returns _
+      and kept_columns(grid, answers) returns _
+      and merged(grid, answers) returns rows
+      and rounded_edits(grid, answers, rows) returns found {
+    any cell in found { cell.key == grid.rows[r].label and cell.text == text }
+  }
+
+  prove if kept_rows(grid, answers) returns rows { rows.has(r) }
+  prove if kept_columns(grid, answers) returns columns { columns.has(c) }
 }
 
 fn is_rounded_edit(grid: Grid, row: Line, column: Line, text: Str) -> Bool {
@@ -373,6 +403,14 @@ fn is_rounded_edit(grid: Grid, row: Line, column: Line, text: Str) -> Bool {
     side => grid.copy_of(side).sheet.has_lost_digits(text)
       and grid.edited_text(side, row, column) == text
   )
+}
+
+// The conflict file's separator needn't be the one that its spreadsheet goes by, so either mark
+// counts.
+fn is_rounded_custom(answer: Answer) -> Bool {
+  claim result == terms.is_rounded_answer(answer)
+
+  answer is :custom(text) and Mark.all.any(mark => reformat.is_rounded(text, mark))
 }
 
 pub type Author = ours | theirs | both | answer

@@ -278,6 +278,19 @@ test "a disputed change is warned of just while it's in the merged table" {
   expect warnings(over_line) == ["02 ean"] and warnings(over_line, [(conflict, :delete)]) == []
 }
 
+test "a rounded custom answer is warned of once, even if a resaved copy has that text too" {
+  grid = grid_of(codes, codes.replace("x", "z"), rounded_codes, [:theirs])
+  expect warnings(grid, [(:cell(1, 1), :custom(each("5E+12", "1.5E+12", "1,5E+12")))]) == ["02 ean"]
+  expect warnings(grid, [(:cell(1, 1), :custom(each("", "1E+5", "5000000000001")))]) == []
+}
+
+test "there's no warning for a custom heading, or for choosing a text that wasn't resaved" {
+  ours = codes.replace("ean", "gtin").replace("x", "5E+12")
+  grid = grid_of(codes, ours, codes.replace("ean", "barcode").replace("x", "z"))
+  expect conflicts(grid) == [:name(1), :cell(1, 1)]
+  expect warnings(grid, [(:name(1), :custom("5E+12")), (:cell(1, 1), :text("5E+12"))]) == []
+}
+
 // Each difference as a row's key, what happened to it or which column changed, and who did it.
 fn listed(grid: Grid, given: [(Conflict, Answer)] = []) -> List<Text> {
   differences(grid, Map.of_pairs(given)).map(difference => {

@@ -247,8 +247,9 @@ fn expect_listed_as_modeled(grid: Grid, ours: Draft, theirs: Draft, edit rng: ra
     if rng.below(4) == 0 { continue }
     facts = question.facts
     if question.conflict is :cell(_, _) | :name(_) {
-      text = [facts.ours, facts.theirs, facts.original, "custom {facts.column}"][rng.below(4)]
-      answers[question.conflict] = :text(text)
+      choice = rng.below(4)
+      text = [facts.ours, facts.theirs, facts.original, "custom {facts.column}"][choice]
+      answers[question.conflict] = if choice == 3 { :custom(text) } else { :text(text) }
       if facts.key == "" {
         merged.names[facts.column] = text
       } else {

@@ -32,6 +32,16 @@ spec fn keeps_answers(earlier: Replies, later: Replies) -> Bool {
   }
 }
 
+// True unless a cell was answered with a rounded custom text that isn't among the `warnings`.
+spec fn is_warned_of(question: Question, replies: Replies, warnings: [RoundedEdit]) -> Bool {
+  if question.conflict is :cell(_, _)
+      and replies.get(question.id) is some(reply)
+      and reply.chose("custom")
+      and terms.has_rounded_form(reply.custom) {
+    any cell in warnings { cell.key == question.facts.key and cell.text == reply.custom }
+  }
+}
+
 // `saved` is the conflict file, if there is one yet.
 pub fn decide(grid: Grid, saved: [u8]?, lists_changes: Bool) -> Outcome fails Problem {
   // The merged file is the merge under the saved answers, and the count is of the conflicts left.
@@ -62,14 +72,7 @@ pub fn decide(grid: Grid, saved: [u8]?, lists_changes: Bool) -> Outcome fails Pr
   // No cell gets a custom text that has lost its digits without a warning.
   claim if succeeds {
     conflict_file.parse(saved else []) returns replies and every question in questions.all(grid) {
-      if question.conflict is :cell(_, _)
-          and replies.get(question.id) is some(reply)
-          and reply.chose("custom")
-          and terms.has_rounded_form(reply.custom) {
-        any cell in result.rounded_edits {
-          cell.key == question.facts.key and cell.text == reply.custom
-        }
-      }
+      is_warned_of(question, replies, result.rounded_edits)
     }
   }
 
@@ -110,7 +113,20 @@ pub fn decide(grid: Grid, saved: [u8]?, lists_changes: Bool) -> Outcome fails Pr
       fail Problem { message: "these answers leave two columns named \"{repeated.name}\"" }
     }
 
-    (style.format(rows), merge.rounded_edits(grid, answers, rows))
+    rounded = merge.rounded_edits(grid, answers, rows)
+    prove every question in asked { is_warned_of(question, replies, rounded) } by {
+      if question.conflict is :cell(r, c)
+          and replies.get(question.id) is some(reply)
+          and reply.chose("custom")
+          and terms.has_rounded_form(reply.custom) {
+        prove is_filled_in(reply)
+        prove answers.get(:cell(r, c)) is some(:custom(given)) and given == reply.custom
+        prove merge.conflicts(grid).has(:cell(r, c))
+        merge.rounded_answer_is_found(grid, answers, r, c, reply.custom)
+      }
+    }
+
+    (style.format(rows), rounded)
   }
 
   // A file that already asks the right questions is left as the user arranged it.

@@ -53,6 +53,11 @@ pub fn all(grid: Grid) -> List<Question> {
   // Every conflict is asked about, and nothing else is.
   claim result.map(each => each.conflict) == merge.conflicts(grid)
   claim every each in result { describes(each.facts, grid, each.conflict) }
+  claim every one in result {
+    every other in result {
+      if one.conflict == other.conflict { one.id == other.id }
+    }
+  }
 
   conflicts = merge.conflicts(grid)
   if conflicts.is_empty() { return [] }

@@ -138,7 +138,11 @@ pub spec fn column_changed(grid: Grid, column: Line) -> Bool {
 // True if `text` is what the merged table should have in this cell.
 pub spec fn is_merged(text: Text, grid: Grid, row: Line, column: Line, answer: Answer?) -> Bool {
   if changed_differently(grid, row, column) {
-    if answer is some(:text(chosen)) { text == chosen } else { text == before(grid, row, column) }
+    if answer is some(:text(chosen) | :custom(chosen)) {
+      text == chosen
+    } else {
+      text == before(grid, row, column)
+    }
   } else {
     agreed(grid, row, column) == text
   }
@@ -177,6 +181,10 @@ pub spec fn was_rounded_to(text: Text, grid: Grid, row: Line, column: Line) -> B
     or (changed(grid, :theirs, row, column)
       and after(grid, :theirs, row, column) == text
       and is_rounded(grid.theirs.sheet, text))
+}
+
+pub spec fn is_rounded_answer(answer: Answer?) -> Bool {
+  answer is some(:custom(text)) and has_rounded_form(text)
 }
 
 pub spec fn row_stays(grid: Grid, answers: Answers, r: Size) -> Bool {
@@ -225,7 +233,7 @@ pub spec fn is_author(by: Author, grid: Grid, answers: Answers, r: Size, change:
     }
     :changed(c) => grid.columns.get(c) is some(column)
       and if changed_differently(grid, row, column) {
-        by == :answer and answers.get(:cell(r, c)) is some(:text(_))
+        by == :answer and answers.get(:cell(r, c)) is some(:text(_) | :custom(_))
       } else {
         names_sides(by, changed(grid, :ours, row, column), changed(grid, :theirs, row, column))
       }
