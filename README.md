@@ -77,7 +77,9 @@ A text that a spreadsheet could run as a formula has a ' before it. Before you s
 
 Everything is held in memory. 100,000 rows of 10 columns take about 2 seconds and 240 MB, and a
 million take about 30 seconds and 2.3 GB. Listing their changes adds up to 5 seconds and 200 MB, if
-every cell differs. NOTES.md has the finer rules.
+every cell differs. 20,000 rows of 366 columns take about 3 seconds, and up to twice that if every
+column was renamed or rewritten. With thousands of columns, the time to compare them grows with the
+square of their number. NOTES.md has the finer rules.
 
 ## If a copy went through a spreadsheet
 A spreadsheet rewrites cells that nobody touched. Add `--resaved ours`, `--resaved theirs` or both
@@ -196,4 +198,6 @@ or row is new, so it arrives with any reformatting. REVIEWS.md has examples.
 - With `--changes`, the merged table is only saved after its list has been.
 
 Saving through a crash, and two runs at once, are only tested. The tests also compare generated
-merges with a separate model, and run large ones through the built program.
+merges with a separate model, and run large ones through the built program. test/wide.py checks that
+an edited table of 366 columns takes at most three times as long as an unedited one, and
+slow/wide.sh does that with 20,000 rows.

@@ -6,6 +6,7 @@
 import ./keyed { Table }
 import ./sheet { Sheet }
 import ./lists
+import ./overlap { Overlap, SharedRow }
 import ./terms { stands_for }
 
 // With fewer, flipping two columns of yes and no could pass for swapping their headings.
@@ -83,114 +84,68 @@ fn holds_keys(original: Table, edited: Sheet, column: Size, reformatted: Map<Tex
   2 * (found.size + uses.values().sum()) > min(original.sheet.rows.size, edited.rows.size)
 }
 
-// A column's cells in the rows that both tables have, in the original's order.
-type Contents {
-  sheet: read Sheet,
-  rows: [Size],
-  column: Size,
-  cells: List<Str>,
-  counts: Map<Str, Int>,
-}
+// A column of the original, and the column of the copy that it may have become. Their likeness is
+// the number of rows in which they agree.
+data Pairing { before: Size, after: Size, likeness: Int }
 
-fn contents(sheet: Sheet, rows: [Size], column: Size) -> Contents {
-  claim identical(result.sheet, sheet)
-  claim result.cells.size == rows.size
-    and every at, row in rows { result.cells[at] == sheet.rows[row][column] }
+// Pairs the original's column with each of the copy's `afters` that's like it. They have to share
+// some text, agree in half of the rows, and beat chance.
+fn alike(edit overlap: Overlap, before: Size, afters: [Size]) -> List<Pairing> {
+  claim every pairing in result { afters.has(pairing.after) }
 
-  cells = rows.map(row => sheet.rows[row][column][..])
-  var counts = Map<Str, Int>()
-  for cell in cells { counts.increment(cell) }
-  Contents { sheet, rows, column, cells, counts }
-}
+  rows = overlap.row_count
+  close = afters.filter_map(after => {
+    differing = try overlap.differing(before, after, rows / 2)
+    Pairing { before, after, likeness: rows - differing }
+  })
 
-// Returns the number of rows in which two columns agree, or none if they aren't alike.
-//
-// They're alike if they share some text, and differ at most half as often within a row as they do
-// between two different rows. For columns of unique values, that's agreeing in half of the rows.
-// Columns that mostly say "no", or nothing, agree by chance, so they have to do better. Two that
-// say "yes" in every row would agree however the rows were paired, so that shows nothing.
-fn likeness(before: Contents, after: Contents) -> Int? {
-  rows = before.cells.size
-  var differing = 0, shares_text = false
-  for at, cell in before.cells {
-    if not after.sheet.counts_as(after.cells[at], cell) {
-      differing += 1
-      if 2 * differing > rows { return none }
-    } else if cell != "" {
-      shares_text = true
-    }
+  // Counting equal pairs is slow for a column of many different texts, and there a bound will do.
+  bound = overlap.max_equal_pairs(before)
+  var pairings = close.filter(pairing => beats_chance(pairing, rows, bound))
+  doubtful = close.filter(pairing => not beats_chance(pairing, rows, bound))
+  for at, count in overlap.equal_pairs(before, doubtful.map(pairing => pairing.after)) {
+    if beats_chance(doubtful[at], rows, count) { pairings.push(doubtful[at]) }
   }
 
-  differing_across_rows = rows * rows - equal_pairs(before, after) - differing
-  beats_chance = differing_across_rows > 0 and 2 * differing * (rows - 1) <= differing_across_rows
-  if shares_text and beats_chance { rows - differing } else { none }
+  pairings.filter(pairing => overlap.shares_text(before, pairing.after))
 }
 
-// The number of ways to pick a cell from each column, in any rows, so that the two are the same.
-fn equal_pairs(before: Contents, after: Contents) -> Int {
-  var pairs = 0
-  if not after.sheet.is_resaved {
-    for text, count in before.counts { pairs += count * (after.counts.get(text) else 0) }
-    return pairs
-  }
-
-  // A reformatted cell has its own row's text, even if rounding made the whole column alike. Any
-  // other cell may have been reformatted too, as when TRUE is in a row that had false.
-  reformatted = reformatted_counts(after.sheet, before.cells)
-  for at, cell in before.cells {
-    text = after.cells[at]
-    pairs += if after.sheet.counts_as(text, cell) {
-      before.counts[cell]
-    } else {
-      (before.counts.get(text) else 0) + (reformatted.get(text) else 0)
-    }
-  }
-
-  pairs
+// True if two columns differ at most half as often within a row as they do between two different
+// rows. For columns of unique values, that's agreeing in half of the rows. Columns that mostly say
+// "no", or nothing, agree by chance, so they have to do better. Two that say "yes" in every row
+// would agree however the rows were paired, so that shows nothing.
+fn beats_chance(pairing: Pairing, rows: Size, equal_pairs: Int) -> Bool {
+  differing = rows - pairing.likeness
+  differing_across_rows = rows * rows - equal_pairs - differing
+  differing_across_rows > 0 and 2 * differing * (rows - 1) <= differing_across_rows
 }
 
-// True if the column has the original's text in every row.
-fn is_unchanged(before: Contents, after: Contents) -> Bool {
-  require before.cells.size == after.cells.size
-  claim result == every at, cell in before.cells { stands_for(after.sheet, after.cells[at], cell) }
-
-  for at, cell in before.cells {
-    if not after.sheet.counts_as(after.cells[at], cell) { return false }
+// True if the copy's column has the original's text in every row. This reads the texts themselves,
+// so that the proof about untouched columns doesn't rest on Overlap's codes.
+fn is_unchanged(
+  original: Sheet,
+  before: Size,
+  edited: Sheet,
+  after: Size,
+  rows: [SharedRow],
+) -> Bool {
+  proved require before < original.names.size, after < edited.names.size
+  proved require every row in rows { row.0 < original.rows.size and row.1 < edited.rows.size }
+  claim result == every row in rows {
+    stands_for(edited, edited.rows[row.1][after], original.rows[row.0][before])
   }
 
-  true
+  rows.all(row => edited.counts_as(edited.rows[row.1][after], original.rows[row.0][before]))
 }
 
 // True if two columns of one name have so much in common that neither needs another match. Being
 // alike isn't enough if each is closer to some other column, since "price" and "new price" may have
 // mostly agreed before their headings were moved.
-fn is_same_column(before: Contents, after: Contents) -> Bool {
-  if is_unchanged(before, after) { return true }
-  agreeing = likeness(before, after) else return false
-  differing = before.cells.size - agreeing
-  edited = after.sheet
-  not (has_closer_column(after, differing, (at, text) => edited.counts_as(text, before.cells[at]))
-    and has_closer_column(before, differing, (at, text) => edited.counts_as(after.cells[at], text)))
+fn is_same_column(edit overlap: Overlap, before: Size, after: Size) -> Bool {
+  [pairing] = alike(edit overlap, before, [after]) else return false
+  fewer = overlap.row_count - pairing.likeness - 1
+  not (overlap.has_close_copy(before, fewer) and overlap.has_close_original(after, fewer))
 }
-
-// True if some column of the same sheet fails to agree in fewer than `limit` of the shared rows.
-fn has_closer_column(compared: Contents, limit: Int, agrees: fn(Size, Str) -> Bool) -> Bool {
-  sheet = compared.sheet
-  var differing = List.filled(sheet.names.size, 0)
-  var close = lists.indexes_where(sheet.names.size, _ => true)
-  for at, row in compared.rows {
-    for column in close {
-      if not agrees(at, sheet.rows[row][column]) { differing[column] += 1 }
-    }
-
-    close.retain(column => differing[column] < limit)
-  }
-
-  not close.is_empty()
-}
-
-// A column of the original, and the column of the copy that it may have become.
-data Pairing { before: Size, after: Size, likeness: Int }
 
 // Returns the original's name for each of the copy's columns. A new column keeps its own name.
 // The original's columns in `not_renamed` are only matched by name.
@@ -230,14 +185,13 @@ fn alike_columns(original: Table, edited: Table, not_renamed: [Text]) -> List<Pa
   claim every pairing in result { may_be_renamed(original, edited, pairing.after) }
 
   shared_rows = original.row_of.filter_map((key, at) => (at, try edited.row_of.get(key)))
-  original_rows = shared_rows.map(pair => pair.0)
-  edited_rows = shared_rows.map(pair => pair.1)
+  var overlap = Overlap(original.sheet, edited.sheet, shared_rows)
 
   prove every pair in shared_rows {
     any key, at in original.row_of { at == pair.0 and edited.row_of.get(key) == pair.1 }
   }
 
-  var unexplained = List<Contents>(), explained = Set.of([edited.key_column])
+  var unexplained = List<Size>(), explained = Set.of([edited.key_column])
   for column, name in original.sheet.names {
     invariant explained.has(edited.key_column)
     invariant every done in 0..column {
@@ -249,26 +203,18 @@ fn alike_columns(original: Table, edited: Table, not_renamed: [Text]) -> List<Pa
     }
 
     if column == original.key_column { continue }
-    before = contents(original.sheet, original_rows, column)
     if edited.sheet.names.find(name) is some(namesake)
-        and is_same_column(before, contents(edited.sheet, edited_rows, namesake)) {
+        and (is_unchanged(original.sheet, column, edited.sheet, namesake, shared_rows)
+          or is_same_column(edit overlap, column, namesake)) {
       explained.add(namesake)
     } else if not not_renamed.has(name) {
-      unexplained.push(before)
+      unexplained.push(column)
     }
   }
 
+  afters = lists.indexes_where(edited.sheet.names.size, column => not explained.has(column))
   var pairings = List<Pairing>()
-  for column in 0..edited.sheet.names.size {
-    if explained.has(column) { continue }
-    after = contents(edited.sheet, edited_rows, column)
-    for before in unexplained {
-      if likeness(before, after) is some(agreeing) {
-        pairings.push(Pairing { before: before.column, after: column, likeness: agreeing })
-      }
-    }
-  }
-
+  for before in unexplained { pairings.append(alike(edit overlap, before, afters)) }
   pairings
 }
 
