@@ -12,9 +12,13 @@ There are none.
 5. Renaming a column doesn't lose the other person's edits to it.
 6. An answer settles only the conflict that it was written for.
 7. Running the command never overwrites one of the three tables, or an answer that I've filled in.
-   The one exception is an editor's save that lands just as the conflict file is written anew.
+   One exception is an editor's save that lands just as the conflict file is written anew. The other
+   is a conflict file that isn't UTF-8, and that I name as `--out` or `--changes`: as UTF-16, it
+   isn't recognized.
 8. With `--resaved`, a spreadsheet's reformatting of cells that I didn't touch changes nothing in
    the merged table or the conflicts, unless it has made two keys or two columns look the same.
+   That doesn't cover a column or row that counts as new, as when a rename is missed or a key is
+   corrected. Its cells arrive as they were saved.
 9. Any other change that only I made still arrives with exactly my text, and still conflicts with
    your deleting its row.
 10. Without `--resaved`, every cell and key is compared as exact text. Looking like a reformatting
@@ -84,9 +88,13 @@ reformatting of the other person's text isn't a different one.
 - An answer that's unclear, or whose conflict has changed or gone, stops the run before anything is
   written. So does a `--conflicts` file that holds something else, even one line with no
   conflict's id.
-- `--conflicts` has to be an ordinary file. The tables and `--out` may be pipes.
+- `--conflicts` has to be an ordinary file. It's refused if it isn't UTF-8.
+- The tables may be pipes. `--out` and `--changes` may be `/dev/stdout` or `/dev/stderr`, even if
+  that's a pipe. Any other pipe is refused, such as a named one or `>(cat)`.
 - `--out` is refused if it's a conflict file, filled in or not. That's a file with the headings
   `id`, `choice` and `custom`, and then a conflict's id.
+- With 20,000 rows and 365 columns beside the key, renaming every column, or editing one row or
+  every cell, takes at most three times as long to merge as no edit, with or without `--resaved`.
 - The merged table is written anew on every run, so edit it by hand only once it's finished.
 
 ## Rules for a resaved copy
@@ -138,4 +146,3 @@ reformatting of the other person's text isn't a different one.
   Like the conflict file, it puts a ' before a text that a spreadsheet could run as a formula.
 - `--changes` is refused if it's one of the three tables, `--out`, or any conflict file. If two
   outputs name one file that doesn't exist yet, the run is refused once the first has been saved.
-- Like `--out`, `--changes` may be a pipe.

@@ -129,7 +129,7 @@ or row is new, so it arrives with any reformatting. REVIEWS.md has examples.
 - What's saved to `--out` is CSV that reads back as exactly the merged rows.
 - No output is written without a check that it isn't one of the three tables. `--out` and
   `--changes` are also checked not to be each other, or a conflict file. Recognizing another run's
-  conflict file is only tested.
+  conflict file is only tested, and one that was saved as UTF-16 isn't recognized.
 
 **Matching rows and columns**
 - Rows are matched by key alone. No row is missed or matched twice, and no column is left out of

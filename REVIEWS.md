@@ -1,5 +1,8 @@
 # Reviews
 
+Bugs 1, 3, 4, 6 and 7 have since been fixed, and a rounded `custom` answer is now warned of. The
+owner chose to leave the rest as it is, and NOTES.md gives bugs 2, 5 and 8 as limits.
+
 ## 2027-01-07, at 3943cbf
 I read the code and the claims, and ran the built program on:
 - 7,500 random merges, with odd text, all four separators, renames and `--resaved`. Each was run
