@@ -28,8 +28,8 @@ There are none.
 12. Asking for that list changes nothing in the merged table or the conflicts.
 13. A copy that was only sorted, header and all, has no edits or is refused, unless a product's cell
     holds the key column's name.
-14. In a row that stays, a cell that nobody changed keeps its text, unless its column is missing from
-    a copy.
+14. In a row that stays, a cell that nobody changed keeps its text, unless its column is missing
+    from a copy.
 15. An answer never settles a conflict from a different original.
 
 In rules 2 to 4, a resaved copy's reformatting of the original's text isn't a change, and its

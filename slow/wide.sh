@@ -1,5 +1,5 @@
 #!/bin/sh
-# Runs test/wide.py with 20,000 rows, which takes about a quarter of an hour. Run `stet build` first.
+# Runs test/wide.py with 20,000 rows, which takes about 15 minutes. Run `stet build` first.
 set -eu
 
 project=$(cd "$(dirname "$0")/.." && pwd)
