@@ -4,36 +4,32 @@
 There are none.
 
 ## Rules that must always hold
-1. Sorting my copy, or moving its columns, changes nothing in the merged table or the conflicts.
+1. Sorting my copy, or moving its columns, changes nothing in the merged table or the conflicts. If
+   all I did was sort it, header and all, it has no edits or is refused, unless a product's cell
+   holds the key column's name.
 2. If one of us deleted a row and the other changed it, we're always asked.
 3. A cell that only I changed arrives with exactly my text, unless an answer deletes its row or
    column.
 4. If we changed one cell in different ways, we're asked. Neither of us wins silently.
-5. Renaming a column doesn't lose the other person's edits to it.
-6. An answer settles only the conflict that it was written for.
-7. Running the command never overwrites one of the three tables, or an answer that I've filled in.
+5. In a row that stays, a cell that nobody changed keeps its text, unless its column is missing
+   from a copy.
+6. Renaming a column doesn't lose the other person's edits to it.
+7. An answer settles only the conflict that it was written for, and never one from a different
+   original.
+8. Running the command never overwrites one of the three tables, or an answer that I've filled in.
    One exception is an editor's save that lands just as the conflict file is written anew. The other
    is a conflict file that isn't UTF-8, and that I name as `--out` or `--changes`: as UTF-16, it
    isn't recognized.
-8. With `--resaved`, a spreadsheet's reformatting of cells that I didn't touch changes nothing in
+9. With `--resaved`, a spreadsheet's reformatting of cells that I didn't touch changes nothing in
    the merged table or the conflicts, unless it has made two keys or two columns look the same.
    That doesn't cover a column or row that counts as new, as when a rename is missed or a key is
    corrected. Its cells arrive as they were saved.
-9. Any other change that only I made still arrives with exactly my text, and still conflicts with
-   your deleting its row.
-10. Without `--resaved`, every cell and key is compared as exact text. Looking like a reformatting
-    changes neither output, nor the exit code.
-11. The list of changes has each added row, deleted row and differing cell between the original and
+10. The list of changes has each added row, deleted row and differing cell between the original and
     the merged table once, and nothing else.
-12. Asking for that list changes nothing in the merged table or the conflicts.
-13. A copy that was only sorted, header and all, has no edits or is refused, unless a product's cell
-    holds the key column's name.
-14. In a row that stays, a cell that nobody changed keeps its text, unless its column is missing
-    from a copy.
-15. An answer never settles a conflict from a different original.
 
-In rules 2 to 4, a resaved copy's reformatting of the original's text isn't a change, and its
-reformatting of the other person's text isn't a different one.
+In rules 2 to 5, any difference in a cell's exact text is a change. The exception is a copy that
+`--resaved` names: its reformatting of the original's text isn't a change, and its reformatting of
+the other person's text isn't a different one.
 
 ## Other rules
 - While a conflict is open, the merged table has the original's text or name, and a row or column
@@ -65,7 +61,7 @@ reformatting of the other person's text isn't a different one.
   with a new name has to hold most of the keys, or the copy is refused.
 - A copy is refused for a misplaced header if its key column has a new heading that's one of the
   original's keys, or in a resaved copy a reformatting of one, or if it has a new key that's the
-  original's name for that column. For rule 13, so is one whose key column has a new heading, and
+  original's name for that column. For rule 1, so is one whose key column has a new heading, and
   that has a row with all of the original's headings in it, unless the original has such a row too.
 - A table is refused if it repeats a column's name, or has a row with too few or too many cells. So
   is one with a quote in an unquoted cell, as in `5" nail`, or whose lines end in a lone CR.
