@@ -721,3 +721,100 @@ test "a rounded custom answer is warned of, and the merge is still finished" wit
     expect csv.rows(read_file("merged.csv") else "", ',') == [["sku", "ean"], ["A", rounded]]
   })
 }
+
+test "a custom answer is merged and listed, and warned of if it was rounded" with scenarios {
+  with_tables(
+    "sku,ean,name\nC3,333,Pad\nB2,222,Ink\nA1,111,Pen\n",
+    "sku,name,ean\nA1,Pen,112\nC3,Notepad,333\n",
+    "sku,name,ean\nA1,Pen,113\nB2,Black ink,222\nC3,Pad,333\n",
+    () => {
+      write_file(
+        "conflicts.csv",
+        "id,choice,custom\nid-c82e287a45f88966,custom,4.00638E+12\nid-5dda84adfdc25efd,delete,\n",
+      )
+
+      ended = run_command(listing)
+      expect ended.exit_code == 0
+        and ended.stderr.contains(
+          `warning: "4.00638E+12" has lost digits, at the key "A1" in the column "ean"`
+        )
+
+      expect read_file("merged.csv") == "sku,ean,name\nC3,333,Notepad\nA1,4.00638E+12,Pen\n"
+      expect listed_lines() == [
+        list_header,
+        "changed|C3|name|Pad|Notepad|ours",
+        "deleted|B2||||answer",
+        "changed|A1|ean|111|4.00638E+12|answer",
+      ]
+    },
+  )
+}
+
+test "answers settle a column's name and a deleted column" with scenarios {
+  with_tables(
+    "sku,price,shelf\nA1,1.20,a\nB2,4.00,b\nC3,2.50,c\n",
+    "sku,cost\nA1,1.20\nB2,4.00\nC3,2.50\n",
+    "sku,eur,shelf\nA1,1.20,a\nB2,4.00,z\nC3,2.50,c\n",
+    () => {
+      write_file(
+        "conflicts.csv",
+        "id,choice,custom\nid-0fdc45493f23e4b4,custom,net price\nid-616a1061e96562f9,Theirs,\n",
+      )
+
+      ended = run_command(command)
+      expect ended.exit_code == 0 and ended.stderr.ends_with("merged.csv is finished.\n")
+      expect read_file("merged.csv") == "sku,net price,shelf\nA1,1.20,a\nB2,4.00,z\nC3,2.50,c\n"
+    },
+  )
+}
+
+test "an edit follows its column when two headings are swapped" with scenarios {
+  prices = "sku,net,gross\nA1,10,12\nB2,20,24\nC3,30,36\n"
+  ours = "sku,gross,net\nC3,30,36\nA1,10,12\nB2,20,24\n"
+  with_tables(prices, ours, prices.replace("20", "21"), () => {
+    ended = run_command(command)
+    expect ended.exit_code == 0
+    expect ended.stderr.contains(`ours (ours.csv) renamed the column "net" to "gross"`)
+    expect read_file("merged.csv") == "sku,gross,net\nA1,10,12\nB2,21,24\nC3,30,36\n"
+  })
+}
+
+test "a column that's ruled out as renamed counts as deleted" with scenarios {
+  sizes = "sku;price;size, w, h\nA1;1;s\nB2;2;m\nC3;3;l\n"
+  with_tables(sizes, sizes.replace("price", "rank"), sizes.replace(";2", ";9"), () => {
+    ended = run_command("{command} --not-renamed price --separator semicolon")
+    expect ended.exit_code == 1
+    expect ended.stderr.contains(`ours (ours.csv) deleted the column "price"`)
+    expect read_file("merged.csv") == "sku;price;size, w, h;rank\nA1;1;s;1\nB2;9;m;2\nC3;3;l;3\n"
+  })
+}
+
+test "a column with no name can be given one, beside a blank column" with scenarios {
+  notes = "sku,price,\nA1,1,new\nB2,2,sale\nC3,3,recalled\n"
+  ours = "sku,price,note,\nA1,1,new,\nB2,2,sale,\nC3,3,recalled,\n"
+  with_tables(notes, ours, notes.replace("sale", ""), () => {
+    ended = run_command(command)
+    expect ended.exit_code == 0
+    expect ended.stderr.contains(`ours (ours.csv) renamed the column "" to "note"`)
+    expect read_file("merged.csv") == "sku,price,note\nA1,1,new\nB2,2,\nC3,3,recalled\n"
+  })
+}
+
+test "a sorted header is refused, even if another column passes for the key" with scenarios {
+  letters = "sku,a,b\na,d,c\n"
+  with_tables(letters, "a,d,c\nsku,a,b\n", letters, () => {
+    ended = run_command(command)
+    expect_header_refused("ours.csv", ended)
+    expect ended.stderr.contains("ours.csv: line 2 looks like a header")
+  })
+}
+
+test "a list that names a table stops even a first run from writing anything" with scenarios {
+  pens = "sku,name\nA1,Pen\n"
+  with_tables(pens, "sku,name\nA1,Biro\n", pens, () => {
+    expect run_command("{command} --changes ./theirs.csv")
+      == refused("./theirs.csv: writing it would overwrite theirs.csv")
+    expect read_file("theirs.csv") == pens
+    expect read_file("merged.csv") is none and read_file("conflicts.csv") is none
+  })
+}
