@@ -175,7 +175,7 @@ pub spec fn means(reply: Reply, given: Answer, grid: Grid, question: Question) -
   }
 }
 
-spec fn means_for_line(reply: Reply, given: Answer, line: Line) -> Bool {
+spec fn means_for_line<At>(reply: Reply, given: Answer, line: Line<At>) -> Bool {
   match given {
     :keep =>
       reply.chose("keep") or reply.chose(if line.is_deleted_by(:ours) { "theirs" } else { "ours" })
@@ -260,7 +260,7 @@ fn answer(grid: Grid, question: Question, reply: Reply) -> Answer fails Problem 
 }
 
 // Naming a side does what that side did.
-fn deletion_answer(line: Line, choice: Str) -> Answer? {
+fn deletion_answer<At>(line: Line<At>, choice: Str) -> Answer? {
   match choice {
     "keep" => :keep
     "delete" => :delete

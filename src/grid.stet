@@ -8,11 +8,27 @@ import ./terms
 
 pub type Side = ours | theirs
 
-// One row or one column, with its position in each table that has it. A row's label is its key,
-// and a column's is its name in the original, or the name that it was added with.
-pub data Line { label: Text, original: Size?, ours: Size?, theirs: Size? }
+// One row or one column, with where it is in each table that has it. A row's label is its key, and
+// a column's is its name in the original, or the name that it was added with.
+pub data Line<At> { label: Text, original: Size?, ours: At?, theirs: At? }
 
-pub fn Line.on(self, side: Side) -> Size? {
+pub type Row = Line<Size>
+pub type Column = Line<Place>
+
+// Where a copy has a column.
+pub type Place =
+  | stored(Size)  // This is its position in the sheet's names, and in each of its rows.
+  | blank         // It has no name and no text, so the sheet has left it out.
+
+// Returns this column's text in one of the sheet's rows, or in its names.
+fn Place.text_in(self, texts: [Text]) -> Str {
+  match self {
+    :stored(at) => texts[at]
+    :blank => ""
+  }
+}
+
+pub fn Line.on(self, side: Side) -> read At? {
   match side {
     :ours => @ours
     :theirs => @theirs
@@ -28,8 +44,8 @@ pub type Grid {
   pub readonly original: Table,
   pub readonly ours: Table,
   pub readonly theirs: Table,
-  pub readonly rows: List<Line>,
-  pub readonly columns: List<Line>,
+  pub readonly rows: List<Row>,
+  pub readonly columns: List<Column>,
 }
   // Rows are matched by key alone, and every key has exactly one line.
   claim is_lined_up(@rows, @original.row_of, @ours.row_of, @theirs.row_of)
@@ -40,16 +56,16 @@ pub type Grid {
     any column in @columns { column.original == at }
   }
   claim every at in 0..@ours.sheet.names.size {
-    any column in @columns { column.ours == at }
+    any column in @columns { column.ours == Place.stored(at) }
   }
   claim every at in 0..@theirs.sheet.names.size {
-    any column in @columns { column.theirs == at }
+    any column in @columns { column.theirs == Place.stored(at) }
   }
   // A line's columns exist, and it's named after the original's.
   claim every column in @columns {
     (if column.original is some(at) { @original.sheet.names.get(at) == column.label })
-      and (if column.ours is some(at) { exists_in(@ours.sheet, at, column) })
-      and (if column.theirs is some(at) { exists_in(@theirs.sheet, at, column) })
+      and (if column.ours is some(place) { exists_in(@ours.sheet, place, column) })
+      and (if column.theirs is some(place) { exists_in(@theirs.sheet, place, column) })
   }
   // A copy that has a blank column hasn't deleted the original's column with no name.
   claim every column in @columns {
@@ -64,31 +80,30 @@ pub type Grid {
       and is_self_matched(@original, column.original, @theirs, column.theirs)
   }
 
-spec fn exists_in(edited: Sheet, at: Size, column: Line) -> Bool {
-  at < edited.names.size
-    or at == edited.names.size
-      and edited.has_blank_column
-      and column.original is not none
-      and column.label == ""
+spec fn exists_in(edited: Sheet, place: Place, column: Column) -> Bool {
+  match place {
+    :stored(at) => at < edited.names.size
+    :blank => edited.has_blank_column and column.original is not none and column.label == ""
+  }
 }
 
 spec fn is_self_matched(
   original: Table,
   in_original: Size?,
   edited: Table,
-  in_copy: Size?,
+  in_copy: Place?,
 ) -> Bool {
   every before in 0..original.sheet.names.size {
     every after in 0..edited.sheet.names.size {
       if renames.is_untouched(original, before, edited, after) {
-        (in_original == before) == (in_copy == after)
+        (in_original == before) == (in_copy == Place.stored(after))
       }
     }
   }
 }
 
 // The original's lines are where it has them, and the new ones follow in the order of their labels.
-spec fn is_in_order(lines: [Line]) -> Bool {
+spec fn is_in_order<At>(lines: [Line<At>]) -> Bool {
   (every at, line in lines { line.original is none or line.original == at })
     and every at in 1..lines.size {
       if lines[at - 1].original is none {
@@ -97,11 +112,11 @@ spec fn is_in_order(lines: [Line]) -> Bool {
     }
 }
 
-spec fn is_lined_up(
-  lines: [Line],
+spec fn is_lined_up<At: Equal>(
+  lines: [Line<At>],
   original: Map<Text, Size>,
-  ours: Map<Text, Size>,
-  theirs: Map<Text, Size>,
+  ours: Map<Text, At>,
+  theirs: Map<Text, At>,
 ) -> Bool {
   (every line in lines {
     line.original == original.get(line.label)
@@ -129,32 +144,45 @@ pub fn Grid.new(
     and identical(result.theirs, theirs)
 
   rows = line_up(original.row_of, ours.row_of, theirs.row_of)
+  our_labels = renames.original_names(original, ours, not_renamed)
+  their_labels = renames.original_names(original, theirs, not_renamed)
   columns = line_up(
     lists.positions(original.sheet.names),
-    lists.positions(column_labels(original, ours, not_renamed)),
-    lists.positions(column_labels(original, theirs, not_renamed)),
+    column_places(original.sheet, ours.sheet, our_labels),
+    column_places(original.sheet, theirs.sheet, their_labels),
   )
 
   Grid { original, ours, theirs, rows, columns }
 }
 
-// A copy's blank column is the original's column with no name, unless another one is. Otherwise
-// it's a stray, and has no label.
-fn column_labels(original: Table, edited: Table, not_renamed: [Text]) -> List<Text> {
-  proved require renames.is_key_column(original, edited.sheet, edited.key_column)
+// Returns where the copy has each column, given the `labels` of its stored ones. A blank one is the
+// original's column with no name, unless another one is. Otherwise it's a stray, and is left out.
+fn column_places(original: Sheet, edited: Sheet, labels: [Text]) -> Map<Text, Place> {
+  claim every at, label in labels { result.get(label) == Place.stored(at) }
+  claim if edited.has_blank_column and original.names.has("") { result.has("") }
+  claim every label, place in result {
+    match place {
+      :stored(at) => labels.get(at) == label
+      :blank => label == "" and edited.has_blank_column and original.names.has("")
+    }
+  }
 
-  var labels = renames.original_names(original, edited, not_renamed)
-  if edited.sheet.has_blank_column and original.sheet.names.has("") { labels.push_unique("") }
-  labels
+  var places = Map<Text, Place>()
+  for label, at in lists.positions(labels) { places[label] = :stored(at) }
+  if edited.has_blank_column and original.names.has("") and not places.has("") {
+    places[""] = :blank
+  }
+
+  places
 }
 
 // The original's lines come first, in its order. The new ones are sorted, so that the order of a
 // copy can't show in the result.
-fn line_up(
+fn line_up<At: Equal + Copy>(
   original: Map<Text, Size>,
-  ours: Map<Text, Size>,
-  theirs: Map<Text, Size>,
-) -> List<Line> {
+  ours: Map<Text, At>,
+  theirs: Map<Text, At>,
+) -> List<Line<At>> {
   proved require lists.is_numbered(original)
   claim is_lined_up(result, original, ours, theirs)
   claim is_in_order(result)
@@ -168,10 +196,10 @@ fn line_up(
   })
 }
 
-fn new_labels(
+fn new_labels<At>(
   original: Map<Text, Size>,
-  ours: Map<Text, Size>,
-  theirs: Map<Text, Size>,
+  ours: Map<Text, At>,
+  theirs: Map<Text, At>,
 ) -> List<Text> {
   claim result.all_distinct(label => label)
   claim every at in 1..result.size { result[at - 1] < result[at] }
@@ -192,7 +220,7 @@ pub fn Grid.copy_of(self, side: Side) -> read Table {
 }
 
 // A cell of a new row or column counts as having been empty.
-pub fn Grid.original_text(self, row: Line, column: Line) -> Str {
+pub fn Grid.original_text(self, row: Row, column: Column) -> Str {
   if row.original is some(r) and column.original is some(c) {
     @original.sheet.rows[r][c]
   } else {
@@ -200,25 +228,25 @@ pub fn Grid.original_text(self, row: Line, column: Line) -> Str {
   }
 }
 
-fn Grid.saved_text(self, side: Side, row: Line, column: Line) -> Str? {
-  @copy_of(side).sheet.cell(try row.on(side), try column.on(side))
+fn Grid.saved_text(self, side: Side, row: Row, column: Column) -> Str? {
+  (try column.on(side)).text_in(@copy_of(side).sheet.rows[try row.on(side)])
 }
 
 // The text that this side wrote in a cell. It's none if they left the cell alone, even if their
 // spreadsheet didn't, or if they don't have it.
-pub fn Grid.edited_text(self, side: Side, row: Line, column: Line) -> Str? {
+pub fn Grid.edited_text(self, side: Side, row: Row, column: Column) -> Str? {
   text = try @saved_text(side, row, column)
   if @copy_of(side).sheet.counts_as(text, @original_text(row, column)) { none } else { text }
 }
 
 // True if this side's text is a reformatting of the original's, even if the copy isn't resaved.
-pub fn Grid.looks_reformatted(self, side: Side, row: Line, column: Line) -> Bool {
+pub fn Grid.looks_reformatted(self, side: Side, row: Row, column: Column) -> Bool {
   text = @saved_text(side, row, column) else return false
   original = @original_text(row, column)
   text != original and reformat.is_reformatting(text, original, @copy_of(side).sheet.mark())
 }
 
-pub fn Grid.is_row_edited(self, side: Side, row: Line) -> Bool {
+pub fn Grid.is_row_edited(self, side: Side, row: Row) -> Bool {
   claim result == any column in @columns { terms.changed(self, side, row, column) }
 
   @columns.any(column => @edited_text(side, row, column) is not none)
@@ -227,7 +255,7 @@ pub fn Grid.is_row_edited(self, side: Side, row: Line) -> Bool {
 // The columns in which this side may have emptied the row's cell, though they seem to be deleted. A
 // new column may be an old one whose rename was missed, and a spreadsheet may drop one with no name
 // once it's empty.
-pub fn Grid.maybe_emptied(self, side: Side, row: Line) -> List<Line> {
+pub fn Grid.maybe_emptied(self, side: Side, row: Row) -> List<Column> {
   claim result.is_empty() or terms.may_have_emptied(self, side, row)
   claim if result.is_empty() and terms.may_have_emptied(self, side, row) {
     terms.row_changed(self, row)
@@ -244,7 +272,7 @@ pub fn Grid.maybe_emptied(self, side: Side, row: Line) -> List<Line> {
 }
 
 // The name that this side gave a column. It's none if they left the name alone, or don't have it.
-pub fn Grid.edited_name(self, side: Side, column: Line) -> Str? {
-  name = @copy_of(side).sheet.heading(try column.on(side))
+pub fn Grid.edited_name(self, side: Side, column: Column) -> Str? {
+  name = (try column.on(side)).text_in(@copy_of(side).sheet.names)
   if name == column.label { none } else { name }
 }

@@ -1,5 +1,5 @@
 // The rules of the merge: which changes combine, and which collide.
-import ./grid { Grid, Line, Side }
+import ./grid { Column, Grid, Line, Row, Side }
 import ./lists
 import ./reformat { Mark }
 import ./terms {
@@ -17,7 +17,7 @@ pub type Conflict =
 
 type Fate = kept | deleted | disputed
 
-fn fate(line: Line, is_changed_by: fn(Side) -> Bool) -> Fate {
+fn fate<At>(line: Line<At>, is_changed_by: fn(Side) -> Bool) -> Fate {
   if line.is_deleted_by(:ours) {
     if is_changed_by(:theirs) { :disputed } else { :deleted }
   } else if line.is_deleted_by(:theirs) {
@@ -27,14 +27,14 @@ fn fate(line: Line, is_changed_by: fn(Side) -> Bool) -> Fate {
   }
 }
 
-fn row_fate(grid: Grid, row: Line) -> Fate {
+fn row_fate(grid: Grid, row: Row) -> Fate {
   claim (result == :kept) == not deleted_by_either(row)
   claim (result == :disputed) == is_disputed_row(grid, row)
 
   fate(row, side => grid.is_row_edited(side, row) or not grid.maybe_emptied(side, row).is_empty())
 }
 
-fn column_fate(grid: Grid, column: Line) -> Fate {
+fn column_fate(grid: Grid, column: Column) -> Fate {
   claim (result == :kept) == not deleted_by_either(column)
   claim (result == :disputed) == is_disputed_column(grid, column)
 
@@ -50,7 +50,7 @@ fn combine(original: Str, ours: Str?, theirs: Str?) -> Str? {
   ours else theirs else original
 }
 
-fn combined_cell(grid: Grid, row: Line, column: Line) -> Str? {
+fn combined_cell(grid: Grid, row: Row, column: Column) -> Str? {
   claim (result is none) == changed_differently(grid, row, column)
   claim if result is some(text) { agreed(grid, row, column) == text }
 
@@ -396,7 +396,7 @@ pub proof fn rounded_answer_is_found(grid: Grid, answers: Answers, r: Size, c: S
   prove if kept_columns(grid, answers) returns columns { columns.has(c) }
 }
 
-fn is_rounded_edit(grid: Grid, row: Line, column: Line, text: Str) -> Bool {
+fn is_rounded_edit(grid: Grid, row: Row, column: Column, text: Str) -> Bool {
   claim result == was_rounded_to(text, grid, row, column)
 
   Side.all.any(
@@ -476,7 +476,7 @@ fn row_differences(grid: Grid, answers: Answers, columns: [Size], r: Size) -> Li
 }
 
 // A disputed row stays until an answer deletes it.
-fn who_deleted(grid: Grid, row: Line) -> Author {
+fn who_deleted(grid: Grid, row: Row) -> Author {
   if row_fate(grid, row) == :disputed { return :answer }
   who(side => row.is_deleted_by(side))
 }

@@ -1,6 +1,6 @@
 // The spec's rules in terms of the tables' own keys and headings. Unlike the claims in merge.stet,
 // these don't take the grid's word for which columns are the same.
-import ./grid { Grid, Line, Side }
+import ./grid { Column, Grid, Place, Side }
 import ./keyed { Table }
 import ./merge
 import ./renames
@@ -29,7 +29,9 @@ pub proof fn reordering_is_no_edit(grid: Grid, side: Side) {
   }
 
   claim every column in grid.columns {
-    if column.on(side) is some(at) { grid.copy_of(side).sheet.names[at] == column.label }
+    if column.on(side) is some(place) {
+      place is :stored(at) and grid.copy_of(side).sheet.names[at] == column.label
+    }
   }
 
   claim every row in grid.rows {
@@ -41,16 +43,16 @@ pub proof fn reordering_is_no_edit(grid: Grid, side: Side) {
   }
 }
 
-spec fn is_carried_over(grid: Grid, side: Side, column: Line) -> Bool {
+spec fn is_carried_over(grid: Grid, side: Side, column: Column) -> Bool {
   if column.original is some(before) {
-    column.on(side) is some(after)
+    column.on(side) is some(:stored(after))
       and renames.is_untouched(grid.original, before, grid.copy_of(side), after)
   } else {
     column.on(side) is none
   }
 }
 
-proof fn column_is_carried_over(grid: Grid, side: Side, column: Line) {
+proof fn column_is_carried_over(grid: Grid, side: Side, column: Column) {
   require is_reordering(grid.original, grid.copy_of(side)), grid.columns.has(column)
   claim is_carried_over(grid, side, column)
 
@@ -59,7 +61,7 @@ proof fn column_is_carried_over(grid: Grid, side: Side, column: Line) {
     prove any after in 0..edited.sheet.names.size {
       renames.is_untouched(grid.original, before, edited, after)
     }
-  } else if column.on(side) is some(after) {
+  } else if column.on(side) is some(:stored(after)) {
     if grid.original.sheet.names.find(edited.sheet.names[after]) is some(before) {
       prove renames.is_untouched(grid.original, before, edited, after)
     }
@@ -80,9 +82,9 @@ pub proof fn new_text_outlasts_a_deletion(grid: Grid, side: Side, r: Size, text:
 
   spec row = grid.rows[r]
   if row.on(side) is some(at) and grid.copy_of(side).sheet.rows[at].find(text) is some(c) {
-    prove any column in grid.columns { column.on(side) == c }
+    prove any column in grid.columns { column.on(side) == Place.stored(c) }
     prove every column in grid.columns {
-      if column.on(side) == c { changed(grid, side, row, column) }
+      if column.on(side) == Place.stored(c) { changed(grid, side, row, column) }
     }
   }
 
@@ -91,7 +93,7 @@ pub proof fn new_text_outlasts_a_deletion(grid: Grid, side: Side, r: Size, text:
 
 // Nor does a row go unasked once one of its texts is gone, however the columns were matched. The
 // exception is a named column that was deleted, with no new one that it could have become.
-pub proof fn lost_text_outlasts_a_deletion(grid: Grid, side: Side, r: Size, column: Line) {
+pub proof fn lost_text_outlasts_a_deletion(grid: Grid, side: Side, r: Size, column: Column) {
   require r < grid.rows.size, grid.columns.has(column)
 
   spec row = grid.rows[r]
@@ -135,7 +137,7 @@ pub proof fn reformatting_never_arrives(grid: Grid, side: Side, r: Size, c: Size
 }
 
 // Any other text that only one side wrote arrives exactly, and conflicts with deleting its row.
-pub proof fn real_edit_arrives(grid: Grid, side: Side, r: Size, column: Line, text: Text) {
+pub proof fn real_edit_arrives(grid: Grid, side: Side, r: Size, column: Column, text: Text) {
   require r < grid.rows.size, grid.columns.has(column)
 
   spec row = grid.rows[r]

@@ -2,7 +2,7 @@
 import codec
 import csv
 import sha256
-import ./grid { Grid, Line, Side }
+import ./grid { Column, Grid, Line, Row, Side }
 import ./keyed { Table }
 import ./lists
 import ./merge { Conflict }
@@ -146,7 +146,7 @@ pub fn find_id(bytes: [u8]) -> Size? {
   }
 }
 
-fn cell_facts(grid: Grid, row: Line, column: Line) -> Facts {
+fn cell_facts(grid: Grid, row: Row, column: Column) -> Facts {
   Facts {
     problem: "cell changed by both",
     key: row.label,
@@ -157,7 +157,7 @@ fn cell_facts(grid: Grid, row: Line, column: Line) -> Facts {
   }
 }
 
-fn name_facts(grid: Grid, column: Line) -> Facts {
+fn name_facts(grid: Grid, column: Column) -> Facts {
   ours = grid.edited_name(:ours, column)
   theirs = grid.edited_name(:theirs, column)
   has_two_names = ours is not none and theirs is not none and ours != theirs
@@ -174,11 +174,11 @@ fn name_facts(grid: Grid, column: Line) -> Facts {
 data Edit { place: Text, before: Text, after: Text }
 
 // The side that didn't delete a disputed row or column.
-pub fn keeper(line: Line) -> Side {
+pub fn keeper<At>(line: Line<At>) -> Side {
   if line.is_deleted_by(:ours) { :theirs } else { :ours }
 }
 
-fn row_edits(grid: Grid, row: Line) -> List<Edit> {
+fn row_edits(grid: Grid, row: Row) -> List<Edit> {
   edits = grid.columns.filter_map(column => {
     after = try grid.edited_text(keeper(row), row, column)
     Edit { place: column.label, before: grid.original_text(row, column), after }
@@ -191,7 +191,7 @@ fn row_edits(grid: Grid, row: Line) -> List<Edit> {
   })
 }
 
-fn column_edits(grid: Grid, column: Line) -> List<Edit> {
+fn column_edits(grid: Grid, column: Column) -> List<Edit> {
   var edits = List<Edit>()
   if grid.edited_name(keeper(column), column) is some(name) {
     edits.push(Edit { place: "(heading)", before: column.label, after: name })
@@ -205,7 +205,7 @@ fn column_edits(grid: Grid, column: Line) -> List<Edit> {
   edits
 }
 
-fn deletion_facts(noun: Str, line: Line, edits: [Edit]) -> Facts {
+fn deletion_facts<At>(noun: Str, line: Line<At>, edits: [Edit]) -> Facts {
   var changes = edits.first_items(max_edits_shown)
     .map(change => "{change.place}: {or_empty(change.before)} -> {or_empty(change.after)}")
     .join("; ")

@@ -24,24 +24,12 @@ pub type Sheet {
   pub readonly names: List<Text>,
   pub readonly rows: List<List<Text>>,
   pub readonly lines: List<Size>,       // The line of the file on which each row starts.
-  pub readonly has_blank_column: Bool,  // The file has a column with no name and no text.
+  pub readonly has_blank_column: Bool,  // A column with no name and no text was left out.
   pub readonly style: Style,
   pub readonly is_resaved: Bool,  // The user says that it went through a spreadsheet.
 }
   claim @names.all_distinct(name => name)
   claim every row in @rows { row.size == @names.size }
-
-// A blank column isn't stored. Its position is the one after the last column's.
-fn Sheet.is_blank_column(self, column: Size) -> Bool { @has_blank_column and column == @names.size }
-
-pub fn Sheet.cell(self, row: Size, column: Size) -> Str {
-  cells = @rows[row]
-  if @is_blank_column(column) { "" } else { cells[column] }
-}
-
-pub fn Sheet.heading(self, column: Size) -> Str {
-  if @is_blank_column(column) { "" } else { @names[column] }
-}
 
 pub fn Sheet.mark(self) -> Mark {
   if @style.separator == ';' { :comma } else { :point }

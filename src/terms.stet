@@ -1,31 +1,38 @@
 // The spec's words, for the merge's claims. These read the three sheets directly, and share no
 // code with what they judge, apart from which texts are reformattings.
-import ./grid { Grid, Line, Side }
+import ./grid { Column, Grid, Line, Place, Row, Side }
 import ./keyed { Table }
 import ./merge { Answer, Answers, Author, Change }
 import ./reformat
 import ./sheet { Sheet }
 
-// The text in one column of the header or of a row. A blank column comes after the others.
-spec fn text_at(sheet: Sheet, texts: [Text], column: Size) -> Text? {
-  if sheet.has_blank_column and column == sheet.names.size { "" } else { texts.get(column) }
+// The text in one column of a copy's header or row.
+spec fn text_at(texts: [Text], place: Place) -> Text? {
+  match place {
+    :stored(at) => texts.get(at)
+    :blank => ""
+  }
 }
 
-spec fn cell_at(source: Table, row: Size?, column: Size?) -> Text? {
-  if row is some(r) and column is some(c) and r < source.sheet.rows.size {
-    text_at(source.sheet, source.sheet.rows[r], c)
+// The original's text, which is empty for a new cell.
+pub spec fn before(grid: Grid, row: Row, column: Column) -> Text {
+  if row.original is some(r) and column.original is some(c) and r < grid.original.sheet.rows.size {
+    grid.original.sheet.rows[r].get(c) else ""
+  } else {
+    ""
+  }
+}
+
+spec fn cell_at(edited: Table, row: Size?, column: Place?) -> Text? {
+  if row is some(r) and column is some(place) and r < edited.sheet.rows.size {
+    text_at(edited.sheet.rows[r], place)
   } else {
     none
   }
 }
 
-// The original's text, which is empty for a new cell.
-pub spec fn before(grid: Grid, row: Line, column: Line) -> Text {
-  cell_at(grid.original, row.original, column.original) else ""
-}
-
 // The text in this side's copy, if it has the cell.
-pub spec fn after(grid: Grid, side: Side, row: Line, column: Line) -> Text? {
+pub spec fn after(grid: Grid, side: Side, row: Row, column: Column) -> Text? {
   match side {
     :ours => cell_at(grid.ours, row.ours, column.ours)
     :theirs => cell_at(grid.theirs, row.theirs, column.theirs)
@@ -58,23 +65,23 @@ pub spec fn is_plainly_sorted(edited: Sheet, original: Table) -> Bool {
 }
 
 // True if this side has the cell, with a text that stands for the given one.
-spec fn shows(grid: Grid, side: Side, row: Line, column: Line, given: Text?) -> Bool {
+spec fn shows(grid: Grid, side: Side, row: Row, column: Column, given: Text?) -> Bool {
   after(grid, side, row, column) is some(text) and given is some(original) and match side {
     :ours => stands_for(grid.ours.sheet, text, original)
     :theirs => stands_for(grid.theirs.sheet, text, original)
   }
 }
 
-pub spec fn changed(grid: Grid, side: Side, row: Line, column: Line) -> Bool {
+pub spec fn changed(grid: Grid, side: Side, row: Row, column: Column) -> Bool {
   after(grid, side, row, column) is not none
     and not shows(grid, side, row, column, before(grid, row, column))
 }
 
-pub spec fn changed_by_either(grid: Grid, row: Line, column: Line) -> Bool {
+pub spec fn changed_by_either(grid: Grid, row: Row, column: Column) -> Bool {
   changed(grid, :ours, row, column) or changed(grid, :theirs, row, column)
 }
 
-pub spec fn changed_differently(grid: Grid, row: Line, column: Line) -> Bool {
+pub spec fn changed_differently(grid: Grid, row: Row, column: Column) -> Bool {
   changed(grid, :ours, row, column)
     and changed(grid, :theirs, row, column)
     and not shows(grid, :ours, row, column, after(grid, :theirs, row, column))
@@ -82,7 +89,7 @@ pub spec fn changed_differently(grid: Grid, row: Line, column: Line) -> Bool {
 }
 
 // The text of a cell that isn't in dispute. Of two changes that agree, it's the unreformatted one.
-pub spec fn agreed(grid: Grid, row: Line, column: Line) -> Text? {
+pub spec fn agreed(grid: Grid, row: Row, column: Column) -> Text? {
   ours = after(grid, :ours, row, column)
   if not changed_by_either(grid, row, column) {
     before(grid, row, column)
@@ -94,16 +101,16 @@ pub spec fn agreed(grid: Grid, row: Line, column: Line) -> Text? {
   }
 }
 
-pub spec fn deleted_by_either(line: Line) -> Bool {
+pub spec fn deleted_by_either<At>(line: Line<At>) -> Bool {
   line.original is not none and (line.ours is none or line.theirs is none)
 }
 
 // A side that deleted a row has none of its cells, so any change is the other side's.
-pub spec fn row_changed(grid: Grid, row: Line) -> Bool {
+pub spec fn row_changed(grid: Grid, row: Row) -> Bool {
   any column in grid.columns { changed_by_either(grid, row, column) }
 }
 
-pub spec fn has_line(side: Side, line: Line) -> Bool {
+pub spec fn has_line<At>(side: Side, line: Line<At>) -> Bool {
   match side {
     :ours => line.ours is not none
     :theirs => line.theirs is not none
@@ -116,7 +123,7 @@ pub spec fn added_a_column(grid: Grid, side: Side) -> Bool {
 
 // True if the row had text in a column that this side's copy lacks, and that column has no name, or
 // the copy has a new one that it could have become.
-pub spec fn may_have_emptied(grid: Grid, side: Side, row: Line) -> Bool {
+pub spec fn may_have_emptied(grid: Grid, side: Side, row: Row) -> Bool {
   has_line(side, row) and any gone in grid.columns {
     not has_line(side, gone)
       and before(grid, row, gone) != ""
@@ -124,19 +131,19 @@ pub spec fn may_have_emptied(grid: Grid, side: Side, row: Line) -> Bool {
   }
 }
 
-pub spec fn is_disputed_row(grid: Grid, row: Line) -> Bool {
+pub spec fn is_disputed_row(grid: Grid, row: Row) -> Bool {
   deleted_by_either(row)
     and (row_changed(grid, row)
       or may_have_emptied(grid, :ours, row)
       or may_have_emptied(grid, :theirs, row))
 }
 
-pub spec fn column_changed(grid: Grid, column: Line) -> Bool {
+pub spec fn column_changed(grid: Grid, column: Column) -> Bool {
   any row in grid.rows { changed_by_either(grid, row, column) }
 }
 
 // True if `text` is what the merged table should have in this cell.
-pub spec fn is_merged(text: Text, grid: Grid, row: Line, column: Line, answer: Answer?) -> Bool {
+pub spec fn is_merged(text: Text, grid: Grid, row: Row, column: Column, answer: Answer?) -> Bool {
   if changed_differently(grid, row, column) {
     if answer is some(:text(chosen) | :custom(chosen)) {
       text == chosen
@@ -149,32 +156,32 @@ pub spec fn is_merged(text: Text, grid: Grid, row: Line, column: Line, answer: A
 }
 
 // The heading that this side gave a column, if it's not the one that the column had.
-pub spec fn new_name(grid: Grid, side: Side, column: Line) -> Text? {
+pub spec fn new_name(grid: Grid, side: Side, column: Column) -> Text? {
   heading = match side {
-    :ours => text_at(grid.ours.sheet, grid.ours.sheet.names, try column.ours)
-    :theirs => text_at(grid.theirs.sheet, grid.theirs.sheet.names, try column.theirs)
+    :ours => text_at(grid.ours.sheet.names, try column.ours)
+    :theirs => text_at(grid.theirs.sheet.names, try column.theirs)
   }
 
   if heading == column.label { none } else { heading }
 }
 
-pub spec fn renamed(grid: Grid, column: Line) -> Bool {
+pub spec fn renamed(grid: Grid, column: Column) -> Bool {
   new_name(grid, :ours, column) is not none or new_name(grid, :theirs, column) is not none
 }
 
 // True if `name` has every rename of this column, or is its old name if there's none.
-pub spec fn is_merged_name(name: Text, grid: Grid, column: Line) -> Bool {
+pub spec fn is_merged_name(name: Text, grid: Grid, column: Column) -> Bool {
   (if new_name(grid, :ours, column) is some(wanted) { name == wanted })
     and (if new_name(grid, :theirs, column) is some(wanted) { name == wanted })
     and (renamed(grid, column) or name == column.label)
 }
 
-pub spec fn is_disputed_column(grid: Grid, column: Line) -> Bool {
+pub spec fn is_disputed_column(grid: Grid, column: Column) -> Bool {
   deleted_by_either(column) and (column_changed(grid, column) or renamed(grid, column))
 }
 
 // True if a resaved copy changed this cell to `text`, which is in the rounded form.
-pub spec fn was_rounded_to(text: Text, grid: Grid, row: Line, column: Line) -> Bool {
+pub spec fn was_rounded_to(text: Text, grid: Grid, row: Row, column: Column) -> Bool {
   (changed(grid, :ours, row, column)
       and after(grid, :ours, row, column) == text
       and is_rounded(grid.ours.sheet, text))
