@@ -2,7 +2,7 @@ import ./keyed
 import ./samples { grid_of }
 import ./sheet { Style }
 
-const list = "sku,name,price/a,Pen,1/b,Ink,2/c,Pad,3"
+const products = "sku,name,price/a,Pen,1/b,Ink,2/c,Pad,3"
 
 // The lines below the header, however they're quoted.
 fn lines_of(grid: Grid, answers: Answers = Map()) -> List<Text> {
@@ -10,12 +10,13 @@ fn lines_of(grid: Grid, answers: Answers = Map()) -> List<Text> {
 }
 
 test "with no differences, there's only the header" {
-  expect format(grid_of(list, list, list), Map()) == "change,key,column,original,merged,by\n"
+  expect format(grid_of(products, products, products), Map())
+    == "change,key,column,original,merged,by\n"
 }
 
 test "a row's line has just its key, and a cell's has both of its texts" {
   ours = "sku,name,price,note/d,Cap,4,x/c,,3,/a,Pen,1,y"
-  expect lines_of(grid_of(list, ours, list)) == [
+  expect lines_of(grid_of(products, ours, products)) == [
     "changed|a|note||y|ours",
     "deleted|b||||ours",
     "changed|c|name|Pad||ours",
@@ -24,10 +25,10 @@ test "a row's line has just its key, and a cell's has both of its texts" {
 }
 
 test "a cell goes by the merged table's heading, even a disputed one" {
-  ours = list.replace("price", "cost").replace("2", "9")
-  expect lines_of(grid_of(list, ours, list)) == ["changed|b|cost|2|9|ours"]
+  ours = products.replace("price", "cost").replace("2", "9")
+  expect lines_of(grid_of(products, ours, products)) == ["changed|b|cost|2|9|ours"]
 
-  disputed = grid_of(list, ours, list.replace("price", "eur"))
+  disputed = grid_of(products, ours, products.replace("price", "eur"))
   var answers = Answers()
   expect lines_of(disputed, answers) == ["changed|b|price|2|9|ours"]
   answers[:name(2)] = :text("net")

@@ -12,26 +12,27 @@ fn answered(grid: Grid, answers: [(Conflict, Answer)]) -> Text {
   merged(grid, Map.of_pairs(answers)).map(row => row.join(",")).join("/")
 }
 
-const list = "sku,name,price/a,Pen,1/b,Ink,2"
+const products = "sku,name,price/a,Pen,1/b,Ink,2"
 
 test "reordering isn't an edit" {
-  expect outcome(list, "price,sku,name/2,b,Ink/1,a,Pen", list) == (list, [])
-  expect outcome(list, "price,sku,name/2,b,Ink/1,a,Pen", "sku,name/a,Pen") == ("sku,name/a,Pen", [])
+  expect outcome(products, "price,sku,name/2,b,Ink/1,a,Pen", products) == (products, [])
+  expect outcome(products, "price,sku,name/2,b,Ink/1,a,Pen", "sku,name/a,Pen")
+    == ("sku,name/a,Pen", [])
 }
 
 test "edits to different cells of a row combine, with their exact text" {
-  expect outcome(list, "sku,name,price/a, pen ,1/b,,2", "sku,name,price/b,Ink,2/a,Pen,1.0")
+  expect outcome(products, "sku,name,price/a, pen ,1/b,,2", "sku,name,price/b,Ink,2/a,Pen,1.0")
     == ("sku,name,price/a, pen ,1.0/b,,2", [])
 }
 
 test "two edits to one cell collide unless they're the same" {
-  expect outcome(list, "sku,name,price/a,Pen,5/b,Ink,6", "sku,name,price/a,Pen,5/b,Ink,")
+  expect outcome(products, "sku,name,price/a,Pen,5/b,Ink,6", "sku,name,price/a,Pen,5/b,Ink,")
     == ("sku,name,price/a,Pen,5/b,Ink,2", [:cell(1, 2)])
 }
 
 test "a row that both added is merged cell by cell" {
-  expect outcome(list, "{list}/c,Pad,/d,Cap,4", "{list}/d,Cap,5/c,,3")
-    == ("{list}/c,Pad,3/d,Cap,", [:cell(3, 2)])
+  expect outcome(products, "{products}/c,Pad,/d,Cap,4", "{products}/d,Cap,5/c,,3")
+    == ("{products}/c,Pad,3/d,Cap,", [:cell(3, 2)])
 }
 
 test "a column that both added is merged cell by cell" {
@@ -41,9 +42,9 @@ test "a column that both added is merged cell by cell" {
 
 test "a deleted row goes if the other side left it alone or deleted it too" {
   without_b = "sku,name,price/a,Pen,1"
-  expect outcome(list, without_b, list) == (without_b, [])
-  expect outcome(list, without_b, without_b) == (without_b, [])
-  expect outcome(list, without_b, "sku,name,price,note/a,Pen,1,x/b,Ink,2,")
+  expect outcome(products, without_b, products) == (without_b, [])
+  expect outcome(products, without_b, without_b) == (without_b, [])
+  expect outcome(products, without_b, "sku,name,price,note/a,Pen,1,x/b,Ink,2,")
     == ("sku,name,price,note/a,Pen,1,x", [])
 }
 
@@ -55,17 +56,17 @@ test "a deleted row conflicts with any change to it" {
     "sku,name,price,note/a,Pen,1,/b,Ink,2,x",
   )
 
-  expect outcome(list, "sku,name,price/a,Pen,1", changed) == (changed, [:row(1)])
+  expect outcome(products, "sku,name,price/a,Pen,1", changed) == (changed, [:row(1)])
 }
 
 test "a deleted row conflicts even with a change in a column that was deleted with it" {
   changed = "sku,name,price/a,Pen,1/b,Ink,3"
-  expect outcome(list, "sku,name/a,Pen", changed) == (changed, [:column(2), :row(1)])
+  expect outcome(products, "sku,name/a,Pen", changed) == (changed, [:column(2), :row(1)])
 }
 
 test "a deleted row conflicts with swapping two of its cells" {
   swapped = "sku,name,price/a,1,Pen/b,2,Ink"
-  expect outcome(list, "sku,name,price/a,Pen,1", swapped) == (swapped, [:row(1)])
+  expect outcome(products, "sku,name,price/a,Pen,1", swapped) == (swapped, [:row(1)])
 }
 
 test "a deleted row conflicts with new text or an emptied cell, even if a rename is missed" {
@@ -95,7 +96,7 @@ test "a column with no name stays once it's emptied, and goes if it's deleted" {
 }
 
 test "a blank column is a stray if the original has none to match, or it was given a name" {
-  expect outcome(list, "sku,name,price,/a,Pen,1,/b,Ink,2,", list) == (list, [])
+  expect outcome(products, "sku,name,price,/a,Pen,1,/b,Ink,2,", products) == (products, [])
   expect outcome("sku,/a,", "sku,/a,", "sku,/a,") == ("sku/a", [])
   expect outcome(remarked, "sku,n,note,/a,1,x,/b,2,y,/c,3,,", "{remarked}z")
     == ("sku,n,note/a,1,x/b,2,y/c,3,z", [])
@@ -107,18 +108,22 @@ test "replacing a column doesn't change a row that's empty in both" {
 
 test "a deleted column conflicts with a new row that fills it in" {
   without_price = "sku,name/a,Pen/b,Ink"
-  expect outcome(list, without_price, "{list}/c,Pad,3") == ("{list}/c,Pad,3", [:column(2)])
-  expect outcome(list, without_price, "{list}/c,Pad,") == ("{without_price}/c,Pad", [])
+  expect outcome(products, without_price, "{products}/c,Pad,3")
+    == ("{products}/c,Pad,3", [:column(2)])
+  expect outcome(products, without_price, "{products}/c,Pad,") == ("{without_price}/c,Pad", [])
 }
 
 test "tables with no rows merge" {
   expect outcome("sku,name", "sku,name/a,Pen", "sku,name") == ("sku,name/a,Pen", [])
-  expect outcome(list, "sku,name,price", list) == ("sku,name,price", [])
+  expect outcome(products, "sku,name,price", products) == ("sku,name,price", [])
 }
 
 test "an edit follows its column to a new name" {
-  expect outcome(list, "cost,sku,name/2,b,Ink/1,a,Pen", "sku,name,price/a,Pen,5/b,Ink,2/c,Pad,3")
-    == ("sku,name,cost/a,Pen,5/b,Ink,2/c,Pad,3", [])
+  expect outcome(
+    products,
+    "cost,sku,name/2,b,Ink/1,a,Pen",
+    "sku,name,price/a,Pen,5/b,Ink,2/c,Pad,3",
+  ) == ("sku,name,cost/a,Pen,5/b,Ink,2/c,Pad,3", [])
 }
 
 test "an edit follows a heading that was passed along, even between columns that mostly agree" {
@@ -141,48 +146,48 @@ test "an edit doesn't land in a new column just because both say yes throughout"
     == [:column(1)]
 }
 
-fn with_header(header: Str) -> Text { list.replace("sku,name,price", header) }
+fn with_header(header: Str) -> Text { products.replace("sku,name,price", header) }
 
 test "two new names collide unless they're the same" {
-  expect outcome(list, with_header("sku,title,cost"), with_header("sku,title,eur"))
+  expect outcome(products, with_header("sku,title,cost"), with_header("sku,title,eur"))
     == (with_header("sku,title,price"), [:name(2)])
 }
 
 test "a deleted column conflicts with renaming it, but a deleted row doesn't" {
   cost = with_header("sku,name,cost")
-  expect outcome(list, "sku,name/a,Pen/b,Ink", cost) == (cost, [:column(2)])
-  expect outcome(list, "sku,name,price/a,Pen,1", cost) == ("sku,name,cost/a,Pen,1", [])
+  expect outcome(products, "sku,name/a,Pen/b,Ink", cost) == (cost, [:column(2)])
+  expect outcome(products, "sku,name,price/a,Pen,1", cost) == ("sku,name,cost/a,Pen,1", [])
 }
 
 test "two columns never get the same name" {
-  expect outcome(list, with_header("sku,x,price"), with_header("sku,name,x"))
-    == (list, [:name(1), :name(2)])
+  expect outcome(products, with_header("sku,x,price"), with_header("sku,name,x"))
+    == (products, [:name(1), :name(2)])
   expect outcome(
-    "{list}/c,Pad,3",
+    "{products}/c,Pad,3",
     with_header("sku,price,name") + "/c,Pad,3",
     with_header("sku,title,price") + "/c,Pad,3",
-  ) == ("{list}/c,Pad,3", [:name(1), :name(2)])
+  ) == ("{products}/c,Pad,3", [:name(1), :name(2)])
   with_cost = "sku,name,price,cost/a,Pen,1,7/b,Ink,2,8"
-  expect outcome(list, with_header("sku,name,cost"), with_cost) == (with_cost, [:name(2)])
+  expect outcome(products, with_header("sku,name,cost"), with_cost) == (with_cost, [:name(2)])
 }
 
 test "an answer settles a row or a column" {
   changed = "sku,name,price/a,Pen,1/b,Ink,3"
-  grid = grid_of(list, "sku,name/a,Pen", changed)
+  grid = grid_of(products, "sku,name/a,Pen", changed)
   expect answered(grid, [(:row(1), :keep), (:column(2), :keep)]) == changed
   expect answered(grid, [(:row(1), :delete)]) == "sku,name,price/a,Pen,1"
   expect answered(grid, [(:column(2), :delete)]) == "sku,name/a,Pen/b,Ink"
 }
 
 test "an answer settles a cell or a name" {
-  grid = grid_of(list, "sku,name,x/a,Pen,5/b,Ink,2", "sku,name,y/a,Pen,6/b,Ink,2")
+  grid = grid_of(products, "sku,name,x/a,Pen,5/b,Ink,2", "sku,name,y/a,Pen,6/b,Ink,2")
   expect answered(grid, [(:cell(0, 2), :text("")), (:name(2), :text("z"))])
     == "sku,name,z/a,Pen,/b,Ink,2"
   expect answered(grid, [(:name(2), :text("name"))]) fails RepeatedName { name: "name" }
 }
 
 test "an answer can't change what isn't in dispute" {
-  grid = grid_of(list, list, "sku,name,price/a,Pen,5")
+  grid = grid_of(products, products, "sku,name,price/a,Pen,5")
   expect answered(grid, [(:row(0), :delete), (:row(1), :keep), (:cell(0, 2), :text("9"))])
     == "sku,name,price/a,Pen,5"
 }
@@ -311,42 +316,42 @@ test "each difference is by the side that made it, or by both" {
     ("note,sku,name,price/x,a,Pen,5/,b,Ink,2", "a price */a note *"),
   )
 
-  expect listed(grid_of(list, edited, list)).join("/") == lines.replace("*", "ours")
-  expect listed(grid_of(list, list, edited)).join("/") == lines.replace("*", "theirs")
-  expect listed(grid_of(list, edited, edited)).join("/") == lines.replace("*", "both")
+  expect listed(grid_of(products, edited, products)).join("/") == lines.replace("*", "ours")
+  expect listed(grid_of(products, products, edited)).join("/") == lines.replace("*", "theirs")
+  expect listed(grid_of(products, edited, edited)).join("/") == lines.replace("*", "both")
 }
 
 test "moving, renaming or deleting a column is no difference" {
-  expect listed(grid_of(list, "cost,sku,name/2,b,Ink/1,a,Pen", "sku,price/a,1/b,2")) == []
+  expect listed(grid_of(products, "cost,sku,name/2,b,Ink/1,a,Pen", "sku,price/a,1/b,2")) == []
   expect listed(grid_of("sku", "sku,note", "sku")) == []
 }
 
 test "a disputed cell differs only once an answer gives it another text" {
-  grid = grid_of(list, list.replace("1", "5"), list.replace("1", "6"))
+  grid = grid_of(products, products.replace("1", "5"), products.replace("1", "6"))
   expect listed(grid) == [] and listed(grid, [(:cell(0, 2), :text("1"))]) == []
   expect listed(grid, [(:cell(0, 2), :text(each("5", "6", "")))]) == ["a price answer"]
 }
 
 test "an edit to a disputed row or column is its maker's, until an answer deletes it" {
-  over_row = grid_of(list, "sku,name,price/a,Pen,1", list.replace("2", "3"))
+  over_row = grid_of(products, "sku,name,price/a,Pen,1", products.replace("2", "3"))
   expect listed(over_row) == ["b price theirs"]
   expect listed(over_row, [(:row(1), :keep)]) == ["b price theirs"]
   expect listed(over_row, [(:row(1), :delete)]) == ["b deleted answer"]
 
-  over_column = grid_of(list, list.replace("2", "3"), "sku,name/a,Pen/b,Ink")
+  over_column = grid_of(products, products.replace("2", "3"), "sku,name/a,Pen/b,Ink")
   expect listed(over_column) == ["b price ours"]
   expect listed(over_column, [(:column(2), :keep)]) == ["b price ours"]
   expect listed(over_column, [(:column(2), :delete)]) == []
 }
 
 test "a row that both added is by both, whatever an answer puts in it" {
-  grid = grid_of(list, "{list}/c,Pad,3", "{list}/c,Pad,4")
+  grid = grid_of(products, "{products}/c,Pad,3", "{products}/c,Pad,4")
   expect listed(grid) == ["c added both"]
   expect listed(grid, [(:cell(2, 2), :text("4"))]) == ["c added both"]
 }
 
 test "an answer to what isn't in dispute gets no credit" {
-  grid = grid_of(list, list, "sku,name,price/a,Pen,5")
+  grid = grid_of(products, products, "sku,name,price/a,Pen,5")
   expect listed(grid, [(:row(1), :delete), (:cell(0, 2), :text("9"))])
     == ["a price theirs", "b deleted theirs"]
 }

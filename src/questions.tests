@@ -1,14 +1,14 @@
 import ./keyed
 import ./samples { grid_of, sheet_of }
 
-const list = "sku,name,price/a,Pen,1/b,Ink,2"
+const products = "sku,name,price/a,Pen,1/b,Ink,2"
 
 fn asked(ours: Str, theirs: Str) -> List<Text> {
-  all(grid_of(list, ours, theirs)).map(each => each.facts.cells().join("|"))
+  all(grid_of(products, ours, theirs)).map(each => each.facts.cells().join("|"))
 }
 
 test "each kind of conflict shows what both sides did" {
-  expect asked(list.replace("Pen", "Biro"), list.replace("Pen", ""))
+  expect asked(products.replace("Pen", "Biro"), products.replace("Pen", ""))
     == ["cell changed by both|a|name|Pen|Biro|"]
   expect asked("sku,name,price/a,Pen,1", "sku,name,price,note/a,Pen,1,/b,Ink,3,low")
     == ["row deleted and changed|b|||(deleted)|price: 2 -> 3; note: (empty) -> low"]
@@ -16,24 +16,24 @@ test "each kind of conflict shows what both sides did" {
     == ["row deleted and changed|b|||(deleted)|price: 2 -> (emptied, or deleted with its column)"]
   expect asked("sku,name,cost/a,Pen,1/b,Ink,", "sku,name/a,Pen/b,Ink")
     == ["column deleted and changed||price||(heading): price -> cost; b: 2 -> (empty)|(deleted)"]
-  expect asked(list.replace("price", "cost"), list.replace("price", "eur"))
+  expect asked(products.replace("price", "cost"), products.replace("price", "eur"))
     == ["column renamed by both||price|price|cost|eur"]
-  expect asked(list.replace("price", "cost"), "sku,name,price,cost/a,Pen,1,7/b,Ink,2,8")
+  expect asked(products.replace("price", "cost"), "sku,name,price,cost/a,Pen,1,7/b,Ink,2,8")
     == ["column's new name is taken||price|price|cost|price"]
 }
 
 fn only_question(ours: Str, theirs: Str) -> Question {
-  [only] = all(grid_of(list, ours, theirs)) else panic("there's one conflict")
+  [only] = all(grid_of(products, ours, theirs)) else panic("there's one conflict")
   only
 }
 
 test "an id lasts as long as the same texts are in dispute" {
-  biro = list.replace("Pen", "Biro")
-  quill = list.replace("Pen", "Quill")
+  biro = products.replace("Pen", "Biro")
+  quill = products.replace("Pen", "Quill")
   id = only_question(biro, quill).id
   expect only_question("price,name,sku/9,Ink,b/1,Biro,a", quill).id == id
   expect only_question(quill, biro).id != id
-  expect only_question(biro, list.replace("Pen", "Quill ")).id != id
+  expect only_question(biro, products.replace("Pen", "Quill ")).id != id
 }
 
 fn only_id(original: Str, key: Str = "sku") -> Text {
@@ -61,7 +61,7 @@ test is_id {
 }
 
 test "an id covers the edits that are too many to show" {
-  var longer = copy list
+  var longer = copy products
   for n in 10..21 { longer.add("/k{n},Cap,{n}") }
   one = only_question("sku,name/a,Pen/b,Ink", longer)
   other = only_question("sku,name/a,Pen/b,Ink", longer + "0")

@@ -36,28 +36,28 @@ test is_renamed {
   "", ""                     => false
 }
 
-const list = "sku,name,price/a,Pen,1/b,Ink,2/c,Pad,3"
+const products = "sku,name,price/a,Pen,1/b,Ink,2/c,Pad,3"
 
 test "a rename is found among sorted, edited, added and deleted rows" {
-  expect names(list, "cost,sku,title/9,d,Cap/3,c,Pads/1,a,Pen") == "price,sku,name"
+  expect names(products, "cost,sku,title/9,d,Cap/3,c,Pads/1,a,Pen") == "price,sku,name"
 }
 
 test "a column that keeps its name is the same column, even if it's rewritten" {
-  expect names(list, "sku,name,price/a,Pen,7/b,Ink,8/c,Pad,9") == "sku,name,price"
-  expect names(list, "sku,backup,price/a,1,1/b,2,2/c,3,9") == "sku,backup,price"
-  expect names(list, "sku,backup,price/a,1,7/b,2,8/c,3,9") == "sku,backup,price"
-  expect names(list, "sku,name/a,1/b,2/c,3") == "sku,name"
+  expect names(products, "sku,name,price/a,Pen,7/b,Ink,8/c,Pad,9") == "sku,name,price"
+  expect names(products, "sku,backup,price/a,1,1/b,2,2/c,3,9") == "sku,backup,price"
+  expect names(products, "sku,backup,price/a,1,7/b,2,8/c,3,9") == "sku,backup,price"
+  expect names(products, "sku,name/a,1/b,2/c,3") == "sku,name"
 }
 
 test "swapped and passed-on names follow the contents" {
-  expect names(list, list.replace("name,price", "price,name")) == "sku,name,price"
-  expect names(list, list.replace("name,price", "title,name")) == "sku,name,price"
+  expect names(products, products.replace("name,price", "price,name")) == "sku,name,price"
+  expect names(products, products.replace("name,price", "title,name")) == "sku,name,price"
 }
 
 test "swapping some cells isn't swapping the headings" {
   expect names("sku,x,y/a,1,2", "sku,x,y/a,2,1") == "sku,x,y"
   expect names("sku,x,y/a,y,n/b,n,y/c,y,n", "sku,x,y/a,n,y/b,y,n/c,n,y") == "sku,x,y"
-  expect names("{list}/d,Cap,4", "sku,name,price/a,1,Pen/b,2,Ink/c,3,Pad/d,Cap,4")
+  expect names("{products}/d,Cap,4", "sku,name,price/a,1,Pen/b,2,Ink/c,3,Pad/d,Cap,4")
     == "sku,name,price"
 
   // Rows in which the two columns agree have no text that moved.
@@ -71,14 +71,15 @@ test "editing a column doesn't hide the rename of its twin" {
 }
 
 test "a chain of names that ends in a new column isn't followed" {
-  expect names(list, "sku,title,name,price/a,Pen,1,x/b,Ink,2,y/c,Pad,3,z") == "sku,title,name,price"
+  expect names(products, "sku,title,name,price/a,Pen,1,x/b,Ink,2,y/c,Pad,3,z")
+    == "sku,title,name,price"
 }
 
 test "similar columns each get their best match, and a tie gets none" {
   prices = "sku,net,gross/a,1,1/b,2,2/c,3,4"
   expect names(prices, "sku,G,N/a,1,1/b,2,2/c,4,3") == "sku,gross,net"
   expect names(prices, "sku,X/a,1/b,2/c,9") == "sku,X"
-  expect names(list, "sku,X,Y/a,1,1/b,2,2/c,3,3") == "sku,X,Y"
+  expect names(products, "sku,X,Y/a,1,1/b,2,2/c,3,3") == "sku,X,Y"
 }
 
 // Returns four columns of twelve rows, which may agree with each other anywhere from seldom to
@@ -132,12 +133,12 @@ test "however the headings are changed, no column is taken for another's rename"
 }
 
 test "a column can be ruled out as renamed" {
-  edited = table_of(list.replace("name,price", "title,cost"))
-  expect original_names(table_of(list), edited, ["price"]) == ["sku", "name", "cost"]
+  edited = table_of(products.replace("name,price", "title,cost"))
+  expect original_names(table_of(products), edited, ["price"]) == ["sku", "name", "cost"]
 }
 
 fn keys(edited: Str) -> List<Size> {
-  key_candidates(table_of(list), sheet.parse(edited.replace("/", "\n")))
+  key_candidates(table_of(products), sheet.parse(edited.replace("/", "\n")))
 }
 
 test "the key column is found by its name, or else by its keys" {
