@@ -1,15 +1,17 @@
-import ./samples { grid_of }
+import ./samples { grid_of, merged_text }
 
 // The merged table and its conflicts, which have to be the same whichever copy is called ours.
-fn outcome(original: Str, one: Str, other: Str) -> (Text, List<Conflict>) {
-  grid = grid_of(original, one, other)
-  mirrored = grid_of(original, other, one)
-  expect answered(grid, []) == answered(mirrored, []) and conflicts(grid) == conflicts(mirrored)
-  (answered(grid, []), conflicts(grid))
-}
-
-fn answered(grid: Grid, answers: [(Conflict, Answer)]) -> Text {
-  merged(grid, Map.of_pairs(answers)).map(row => row.join(",")).join("/")
+// With `is_resaved`, the `other` copy went through a spreadsheet.
+fn outcome(
+  original: Str,
+  one: Str,
+  other: Str,
+  is_resaved: Bool = false,
+) -> (Text, List<Conflict>) {
+  grid = grid_of(original, one, other, if is_resaved { [:theirs] } else { [] })
+  mirrored = grid_of(original, other, one, if is_resaved { [:ours] } else { [] })
+  expect merged_text(grid) == merged_text(mirrored) and conflicts(grid) == conflicts(mirrored)
+  (merged_text(grid), conflicts(grid))
 }
 
 const products = "sku,name,price/a,Pen,1/b,Ink,2"
@@ -174,30 +176,22 @@ test "two columns never get the same name" {
 test "an answer settles a row or a column" {
   changed = "sku,name,price/a,Pen,1/b,Ink,3"
   grid = grid_of(products, "sku,name/a,Pen", changed)
-  expect answered(grid, [(:row(1), :keep), (:column(2), :keep)]) == changed
-  expect answered(grid, [(:row(1), :delete)]) == "sku,name,price/a,Pen,1"
-  expect answered(grid, [(:column(2), :delete)]) == "sku,name/a,Pen/b,Ink"
+  expect merged_text(grid, [(:row(1), :keep), (:column(2), :keep)]) == changed
+  expect merged_text(grid, [(:row(1), :delete)]) == "sku,name,price/a,Pen,1"
+  expect merged_text(grid, [(:column(2), :delete)]) == "sku,name/a,Pen/b,Ink"
 }
 
 test "an answer settles a cell or a name" {
   grid = grid_of(products, "sku,name,x/a,Pen,5/b,Ink,2", "sku,name,y/a,Pen,6/b,Ink,2")
-  expect answered(grid, [(:cell(0, 2), :text("")), (:name(2), :text("z"))])
+  expect merged_text(grid, [(:cell(0, 2), :text("")), (:name(2), :text("z"))])
     == "sku,name,z/a,Pen,/b,Ink,2"
-  expect answered(grid, [(:name(2), :text("name"))]) fails RepeatedName { name: "name" }
+  expect merged_text(grid, [(:name(2), :text("name"))]) fails RepeatedName { name: "name" }
 }
 
 test "an answer can't change what isn't in dispute" {
   grid = grid_of(products, products, "sku,name,price/a,Pen,5")
-  expect answered(grid, [(:row(0), :delete), (:row(1), :keep), (:cell(0, 2), :text("9"))])
+  expect merged_text(grid, [(:row(0), :delete), (:row(1), :keep), (:cell(0, 2), :text("9"))])
     == "sku,name,price/a,Pen,5"
-}
-
-// As `outcome`, where the second copy went through a spreadsheet.
-fn resaved_outcome(original: Str, plain: Str, resaved: Str) -> (Text, List<Conflict>) {
-  grid = grid_of(original, plain, resaved, [:theirs])
-  mirrored = grid_of(original, resaved, plain, [:ours])
-  expect answered(grid, []) == answered(mirrored, []) and conflicts(grid) == conflicts(mirrored)
-  (answered(grid, []), conflicts(grid))
 }
 
 const stock = "sku,price,sold/a,1.20,true/b,4.00,false"
@@ -205,49 +199,57 @@ const resaved_stock = "sku,price,sold/a,1.2,TRUE/b,4,FALSE"
 
 test "reformatting doesn't collide with an edit, or with deleting its row or column" {
   other = each(stock, stock.replace("1.20", "1.25"), "sku,price,sold/a,1.20,true", "sku/a/b")
-  expect resaved_outcome(stock, other, resaved_stock) == (other, [])
+  expect outcome(stock, other, resaved_stock, is_resaved: true) == (other, [])
 }
 
 test "a resaved copy's own edit arrives as it's saved, and collides as any other does" {
   edited = resaved_stock.replace("b,4", "b,4.0")
-  expect resaved_outcome(stock, stock, edited) == (stock.replace("4.00", "4.0"), [])
-  expect resaved_outcome(stock, stock.replace("4.00", "5"), edited) == (stock, [:cell(1, 1)])
-  expect resaved_outcome(stock, "sku,price,sold/a,1.20,true", edited).1 == [:row(1)]
-  expect resaved_outcome(stock, "sku,sold/a,true/b,false", edited).1 == [:column(1)]
+  expect outcome(stock, stock, edited, is_resaved: true) == (stock.replace("4.00", "4.0"), [])
+  expect outcome(stock, stock.replace("4.00", "5"), edited, is_resaved: true)
+    == (stock, [:cell(1, 1)])
+  expect outcome(stock, "sku,price,sold/a,1.20,true", edited, is_resaved: true).1 == [:row(1)]
+  expect outcome(stock, "sku,sold/a,true/b,false", edited, is_resaved: true).1 == [:column(1)]
 }
 
 test "only a copy that's named has its reformatting left out" {
-  expect resaved_outcome(stock, resaved_stock, stock) == (resaved_stock, [])
+  expect outcome(stock, resaved_stock, stock, is_resaved: true) == (resaved_stock, [])
 }
 
 test "the decimal mark is the resaved copy's" {
   original = "sku|x|y/a|1.20|1,20"
-  expect resaved_outcome(original, original, "sku;x;y/a;1.2;1,2").0 == "sku,x,y/a,1.2,1,20"
-  expect resaved_outcome(original, original, "sku|x|y/a|1.2|1,2").0 == "sku,x,y/a,1.20,1,2"
+  expect outcome(original, original, "sku;x;y/a;1.2;1,2", is_resaved: true).0
+    == "sku,x,y/a,1.2,1,20"
+  expect outcome(original, original, "sku|x|y/a|1.2|1,2", is_resaved: true).0
+    == "sku,x,y/a,1.20,1,2"
 }
 
 test "a heading is never a reformatting" {
-  expect resaved_outcome("sku,01/a,x/b,y", "sku,01/a,x/b,y", "sku,1/a,x/b,y").0 == "sku,1/a,x/b,y"
+  expect outcome("sku,01/a,x/b,y", "sku,01/a,x/b,y", "sku,1/a,x/b,y", is_resaved: true).0
+    == "sku,1/a,x/b,y"
 }
 
 test "two changes agree if the resaved one is a reformatting of the other" {
   typed = stock.replace("1.20", "1.30") + "/c,2.50,True"
   saved = resaved_stock.replace("1.2", "1.3") + "/c,2.5,TRUE"
-  expect resaved_outcome(stock, typed, saved) == (typed, [])
-  expect answered(grid_of(stock, typed, saved, [:ours, :theirs]), []) == typed
-  expect answered(grid_of(stock, saved, typed, [:ours, :theirs]), []) == typed
+  expect outcome(stock, typed, saved, is_resaved: true) == (typed, [])
+  expect merged_text(grid_of(stock, typed, saved, [:ours, :theirs])) == typed
+  expect merged_text(grid_of(stock, saved, typed, [:ours, :theirs])) == typed
 }
 
 test "two changes collide if the resaved one isn't a reformatting, even of the same number" {
   (plain, resaved) = each(("1.3", "1.30"), ("1.300", "1.30"))
-  expect resaved_outcome(stock, stock.replace("1.20", plain), stock.replace("1.20", resaved))
-    == (stock, [:cell(0, 1)])
+  expect outcome(
+    stock,
+    stock.replace("1.20", plain),
+    stock.replace("1.20", resaved),
+    is_resaved: true,
+  ) == (stock, [:cell(0, 1)])
 }
 
 test "a change to how a number is written arrives, past the other copy's reformatting" {
-  expect resaved_outcome("sku,n/a,7", "sku,n/a,007", "sku,n/a,7") == ("sku,n/a,007", [])
-  expect resaved_outcome("sku,n/a,07", "sku,n/a,007", "sku,n/a,7") == ("sku,n/a,007", [])
-  expect resaved_outcome("sku,n/a,07", "sku,n/a,7", "sku,n/a,7") == ("sku,n/a,7", [])
+  expect outcome("sku,n/a,7", "sku,n/a,007", "sku,n/a,7", is_resaved: true) == ("sku,n/a,007", [])
+  expect outcome("sku,n/a,07", "sku,n/a,007", "sku,n/a,7", is_resaved: true) == ("sku,n/a,007", [])
+  expect outcome("sku,n/a,07", "sku,n/a,7", "sku,n/a,7", is_resaved: true) == ("sku,n/a,7", [])
 }
 
 fn warnings(grid: Grid, given: [(Conflict, Answer)] = []) -> List<Text> {

@@ -6,7 +6,7 @@ import ./change_list
 import ./grid { Grid, Side }
 import ./merge
 import ./questions
-import ./samples { grid_of }
+import ./samples { grid_of, merged_text }
 
 // A table whose columns keep their identity, so that the model knows what the program must infer.
 data Draft {
@@ -270,10 +270,6 @@ fn expect_listed_as_modeled(grid: Grid, ours: Draft, theirs: Draft, edit rng: ra
     == model_list(merged, ours, theirs, answered)
 }
 
-fn merged_text(grid: Grid, answers: merge.Answers = Map()) -> Text {
-  merge.merged(grid, answers).map(row => row.join(",")).join("/")
-}
-
 fn shuffled_grid(ours: Draft, theirs: Draft, edit rng: random.Rng) -> Grid {
   original = starting_table()
   grid_of(
@@ -490,7 +486,7 @@ test "every merge can be finished" (seed: u64) {
     }
   }
 
-  expect merged_text(grid, answers) succeeds
+  expect merged_text(grid, answers.into_list()) succeeds
   expect change_list.format(grid, answers) succeeds
 }
 

@@ -1,6 +1,7 @@
 // Helpers for the tests of several modules.
 import ./grid { Grid, Side }
 import ./keyed { Table }
+import ./merge { Answer, Conflict }
 import ./sheet { Sheet }
 
 // A slash ends each row, to keep a case on one line.
@@ -22,4 +23,9 @@ pub fn grid_of(original: Str, ours: Str, theirs: Str, resaved: [Side] = []) -> G
   our_copy = keyed.match_new_keys(our_copy, first, their_copy)
   their_copy = keyed.match_new_keys(their_copy, first, our_copy)
   Grid(first, our_copy, their_copy)
+}
+
+// The merged table under these answers, written as the sample tables are.
+pub fn merged_text(grid: Grid, answers: [(Conflict, Answer)] = []) -> Text {
+  merge.merged(grid, Map.of_pairs(answers)).map(row => row.join(",")).join("/")
 }
