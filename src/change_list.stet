@@ -1,14 +1,15 @@
 // The list of how the merged table differs from the original, for the person who signs it off.
 import csv
+import ./differences { Difference }
 import ./grid { Grid }
-import ./merge { Answers, Difference }
+import ./merge { Answers }
 import ./terms
 
 const header: List<Text> = ["change", "key", "column", "original", "merged", "by"]
 
 // Returns the list in the original's style, with its texts guarded against running as formulas.
 pub fn format(grid: Grid, answers: Answers) -> Text {
-  spec lines = [header] + merge.differences(grid, answers)
+  spec lines = [header] + differences.all(grid, answers)
     .map(each => cells(grid, answers, merge.merged_headings(grid, answers), each))
   claim spells_guarded(result, lines, grid.original.sheet.style.separator)
 
@@ -17,7 +18,7 @@ pub fn format(grid: Grid, answers: Answers) -> Text {
   var writer = csv.Writer.for_people(style.separator, line_ending: style.line_ending)
   writer.write_row(header)
   proof csv.written_table_grows(writer.pending_text(), "", lines, 0, writer)
-  for at, difference in merge.differences(grid, answers) {
+  for at, difference in differences.all(grid, answers) {
     spec earlier = writer.pending_text()
     writer.write_row(cells(grid, answers, headings, difference))
     proof csv.written_table_grows(writer.pending_text(), earlier, lines, at + 1, writer)

@@ -3,9 +3,9 @@ import ./grid { Column, Grid, Line, Row, Side }
 import ./lists
 import ./reformat { Mark }
 import ./terms {
-  agreed, cell_differs, column_stays, differs, is_author, row_stays, changed_by_either,
-  changed_differently, column_changed, deleted_by_either, is_disputed_column, is_disputed_row,
-  is_merged, is_merged_name, renamed, was_rounded_to,
+  agreed, changed_by_either, changed_differently, column_changed, deleted_by_either,
+  is_disputed_column, is_disputed_row, is_merged, is_merged_name, renamed, row_stays,
+  was_rounded_to,
 }
 
 // The numbers are positions in the grid's rows and columns.
@@ -15,7 +15,7 @@ pub type Conflict =
   | row(Size)                      // One side deleted the row, and the other changed it.
   | cell(row: Size, column: Size)  // The two sides changed the cell in different ways.
 
-type Fate = kept | deleted | disputed
+pub type Fate = kept | deleted | disputed
 
 fn fate<At>(line: Line<At>, is_changed_by: fn(Side) -> Bool) -> Fate {
   if line.is_deleted_by(:ours) {
@@ -27,7 +27,7 @@ fn fate<At>(line: Line<At>, is_changed_by: fn(Side) -> Bool) -> Fate {
   }
 }
 
-fn row_fate(grid: Grid, row: Row) -> Fate {
+pub fn row_fate(grid: Grid, row: Row) -> Fate {
   claim (result == :kept) == not deleted_by_either(row)
   claim (result == :disputed) == is_disputed_row(grid, row)
 
@@ -50,7 +50,7 @@ fn combine(original: Str, ours: Str?, theirs: Str?) -> Str? {
   ours else theirs else original
 }
 
-fn combined_cell(grid: Grid, row: Row, column: Column) -> Str? {
+pub fn combined_cell(grid: Grid, row: Row, column: Column) -> Str? {
   claim (result is none) == changed_differently(grid, row, column)
   claim if result is some(text) { agreed(grid, row, column) == text }
 
@@ -255,7 +255,7 @@ pub fn merged(grid: Grid, answers: Answers) -> List<List<Text>> fails RepeatedNa
   [header] + rows.map(r => columns.map(c => merged_cell(grid, answers, r, c)))
 }
 
-fn kept_rows(grid: Grid, answers: Answers) -> List<Size> {
+pub fn kept_rows(grid: Grid, answers: Answers) -> List<Size> {
   claim every r in result { r < grid.rows.size }
   claim every i in 1..result.size { result[i - 1] < result[i] }
   claim every r, row in grid.rows {
@@ -276,14 +276,14 @@ fn kept_rows(grid: Grid, answers: Answers) -> List<Size> {
   lists.indexes_where(grid.rows.size, r => is_row_kept(grid, answers, r))
 }
 
-fn is_row_kept(grid: Grid, answers: Answers, r: Size) -> Bool {
+pub fn is_row_kept(grid: Grid, answers: Answers, r: Size) -> Bool {
   require r < grid.rows.size
   claim result == row_stays(grid, answers, r)
 
   survives(row_fate(grid, grid.rows[r]), answers, :row(r))
 }
 
-fn kept_columns(grid: Grid, answers: Answers) -> List<Size> {
+pub fn kept_columns(grid: Grid, answers: Answers) -> List<Size> {
   claim every c in result { c < grid.columns.size }
   claim every i in 1..result.size { result[i - 1] < result[i] }
   claim every c, column in grid.columns {
@@ -411,146 +411,4 @@ fn is_rounded_custom(answer: Answer) -> Bool {
   claim result == terms.is_rounded_answer(answer)
 
   answer is :custom(text) and Mark.all.any(mark => reformat.is_rounded(text, mark))
-}
-
-pub type Author = ours | theirs | both | answer
-pub type Change = added | deleted | changed(column: Size)
-
-// The row and the column are positions in the grid.
-pub data Difference { row: Size, change: Change, by: Author }
-
-// Returns how the merged table differs from the original, in the order of the grid.
-pub fn differences(grid: Grid, answers: Answers) -> List<Difference> {
-  // Every difference is there, and nothing else is. Since they're in order, none is there twice.
-  claim every r in 0..grid.rows.size { lists_differences(result, grid, answers, r) }
-  claim every each in result { is_true_difference(grid, answers, each) }
-  claim is_in_order(result)
-
-  columns = kept_columns(grid, answers)
-  var found = List<Difference>()
-  for r in 0..grid.rows.size {
-    invariant every done in 0..r { lists_differences(found, grid, answers, done) }
-
-    found.append(row_differences(grid, answers, columns, r))
-  }
-
-  found
-}
-
-fn row_differences(grid: Grid, answers: Answers, columns: [Size], r: Size) -> List<Difference> {
-  proved require r < grid.rows.size, every c in columns { c < grid.columns.size }
-  proved require every c in 0..grid.columns.size {
-    columns.has(c) == column_stays(grid, answers, c)
-  }
-
-  proved require every i in 1..columns.size { columns[i - 1] < columns[i] }
-  claim lists_differences(result, grid, answers, r) and is_in_order(result)
-  claim every each in result { each.row == r and is_true_difference(grid, answers, each) }
-
-  row = grid.rows[r]
-  if row.original is none {
-    return [Difference { row: r, change: :added, by: who(side => row.is_added_by(side)) }]
-  }
-
-  if not is_row_kept(grid, answers, r) {
-    return [Difference { row: r, change: :deleted, by: who_deleted(grid, row) }]
-  }
-
-  var found = List<Difference>()
-  for j, c in columns {
-    invariant every each in found { each.row == r and is_true_difference(grid, answers, each) }
-    invariant every done in columns[..j] {
-      if cell_differs(grid, answers, r, done) { lists_change(found, r, :changed(done)) }
-    }
-
-    invariant if found.last() is some(last) {
-      j > 0 and last.change is :changed(left) and left <= columns[j - 1]
-    }
-
-    if cell_author(grid, answers, r, c) is some(by) {
-      found.push(Difference { row: r, change: :changed(c), by })
-    }
-  }
-
-  found
-}
-
-// A disputed row stays until an answer deletes it.
-fn who_deleted(grid: Grid, row: Row) -> Author {
-  if row_fate(grid, row) == :disputed { return :answer }
-  who(side => row.is_deleted_by(side))
-}
-
-// Returns who changed this cell, or none if it's merged with the original's text.
-fn cell_author(grid: Grid, answers: Answers, r: Size, c: Size) -> Author? {
-  require r < grid.rows.size, c < grid.columns.size
-  claim (result is not none) == cell_differs(grid, answers, r, c)
-  claim if result is some(by) { is_author(by, grid, answers, r, :changed(c)) }
-
-  row = grid.rows[r]
-  column = grid.columns[c]
-  if merged_cell(grid, answers, r, c) == grid.original_text(row, column) { return none }
-  if combined_cell(grid, row, column) is none { return :answer }
-  who(side => grid.edited_text(side, row, column) is not none)
-}
-
-fn who(did_it: fn(Side) -> Bool) -> Author {
-  match (did_it(:ours), did_it(:theirs)) {
-    (true, true) => :both
-    (true, false) => :ours
-    (false, true) => :theirs
-    (false, false) => panic("every difference comes from a copy")
-  }
-}
-
-// True if the list has every difference of this row.
-spec fn lists_differences(found: [Difference], grid: Grid, answers: Answers, r: Size) -> Bool {
-  every change: Change {
-    if differs(grid, answers, r, change) { lists_change(found, r, change) }
-  }
-}
-
-spec fn lists_change(found: [Difference], r: Size, change: Change) -> Bool {
-  any each in found { each.row == r and each.change == change }
-}
-
-spec fn is_true_difference(grid: Grid, answers: Answers, each: Difference) -> Bool {
-  differs(grid, answers, each.row, each.change)
-    and is_author(each.by, grid, answers, each.row, each.change)
-}
-
-spec fn is_in_order(found: [Difference]) -> Bool {
-  every i in 1..found.size { comes_before(found[i - 1], found[i]) }
-}
-
-spec fn comes_before(earlier: Difference, later: Difference) -> Bool {
-  earlier.row < later.row
-    or earlier.row == later.row
-      and earlier.change is :changed(left)
-      and later.change is :changed(right)
-      and left < right
-}
-
-// Nothing goes out unseen, and nothing is listed that didn't happen. This compares the original
-// with the very rows that `merged` returns.
-pub proof fn differences_are_the_merged_tables(grid: Grid, answers: Answers) {
-  claim if differences(grid, answers) returns found and kept_rows(grid, answers) returns rows {
-    every r, row in grid.rows {
-      lists_change(found, r, :added) == (row.original is none and rows.has(r))
-        and lists_change(found, r, :deleted) == (row.original is not none and not rows.has(r))
-    }
-  }
-
-  claim if differences(grid, answers) returns found
-      and kept_rows(grid, answers) returns rows
-      and kept_columns(grid, answers) returns columns
-      and merged(grid, answers) returns merged_rows {
-    every i, r in rows {
-      every j, c in columns {
-        lists_change(found, r, :changed(c))
-          == (grid.rows[r].original is not none
-            and merged_rows[i + 1][j] != terms.before(grid, grid.rows[r], grid.columns[c]))
-      }
-    }
-  }
 }

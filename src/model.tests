@@ -3,6 +3,7 @@
 import csv
 import random
 import ./change_list
+import ./differences
 import ./grid { Grid, Side }
 import ./merge
 import ./questions
@@ -518,7 +519,7 @@ test "a column that all three tables have merges the same with no name" (seed: u
   unnamed = grid_of(without_name(texts.0), without_name(texts.1), without_name(texts.2))
   expect merged_text(unnamed) == without_name(merged_text(named))
   expect merge.conflicts(unnamed) == merge.conflicts(named)
-  expect merge.differences(unnamed, Map()) == merge.differences(named, Map())
+  expect differences.all(unnamed, Map()) == differences.all(named, Map())
 }
 
 fn without_name(text: Str) -> Text { text.replace("remarks", "") }

@@ -1,8 +1,9 @@
 // The spec's words, for the merge's claims. These read the three sheets directly, and share no
 // code with what they judge, apart from which texts are reformattings.
+import ./differences { Author, Change }
 import ./grid { Column, Grid, Line, Place, Row, Side }
 import ./keyed { Table }
-import ./merge { Answer, Answers, Author, Change }
+import ./merge { Answer, Answers }
 import ./reformat
 import ./sheet { Sheet }
 
