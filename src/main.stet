@@ -300,7 +300,7 @@ fn run(options: Options) -> Int {
 fn print_summary(options: Options, grid: Grid, decided: Outcome) {
   for change in summary.changes(grid, :ours) { say("ours ({options.ours.text()}) {change}") }
   for change in summary.changes(grid, :theirs) { say("theirs ({options.theirs.text()}) {change}") }
-  for cell in decided.rounded_edits {
+  for cell in decided.rounded_cells {
     place = "the key \"{cell.key}\" in the column \"{cell.heading}\""
     say("warning: \"{cell.text}\" has lost digits, at {place}")
   }

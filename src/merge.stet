@@ -1,11 +1,9 @@
 // The rules of the merge: which changes combine, and which collide.
 import ./grid { Column, Grid, Line, Row, Side }
 import ./lists
-import ./reformat { Mark }
 import ./terms {
   agreed, changed_by_either, changed_differently, column_changed, deleted_by_either,
   is_disputed_column, is_disputed_row, is_merged, is_merged_name, renamed, row_stays,
-  was_rounded_to,
 }
 
 // The numbers are positions in the grid's rows and columns.
@@ -329,86 +327,4 @@ pub fn merged_cell(grid: Grid, answers: Answers, r: Size, c: Size) -> Text {
 fn settle(combined: Str?, answers: Answers, conflict: Conflict, original: Str) -> Text {
   if combined is some(text) { return text }
   if answers.get(conflict) is some(:text(text) | :custom(text)) { text } else { original }
-}
-
-// A cell of the merged table, by its key and its heading there.
-pub data RoundedEdit { key: Text, heading: Text, text: Text }
-
-// Returns the changes of a resaved copy, and the custom answers, that are in the rounded form and
-// reached the `merged_rows`.
-pub fn rounded_edits(grid: Grid, answers: Answers, merged_rows: [List<Text>]) -> List<RoundedEdit> {
-  spec rows = kept_rows(grid, answers)
-  spec columns = kept_columns(grid, answers)
-  proved require merged_rows.size == 1 + rows.size
-  proved require every row in merged_rows { row.size == columns.size }
-
-  // No such change is passed over.
-  claim every i, r in rows {
-    every j, c in columns {
-      if was_rounded_to(merged_rows[i + 1][j], grid, grid.rows[r], grid.columns[c])
-          or terms.is_rounded_answer(answers.get(:cell(r, c))) {
-        any cell in result {
-          cell.key == grid.rows[r].label
-            and cell.heading == merged_rows[0][j]
-            and cell.text == merged_rows[i + 1][j]
-        }
-      }
-    }
-  }
-
-  var found = List<RoundedEdit>()
-  has_rounded_answer = answers.any((_, answer) => is_rounded_custom(answer))
-  if not (has_rounded_answer or grid.ours.sheet.is_resaved or grid.theirs.sheet.is_resaved) {
-    return found
-  }
-
-  kept = kept_columns(grid, answers)
-  for i, r in kept_rows(grid, answers) {
-    for j, c in kept {
-      text = merged_rows[i + 1][j]
-      if is_rounded_edit(grid, grid.rows[r], grid.columns[c], text)
-          or has_rounded_answer
-            and answers.get(:cell(r, c)) is some(given)
-            and is_rounded_custom(given) {
-        found.push(RoundedEdit { key: grid.rows[r].label, heading: merged_rows[0][j], text })
-      }
-    }
-  }
-
-  found
-}
-
-// Both sides have a disputed cell's row and column, so its answer always reaches the merged table.
-pub proof fn rounded_answer_is_found(grid: Grid, answers: Answers, r: Size, c: Size, text: Text) {
-  require r < grid.rows.size, c < grid.columns.size
-  require changed_differently(grid, grid.rows[r], grid.columns[c])
-  require answers.get(:cell(r, c)) is some(:custom(given)) and given == text
-  require terms.has_rounded_form(text)
-
-  claim if kept_rows(grid, answers) returns _
-      and kept_columns(grid, answers) returns _
-      and merged(grid, answers) returns rows
-      and rounded_edits(grid, answers, rows) returns found {
-    any cell in found { cell.key == grid.rows[r].label and cell.text == text }
-  }
-
-  prove if kept_rows(grid, answers) returns rows { rows.has(r) }
-  prove if kept_columns(grid, answers) returns columns { columns.has(c) }
-}
-
-fn is_rounded_edit(grid: Grid, row: Row, column: Column, text: Str) -> Bool {
-  claim result == was_rounded_to(text, grid, row, column)
-
-  Side.all.any(
-    side => grid.copy_of(side).sheet.has_lost_digits(text)
-      and grid.edited_text(side, row, column) == text
-  )
-}
-
-// The conflict file's separator needn't be the one that its spreadsheet goes by, so either mark
-// counts.
-fn is_rounded_custom(answer: Answer) -> Bool {
-  claim result == terms.is_rounded_answer(answer)
-
-  answer is :custom(text) and Mark.all.any(mark => reformat.is_rounded(text, mark))
 }

@@ -2,7 +2,8 @@
 import ./change_list
 import ./conflict_file { Problem, Replies, is_filled_in }
 import ./grid { Grid }
-import ./merge { Conflict, RoundedEdit }
+import ./lost_digits { RoundedCell }
+import ./merge { Conflict }
 import ./questions { Question }
 import ./sheet
 import ./terms
@@ -12,7 +13,7 @@ pub type Outcome {
   pub readonly conflict_file: Text?,  // This is none if the file is to be left as it is.
   pub readonly change_list: Text?,    // This is none unless it was asked for.
   pub readonly open_count: Size,
-  pub readonly rounded_edits: List<RoundedEdit>,
+  pub readonly rounded_cells: List<RoundedCell>,
 }
 
 spec fn has_filled_line(conflict: Conflict, asked: [Question], replies: Replies) -> Bool {
@@ -33,7 +34,7 @@ spec fn keeps_answers(earlier: Replies, later: Replies) -> Bool {
 }
 
 // True unless a cell was answered with a rounded custom text that isn't among the `warnings`.
-spec fn is_warned_of(question: Question, replies: Replies, warnings: [RoundedEdit]) -> Bool {
+spec fn is_warned_of(question: Question, replies: Replies, warnings: [RoundedCell]) -> Bool {
   if question.conflict is :cell(_, _)
       and replies.get(question.id) is some(reply)
       and reply.chose("custom")
@@ -72,7 +73,7 @@ pub fn decide(grid: Grid, saved: [u8]?, lists_changes: Bool) -> Outcome fails Pr
   // No cell gets a custom text that has lost its digits without a warning.
   claim if succeeds {
     conflict_file.parse(saved else []) returns replies and every question in questions.all(grid) {
-      is_warned_of(question, replies, result.rounded_edits)
+      is_warned_of(question, replies, result.rounded_cells)
     }
   }
 
@@ -108,12 +109,12 @@ pub fn decide(grid: Grid, saved: [u8]?, lists_changes: Bool) -> Outcome fails Pr
   }
 
   // The rows are dropped here, before the conflict file needs the memory.
-  (merged_file, rounded_edits) = {
+  (merged_file, rounded_cells) = {
     rows = merge.merged(grid, answers) catch repeated {
       fail Problem { message: "these answers leave two columns named \"{repeated.name}\"" }
     }
 
-    rounded = merge.rounded_edits(grid, answers, rows)
+    rounded = lost_digits.find(grid, answers, rows)
     prove every question in asked { is_warned_of(question, replies, rounded) } by {
       if question.conflict is :cell(r, c)
           and replies.get(question.id) is some(reply)
@@ -122,7 +123,7 @@ pub fn decide(grid: Grid, saved: [u8]?, lists_changes: Bool) -> Outcome fails Pr
         prove is_filled_in(reply)
         prove answers.get(:cell(r, c)) is some(:custom(given)) and given == reply.custom
         prove merge.conflicts(grid).has(:cell(r, c))
-        merge.rounded_answer_is_found(grid, answers, r, c, reply.custom)
+        lost_digits.rounded_answer_is_found(grid, answers, r, c, reply.custom)
       }
     }
 
@@ -136,6 +137,6 @@ pub fn decide(grid: Grid, saved: [u8]?, lists_changes: Bool) -> Outcome fails Pr
     conflict_file: if is_current { none } else { conflict_file.format(asked, replies, style) },
     change_list: if lists_changes { change_list.format(grid, answers) } else { none },
     open_count: asked.count(question => not answers.has(question.conflict)),
-    rounded_edits,
+    rounded_cells,
   }
 }
