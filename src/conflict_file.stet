@@ -1,8 +1,9 @@
 // The conflict file, which has a line for each question and two columns for its answer.
 import csv
+import ./conflicts { Conflict }
 import ./grid { Grid, Line, Side }
 import ./keyed
-import ./merge { Answer, Answers, Conflict }
+import ./merge { Answer, Answers }
 import ./questions { Question, keeper }
 import ./sheet { Sheet, Style }
 import ./lists

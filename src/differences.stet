@@ -1,4 +1,5 @@
 // Finds how the merged table differs from the original, and whose change each difference is.
+import ./conflicts
 import ./grid { Grid, Row, Side }
 import ./merge { Answers }
 import ./terms { cell_differs, column_stays, differs, is_author }
@@ -67,7 +68,7 @@ fn row_differences(grid: Grid, answers: Answers, columns: [Size], r: Size) -> Li
 
 // A disputed row stays until an answer deletes it.
 fn who_deleted(grid: Grid, row: Row) -> Author {
-  if merge.row_fate(grid, row) == :disputed { return :answer }
+  if conflicts.row_fate(grid, row) == :disputed { return :answer }
   who(side => row.is_deleted_by(side))
 }
 
@@ -80,7 +81,7 @@ fn cell_author(grid: Grid, answers: Answers, r: Size, c: Size) -> Author? {
   row = grid.rows[r]
   column = grid.columns[c]
   if merge.merged_cell(grid, answers, r, c) == grid.original_text(row, column) { return none }
-  if merge.combined_cell(grid, row, column) is none { return :answer }
+  if conflicts.combined_cell(grid, row, column) is none { return :answer }
   who(side => grid.edited_text(side, row, column) is not none)
 }
 

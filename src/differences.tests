@@ -1,4 +1,5 @@
-import ./merge { Answer, Conflict }
+import ./conflicts { Conflict }
+import ./merge { Answer }
 import ./samples { grid_of }
 
 const products = "sku,name,price/a,Pen,1/b,Ink,2"

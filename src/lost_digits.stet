@@ -1,7 +1,8 @@
 // Finds the cells of the merged table that a spreadsheet has rounded, so that each gets a warning.
 // Such a text comes from a resaved copy's edit, or from a custom answer in the conflict file.
+import ./conflicts { Conflict }
 import ./grid { Column, Grid, Row, Side }
-import ./merge { Answer, Answers, Conflict }
+import ./merge { Answer, Answers }
 import ./reformat { Mark }
 import ./terms { changed_differently, was_rounded_to }
 

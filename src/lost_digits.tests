@@ -43,6 +43,6 @@ test "a rounded custom answer is warned of once, even if a resaved copy has that
 test "there's no warning for a custom heading, or for choosing a text that wasn't resaved" {
   ours = codes.replace("ean", "gtin").replace("x", "5E+12")
   grid = grid_of(codes, ours, codes.replace("ean", "barcode").replace("x", "z"))
-  expect merge.conflicts(grid) == [:name(1), :cell(1, 1)]
+  expect conflicts.all(grid) == [:name(1), :cell(1, 1)]
   expect warnings(grid, [(:name(1), :custom("5E+12")), (:cell(1, 1), :text("5E+12"))]) == []
 }

@@ -1,3 +1,4 @@
+// Most of these check the conflicts along with the merged table.
 import ./samples { grid_of, merged_text }
 
 // The merged table and its conflicts, which have to be the same whichever copy is called ours.
@@ -10,8 +11,9 @@ fn outcome(
 ) -> (Text, List<Conflict>) {
   grid = grid_of(original, one, other, if is_resaved { [:theirs] } else { [] })
   mirrored = grid_of(original, other, one, if is_resaved { [:ours] } else { [] })
-  expect merged_text(grid) == merged_text(mirrored) and conflicts(grid) == conflicts(mirrored)
-  (merged_text(grid), conflicts(grid))
+  expect merged_text(grid) == merged_text(mirrored)
+    and conflicts.all(grid) == conflicts.all(mirrored)
+  (merged_text(grid), conflicts.all(grid))
 }
 
 const products = "sku,name,price/a,Pen,1/b,Ink,2"

@@ -3,6 +3,7 @@
 import csv
 import random
 import ./change_list
+import ./conflicts
 import ./differences
 import ./grid { Grid, Side }
 import ./merge
@@ -450,7 +451,7 @@ test "if one side only reorders, the merge is the other side's table" (seed: u64
   original = confusing_table(edit rng, none)
   ours = confusing_table(edit rng, original)
   grid = grid_of(original.shuffled(edit rng), ours.shuffled(edit rng), original.shuffled(edit rng))
-  expect merge.conflicts(grid).is_empty()
+  expect conflicts.all(grid).is_empty()
 
   rows = merge.merged(grid, Map())
   key_at = rows[0].find("sku") else panic("the key column stays")
@@ -466,7 +467,7 @@ test "reformatting never changes how confusing columns are matched" (seed: u64) 
   their_text = theirs.shuffled(edit rng)
   plain = grid_of(original, our_text, their_text)
   resaved = grid_of(with_zeros(original), with_zeros(our_text), their_text, [:theirs])
-  expect resaved.columns == plain.columns and merge.conflicts(resaved) == merge.conflicts(plain)
+  expect resaved.columns == plain.columns and conflicts.all(resaved) == conflicts.all(plain)
   expect merged_text(resaved).replace(".0", "") == merged_text(plain)
 }
 
@@ -479,7 +480,7 @@ test "every merge can be finished" (seed: u64) {
   (original, ours, theirs) = confusing_tables(edit rng)
   grid = grid_of(original, ours.shuffled(edit rng), theirs.shuffled(edit rng))
   var answers = merge.Answers()
-  for conflict in merge.conflicts(grid) {
+  for conflict in conflicts.all(grid) {
     answers[conflict] = match conflict {
       :row(_) | :column(_) => if rng.below(2) == 0 { :keep } else { :delete }
       :cell(_, _) => :text("settled")
@@ -518,7 +519,7 @@ test "a column that all three tables have merges the same with no name" (seed: u
   named = grid_of(texts.0, texts.1, texts.2)
   unnamed = grid_of(without_name(texts.0), without_name(texts.1), without_name(texts.2))
   expect merged_text(unnamed) == without_name(merged_text(named))
-  expect merge.conflicts(unnamed) == merge.conflicts(named)
+  expect conflicts.all(unnamed) == conflicts.all(named)
   expect differences.all(unnamed, Map()) == differences.all(named, Map())
 }
 

@@ -1,9 +1,10 @@
 // Works out all that a run writes and reports, before any of it is written.
 import ./change_list
 import ./conflict_file { Problem, Replies, is_filled_in }
+import ./conflicts { Conflict }
 import ./grid { Grid }
 import ./lost_digits { RoundedCell }
-import ./merge { Conflict }
+import ./merge
 import ./questions { Question }
 import ./sheet
 import ./terms
@@ -51,7 +52,7 @@ pub fn decide(grid: Grid, saved: [u8]?, lists_changes: Bool) -> Outcome fails Pr
       and conflict_file.answers(grid, questions.all(grid), replies) returns answers
       and merge.merged(grid, answers) returns rows
       and sheet.spells(result.merged_file, rows, grid.original.sheet.style.separator)
-      and result.open_count == merge.conflicts(grid).count(conflict => not answers.has(conflict))
+      and result.open_count == conflicts.all(grid).count(conflict => not answers.has(conflict))
   }
 
   // The list is made just if it's asked for, and under the same answers as the merged file.
@@ -65,7 +66,7 @@ pub fn decide(grid: Grid, saved: [u8]?, lists_changes: Bool) -> Outcome fails Pr
   // A merge is finished exactly when the user has filled in a line for every conflict.
   claim if succeeds {
     conflict_file.parse(saved else []) returns replies
-      and (result.open_count == 0) == every conflict in merge.conflicts(grid) {
+      and (result.open_count == 0) == every conflict in conflicts.all(grid) {
         has_filled_line(conflict, questions.all(grid), replies)
       }
   }
@@ -122,7 +123,7 @@ pub fn decide(grid: Grid, saved: [u8]?, lists_changes: Bool) -> Outcome fails Pr
           and terms.has_rounded_form(reply.custom) {
         prove is_filled_in(reply)
         prove answers.get(:cell(r, c)) is some(:custom(given)) and given == reply.custom
-        prove merge.conflicts(grid).has(:cell(r, c))
+        prove conflicts.all(grid).has(:cell(r, c))
         lost_digits.rounded_answer_is_found(grid, answers, r, c, reply.custom)
       }
     }

@@ -1,8 +1,8 @@
-// The spec's rules in terms of the tables' own keys and headings. Unlike the claims in merge.stet,
-// these don't take the grid's word for which columns are the same.
+// The spec's rules in terms of the tables' own keys and headings. Unlike the claims in
+// conflicts.stet and merge.stet, these don't take the grid's word for which columns are the same.
+import ./conflicts
 import ./grid { Column, Grid, Place, Side }
 import ./keyed { Table }
-import ./merge
 import ./renames
 import ./terms { changed, deleted_by_either, row_changed, stands_for }
 
@@ -78,7 +78,7 @@ pub proof fn new_text_outlasts_a_deletion(grid: Grid, side: Side, r: Size, text:
 
   require grid.rows[r].on(side) is some(at) and grid.copy_of(side).sheet.rows[at].has(text)
 
-  claim if merge.conflicts(grid) returns found { found.has(:row(r)) }
+  claim if conflicts.all(grid) returns found { found.has(:row(r)) }
 
   spec row = grid.rows[r]
   if row.on(side) is some(at) and grid.copy_of(side).sheet.rows[at].find(text) is some(c) {
@@ -105,7 +105,7 @@ pub proof fn lost_text_outlasts_a_deletion(grid: Grid, side: Side, r: Size, colu
       not stands_for(grid.copy_of(side).sheet, cell, terms.before(grid, row, column))
     }
 
-  claim if merge.conflicts(grid) returns found and not found.has(:row(r)) {
+  claim if conflicts.all(grid) returns found and not found.has(:row(r)) {
     not terms.has_line(side, column) and column.label != "" and not terms.added_a_column(grid, side)
   }
 }
@@ -126,7 +126,7 @@ pub proof fn reformatting_never_arrives(grid: Grid, side: Side, r: Size, c: Size
     and stands_for(grid.copy_of(side).sheet, text, terms.before(grid, row, column))
   require terms.is_merged(merged, grid, row, column, none)
 
-  claim if merge.conflicts(grid) returns found { not found.has(:cell(r, c)) }
+  claim if conflicts.all(grid) returns found { not found.has(:cell(r, c)) }
   claim merged == terms.before(grid, row, column)
     or terms.after(grid, other_than(side), row, column) == merged
       and not stands_for(
@@ -150,5 +150,5 @@ pub proof fn real_edit_arrives(grid: Grid, side: Side, r: Size, column: Column, 
     terms.is_merged(merged, grid, row, column, none) == (merged == text)
   }
 
-  claim if merge.conflicts(grid) returns found { found.has(:row(r)) == deleted_by_either(row) }
+  claim if conflicts.all(grid) returns found { found.has(:row(r)) == deleted_by_either(row) }
 }

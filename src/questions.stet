@@ -2,10 +2,10 @@
 import codec
 import csv
 import sha256
+import ./conflicts { Conflict }
 import ./grid { Column, Grid, Line, Row, Side }
 import ./keyed { Table }
 import ./lists
-import ./merge { Conflict }
 import ./terms
 
 // A column may have thousands of edits, which wouldn't fit in a spreadsheet's cell.
@@ -51,7 +51,7 @@ pub spec fn describes(facts: Facts, grid: Grid, conflict: Conflict) -> Bool {
 
 pub fn all(grid: Grid) -> List<Question> {
   // Every conflict is asked about, and nothing else is.
-  claim result.map(each => each.conflict) == merge.conflicts(grid)
+  claim result.map(each => each.conflict) == conflicts.all(grid)
   claim every each in result { describes(each.facts, grid, each.conflict) }
   claim every one in result {
     every other in result {
@@ -59,10 +59,10 @@ pub fn all(grid: Grid) -> List<Question> {
     }
   }
 
-  conflicts = merge.conflicts(grid)
-  if conflicts.is_empty() { return [] }
+  found = conflicts.all(grid)
+  if found.is_empty() { return [] }
   original = fingerprint(grid.original)
-  conflicts.map(conflict => ask(grid, conflict, original))
+  found.map(conflict => ask(grid, conflict, original))
 }
 
 type Fingerprint = [u8; 32]

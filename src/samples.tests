@@ -1,7 +1,8 @@
 // Helpers for the tests of several modules.
+import ./conflicts { Conflict }
 import ./grid { Grid, Side }
 import ./keyed { Table }
-import ./merge { Answer, Conflict }
+import ./merge { Answer }
 import ./sheet { Sheet }
 
 // A slash ends each row, to keep a case on one line.
