@@ -30,11 +30,7 @@ pub fn find(grid: Grid, answers: Answers, merged_rows: [List<Text>]) -> List<Rou
     }
   }
 
-  var rounded_answers = Set<Conflict>()
-  for conflict, answer in answers {
-    if is_rounded_answer(answer) { rounded_answers.add(conflict) }
-  }
-
+  rounded_answers = with_rounded_answer(answers)
   may_have_rounded_edits = grid.ours.sheet.is_resaved or grid.theirs.sheet.is_resaved
   if rounded_answers.is_empty() and not may_have_rounded_edits { return [] }
 
@@ -78,6 +74,20 @@ fn is_rounded_edit(grid: Grid, row: Row, column: Column, text: Str) -> Bool {
     side => grid.copy_of(side).sheet.has_lost_digits(text)
       and grid.edited_text(side, row, column) == text
   )
+}
+
+// Returns the conflicts whose answer is a rounded custom text.
+fn with_rounded_answer(answers: Answers) -> Set<Conflict> {
+  claim every conflict: Conflict {
+    result.has(conflict) == terms.is_rounded_answer(answers.get(conflict))
+  }
+
+  var found = Set<Conflict>()
+  for conflict, answer in answers {
+    if is_rounded_answer(answer) { found.add(conflict) }
+  }
+
+  found
 }
 
 // The conflict file's separator needn't be the one that its spreadsheet goes by, so either mark

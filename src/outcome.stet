@@ -4,7 +4,7 @@ import ./conflict_file { Problem, Replies, is_filled_in }
 import ./conflicts { Conflict }
 import ./grid { Grid }
 import ./lost_digits { RoundedCell }
-import ./merge
+import ./merge { Answers }
 import ./questions { Question }
 import ./sheet
 import ./terms
@@ -115,21 +115,10 @@ pub fn decide(grid: Grid, saved: [u8]?, lists_changes: Bool) -> Outcome fails Pr
       fail Problem { message: "these answers leave two columns named \"{repeated.name}\"" }
     }
 
-    rounded = lost_digits.find(grid, answers, rows)
-    prove every question in asked { is_warned_of(question, replies, rounded) } by {
-      if question.conflict is :cell(r, c)
-          and replies.get(question.id) is some(reply)
-          and reply.chose("custom")
-          and terms.has_rounded_form(reply.custom) {
-        prove is_filled_in(reply)
-        prove answers.get(:cell(r, c)) is some(:custom(given)) and given == reply.custom
-        prove conflicts.all(grid).has(:cell(r, c))
-        lost_digits.rounded_answer_is_found(grid, answers, r, c, reply.custom)
-      }
-    }
-
-    (style.format(rows), rounded)
+    (style.format(rows), lost_digits.find(grid, answers, rows))
   }
+
+  proof rounded_answers_are_warned_of(grid, asked, replies, answers, rounded_cells)
 
   // A file that already asks the right questions is left as the user arranged it.
   is_current = saved is not none and conflict_file.lists_exactly(replies, asked)
@@ -139,5 +128,33 @@ pub fn decide(grid: Grid, saved: [u8]?, lists_changes: Bool) -> Outcome fails Pr
     change_list: if lists_changes { change_list.format(grid, answers) } else { none },
     open_count: asked.count(question => not answers.has(question.conflict)),
     rounded_cells,
+  }
+}
+
+// Follows each rounded custom text from its line of the conflict file to its warning.
+proof fn rounded_answers_are_warned_of(
+  grid: Grid,
+  asked: [Question],
+  replies: Replies,
+  answers: Answers,
+  warnings: [RoundedCell],
+) {
+  require questions.all(grid) returns _ and asked == questions.all(grid)
+  require conflict_file.are_given(answers, grid, asked, replies)
+  require merge.kept_rows(grid, answers) returns _ and merge.kept_columns(grid, answers) returns _
+  require merge.merged(grid, answers) returns rows
+    and lost_digits.find(grid, answers, rows) returns _
+    and warnings == lost_digits.find(grid, answers, rows)
+
+  claim every question in asked { is_warned_of(question, replies, warnings) } by {
+    if question.conflict is :cell(r, c)
+        and replies.get(question.id) is some(reply)
+        and reply.chose("custom")
+        and terms.has_rounded_form(reply.custom) {
+      prove is_filled_in(reply)
+      prove answers.get(:cell(r, c)) is some(:custom(given)) and given == reply.custom
+      prove conflicts.all(grid).has(:cell(r, c))
+      lost_digits.rounded_answer_is_found(grid, answers, r, c, reply.custom)
+    }
   }
 }
