@@ -4,6 +4,7 @@ import file_changes
 import io
 import printf
 import system
+import ./change_list
 import ./conflict_file
 import ./grid { Grid, Side }
 import ./header
@@ -205,23 +206,30 @@ fn run(options: Options) -> Int {
 
   // The outcome is decided once, from the three tables and the conflict file as they were read.
   claim outcome.decide.calls.size <= 1
-  claim before outcome.decide(grid, saved, _) {
+  claim before outcome.decide(grid, saved) {
     (any read_grid(given) returned read { given == options and identical(read, grid) })
       and any file_changes.snapshot(path, _) returned seen {
         path == options.conflicts.path() and seen.bytes == saved
       }
   }
 
-  // Each output gets exactly what was decided, and the conflict file only if it hasn't changed.
-  claim before io.save(path, bytes, _) {
-    any outcome.decide returned decided {
-      path == options.out.path() and bytes == decided.merged_file
-        or options.changes?.path() == path and decided.change_list is some(text) and bytes == text
+  // The list is made just if it's asked for, and under the same answers as the merged table.
+  claim if options.changes is none { change_list.format never called }
+  claim before change_list.format(grid, answers) {
+    any outcome.decide(merged, _) returned decided {
+      identical(merged, grid) and identical(decided.answers, answers)
     }
   }
 
+  // Each output gets exactly what was decided, and the conflict file only if it hasn't changed.
+  claim before io.save(path, bytes, _) {
+    path == options.out.path()
+        and (any outcome.decide returned decided { bytes == decided.merged_file })
+      or options.changes?.path() == path and any change_list.format returned text { bytes == text }
+  }
+
   claim before file_changes.Snapshot.replace_if_unchanged(seen, path, bytes, _) {
-    path == options.conflicts.path() and any outcome.decide(_, saved, _) returned decided {
+    path == options.conflicts.path() and any outcome.decide(_, saved) returned decided {
       seen.bytes == saved and decided.conflict_file is some(text) and bytes == text
     }
   }
@@ -229,12 +237,11 @@ fn run(options: Options) -> Int {
   // The merged table is only saved after any list that's asked for, and never over it.
   claim before io.save(path, bytes, _) {
     if options.changes is some(list) {
-      any outcome.decide returned decided {
-        decided.change_list is some(text)
-          and (path == list.path()
-              and bytes == text
-              and io.is_same_file(path, options.out.path()) returned false
-            or was_saved(list, text) and last io.is_same_file(path, list.path()) returned false)
+      any change_list.format returned text {
+        path == list.path()
+            and bytes == text
+            and io.is_same_file(path, options.out.path()) returned false
+          or was_saved(list, text) and last io.is_same_file(path, list.path()) returned false
       }
     }
   }
@@ -244,7 +251,7 @@ fn run(options: Options) -> Int {
     any outcome.decide returned decided {
       was_saved(options.out, decided.merged_file)
         and (if options.changes is some(list) {
-          decided.change_list is some(text) and was_saved(list, text)
+          any change_list.format returned text { was_saved(list, text) }
         })
         and result == decided.open_count
         and (decided.conflict_file is none or file_changes.Snapshot.replace_if_unchanged returned _)
@@ -274,20 +281,21 @@ fn run(options: Options) -> Int {
 
   grid = read_grid(options)
   seen = file_changes.snapshot(options.conflicts.path())
-  decided = outcome.decide(grid, seen.bytes, options.changes is not none) catch problem {
+  decided = outcome.decide(grid, seen.bytes) catch problem {
     fail refusal(options.conflicts, problem.message)
   }
 
+  changes = options.changes.map(file => (file, change_list.format(grid, decided.answers)))
   if decided.conflict_file is some(text) {
     seen.replace_if_unchanged(options.conflicts.path(), text)
   }
 
   // These checks only see files that exist, and the conflict file and the list may be new.
   refuse_to_overwrite(options.out, options.conflicts)
-  if options.changes is some(list) {
+  if changes is some((list, text)) {
     // The list goes first, so that a new merged table is never left beside an old list.
     refuse_to_overwrite(list, options.conflicts)
-    io.save(list.path(), decided.change_list else panic("the list was asked for"))
+    io.save(list.path(), text)
     refuse_to_overwrite(options.out, list)
   }
 

@@ -1,5 +1,4 @@
-// Works out all that a run writes and reports, before any of it is written.
-import ./change_list
+// Works out a run's merged table, conflict file and warnings, before any of them is written.
 import ./conflict_file { Problem, Replies, is_filled_in }
 import ./conflicts { Conflict }
 import ./grid { Grid }
@@ -12,9 +11,9 @@ import ./terms
 pub type Outcome {
   pub readonly merged_file: Text,
   pub readonly conflict_file: Text?,  // This is none if the file is to be left as it is.
-  pub readonly change_list: Text?,    // This is none unless it was asked for.
   pub readonly open_count: Size,
   pub readonly rounded_cells: List<RoundedCell>,
+  pub readonly answers: Answers,  // The table was merged under these.
 }
 
 spec fn has_filled_line(conflict: Conflict, asked: [Question], replies: Replies) -> Bool {
@@ -45,22 +44,15 @@ spec fn is_warned_of(question: Question, replies: Replies, warnings: [RoundedCel
 }
 
 // `saved` is the conflict file, if there is one yet.
-pub fn decide(grid: Grid, saved: [u8]?, lists_changes: Bool) -> Outcome fails Problem {
+pub fn decide(grid: Grid, saved: [u8]?) -> Outcome fails Problem {
   // The merged file is the merge under the saved answers, and the count is of the conflicts left.
   claim if succeeds {
     conflict_file.parse(saved else []) returns replies
       and conflict_file.answers(grid, questions.all(grid), replies) returns answers
+      and identical(result.answers, answers)
       and merge.merged(grid, answers) returns rows
       and sheet.spells(result.merged_file, rows, grid.original.sheet.style.separator)
       and result.open_count == conflicts.all(grid).count(conflict => not answers.has(conflict))
-  }
-
-  // The list is made just if it's asked for, and under the same answers as the merged file.
-  claim if succeeds { (result.change_list is not none) == lists_changes }
-  claim if succeeds and result.change_list is some(list) {
-    conflict_file.parse(saved else []) returns replies
-      and conflict_file.answers(grid, questions.all(grid), replies) returns answers
-      and list == change_list.format(grid, answers)
   }
 
   // A merge is finished exactly when the user has filled in a line for every conflict.
@@ -125,9 +117,9 @@ pub fn decide(grid: Grid, saved: [u8]?, lists_changes: Bool) -> Outcome fails Pr
   Outcome {
     merged_file,
     conflict_file: if is_current { none } else { conflict_file.format(asked, replies, style) },
-    change_list: if lists_changes { change_list.format(grid, answers) } else { none },
     open_count: asked.count(question => not answers.has(question.conflict)),
     rounded_cells,
+    answers,
   }
 }
 
