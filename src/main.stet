@@ -150,6 +150,25 @@ fn read_grid(options: Options) -> Grid {
   Grid(original, ours, theirs, options.not_renamed)
 }
 
+// Checks every pair of files, before any work is done. These are what each output mustn't replace:
+//   --conflicts  the three tables
+//   --out        the three tables, and --conflicts or any other conflict file
+//   --changes    the three tables, --conflicts or any other conflict file, and --out
+fn refuse_unsafe_outputs(options: Options) {
+  refuse_to_overwrite_tables(options.out, options)
+  refuse_to_overwrite_tables(options.conflicts, options)
+  refuse_to_overwrite_answers(options.out, options)
+  if options.changes is some(list) {
+    refuse_to_overwrite_tables(list, options)
+    refuse_to_overwrite_answers(list, options)
+    refuse_to_overwrite(list, options.out)
+  }
+
+  if io.stat(options.conflicts.path()) is some(found) and found.kind != :file {
+    fail refusal(options.conflicts, "it has to be a file, since it's both read and written")
+  }
+}
+
 fn refuse_to_overwrite(output: cli.File, other: cli.File) {
   if io.is_same_file(output.path(), other.path()) {
     fail refusal(output, "writing it would overwrite {other.text()}")
@@ -172,6 +191,33 @@ fn refuse_to_overwrite_answers(output: cli.File, options: Options) {
   if may_hold_answers(output.path()) {
     fail refusal(output, "it's a conflict file, and writing it would lose any answers in it")
   }
+}
+
+type ChangeList { file: cli.File, text: Text }
+
+// Saves the conflict file, then the list and then the merged table, so that a new merged table is
+// never left beside an old list.
+//
+// The checks here cover no new pair. Two paths can only be seen to name one file once it exists, so
+// after each save, the outputs that are still to come are checked against it again.
+fn save_outputs(
+  options: Options,
+  seen: file_changes.Snapshot,
+  decided: Outcome,
+  changes: ChangeList?,
+) {
+  if decided.conflict_file is some(text) {
+    seen.replace_if_unchanged(options.conflicts.path(), text)
+  }
+
+  refuse_to_overwrite(options.out, options.conflicts)
+  if changes is some(list) {
+    refuse_to_overwrite(list.file, options.conflicts)
+    io.save(list.file.path(), list.text)
+    refuse_to_overwrite(options.out, list.file)
+  }
+
+  io.save(options.out.path(), decided.merged_file)
 }
 
 spec fn was_saved(file: cli.File, text: Text) -> Bool {
@@ -266,41 +312,19 @@ fn run(options: Options) -> Int {
 
   claim never uses files except [files.read, io.save, file_changes.Snapshot.replace_if_unchanged]
 
-  refuse_to_overwrite_tables(options.out, options)
-  refuse_to_overwrite_tables(options.conflicts, options)
-  refuse_to_overwrite_answers(options.out, options)
-  if options.changes is some(list) {
-    refuse_to_overwrite_tables(list, options)
-    refuse_to_overwrite_answers(list, options)
-    refuse_to_overwrite(list, options.out)
-  }
-
-  if io.stat(options.conflicts.path()) is some(found) and found.kind != :file {
-    fail refusal(options.conflicts, "it has to be a file, since it's both read and written")
-  }
-
+  refuse_unsafe_outputs(options)
   grid = read_grid(options)
   seen = file_changes.snapshot(options.conflicts.path())
   decided = outcome.decide(grid, seen.bytes) catch problem {
     fail refusal(options.conflicts, problem.message)
   }
 
-  changes = options.changes.map(file => (file, change_list.format(grid, decided.answers)))
-  if decided.conflict_file is some(text) {
-    seen.replace_if_unchanged(options.conflicts.path(), text)
-  }
+  list = options.changes.map(file => ChangeList {
+    file,
+    text: change_list.format(grid, decided.answers),
+  })
 
-  // These checks only see files that exist, and the conflict file and the list may be new.
-  refuse_to_overwrite(options.out, options.conflicts)
-  if changes is some((list, text)) {
-    // The list goes first, so that a new merged table is never left beside an old list.
-    refuse_to_overwrite(list, options.conflicts)
-    io.save(list.path(), text)
-    refuse_to_overwrite(options.out, list)
-  }
-
-  io.save(options.out.path(), decided.merged_file)
-
+  save_outputs(options, seen, decided, list)
   print_summary(options, grid, decided)
   decided.open_count
 }
