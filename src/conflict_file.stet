@@ -2,6 +2,7 @@
 import csv
 import ./conflicts { Conflict }
 import ./grid { Grid, Line, Side }
+import ./ids
 import ./keyed
 import ./merge { Answer, Answers }
 import ./questions { Question, keeper }
@@ -79,10 +80,10 @@ fn find_column(names: [Text], name: Str) -> Size fails Problem {
 
 // Any table may have the three headings, and writing it anew would lose its rows.
 pub fn refuse_other_lines(replies: Replies) fails Problem {
-  claim succeeds == every id, _ in replies { questions.is_id(id) }
+  claim succeeds == every id, _ in replies { ids.is_id(id) }
 
   for id, reply in replies {
-    if not questions.is_id(id) {
+    if not ids.is_id(id) {
       fail reply.problem("\"{id}\" isn't a conflict's id. Name another file, or delete the line")
     }
   }
@@ -91,7 +92,7 @@ pub fn refuse_other_lines(replies: Replies) fails Problem {
 // True if the file has the three headings that `parse` reads, and then a conflict's id. It needn't
 // be valid CSV or UTF-8, since a file that an editor has damaged still has the user's answers.
 pub fn may_hold_answers(bytes: [u8]) -> Bool {
-  first_id = questions.find_id(bytes) else return false
+  first_id = ids.find(bytes) else return false
   words = bytes[..first_id].utf8_lossy().replace("\u{feff}", "")
   ["id", "choice", "custom"].all(heading => words.split_in(cell_edges).has(heading))
 }

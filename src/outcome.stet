@@ -2,6 +2,7 @@
 import ./conflict_file { Problem, Replies, is_filled_in }
 import ./conflicts { Conflict }
 import ./grid { Grid }
+import ./ids
 import ./lost_digits { RoundedCell }
 import ./merge { Answers }
 import ./questions { Question }
@@ -86,8 +87,7 @@ pub fn decide(grid: Grid, saved: [u8]?) -> Outcome fails Problem {
 
   // A file is only replaced if each of its lines is about a conflict, even an unanswered one.
   claim if succeeds and result.conflict_file is not none {
-    conflict_file.parse(saved else []) returns replies
-      and every id, _ in replies { questions.is_id(id) }
+    conflict_file.parse(saved else []) returns replies and every id, _ in replies { ids.is_id(id) }
   }
 
   style = grid.original.sheet.style

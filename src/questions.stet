@@ -1,18 +1,12 @@
-// Puts each conflict in words, for the person who has to settle it.
-import codec
-import csv
-import sha256
+// Puts each conflict in words, for the person who has to settle it. Most of those words go into the
+// conflict's id, so rewording them makes users' answers stale.
 import ./conflicts { Conflict }
 import ./grid { Column, Grid, Line, Row, Side }
-import ./keyed { Table }
-import ./lists
+import ./ids { Fingerprint }
 import ./terms
 
 // A column may have thousands of edits, which wouldn't fit in a spreadsheet's cell.
 const max_edits_shown = 10
-const id_bytes = 8
-const id_prefix = "id-"  // A spreadsheet would turn a bare 12e3 into a number.
-const hex_digits = ascii_set("0123456789abcdef")
 
 pub data Question {
   conflict: Conflict,
@@ -28,6 +22,8 @@ pub data Facts {
   ours: Text,
   theirs: Text,
 }
+
+pub fn Facts.cells(self) -> List<Text> { [@problem, @key, @column, @original, @ours, @theirs] }
 
 // True if the facts name this conflict's row and column, with the exact texts to choose from.
 pub spec fn describes(facts: Facts, grid: Grid, conflict: Conflict) -> Bool {
@@ -61,89 +57,51 @@ pub fn all(grid: Grid) -> List<Question> {
 
   found = conflicts.all(grid)
   if found.is_empty() { return [] }
-  original = fingerprint(grid.original)
-  found.map(conflict => ask(grid, conflict, original))
+  fingerprint = ids.fingerprint_of(grid.original)
+  found.map(conflict => ask(grid, conflict, fingerprint))
 }
 
-type Fingerprint = [u8; 32]
-
-// A hash of the table's headings and rows, whatever their order, and of which column is its key.
-fn fingerprint(original: Table) -> Fingerprint {
-  names = original.sheet.names
-  columns = lists.indexes_where(names.size, _ => true).sorted_by(column => names[column][..])
-  var hash = sha256.Sha256.new()
-  add_row(edit hash, [original.key_name()] + names.sorted())
-  for key in original.row_of.keys().sorted() {
-    row = original.sheet.rows[original.row_of[key]]
-    add_row(edit hash, columns.map(column => copy row[column]))
-  }
-
-  hash.digest()
-}
-
-fn add_row(edit hash: sha256.Sha256, cells: [Text]) {
-  var line = ""
-  csv.add_exact_row(edit line, cells, ',')
-  hash.add(line)
-}
-
-fn ask(grid: Grid, conflict: Conflict, original: Fingerprint) -> Question {
+fn ask(grid: Grid, conflict: Conflict, fingerprint: Fingerprint) -> Question {
   claim result.conflict == conflict and describes(result.facts, grid, conflict)
 
   match conflict {
     :cell(r, c) =>
-      text_question(conflict, cell_facts(grid, grid.rows[r], grid.columns[c]), original)
-    :name(c) => text_question(conflict, name_facts(grid, grid.columns[c]), original)
+      text_question(conflict, cell_facts(grid, grid.rows[r], grid.columns[c]), fingerprint)
+    :name(c) => text_question(conflict, name_facts(grid, grid.columns[c]), fingerprint)
     :row(r) => {
       row = grid.rows[r]
       edits = row_edits(grid, row)
       facts = Facts { ..deletion_facts("row", row, edits), key: row.label }
-      Question { conflict, id: deletion_id(original, facts, keeper(row), edits), facts }
+      deletion_question(conflict, facts, keeper(row), edits, fingerprint)
     }
     :column(c) => {
       column = grid.columns[c]
       edits = column_edits(grid, column)
       facts = Facts { ..deletion_facts("column", column, edits), column: column.label }
-      Question { conflict, id: deletion_id(original, facts, keeper(column), edits), facts }
+      deletion_question(conflict, facts, keeper(column), edits, fingerprint)
     }
   }
 }
 
-fn text_question(conflict: Conflict, take facts: Facts, original: Fingerprint) -> Question {
-  Question { conflict, id: id_of(original, [facts.cells()]), facts }
+fn text_question(conflict: Conflict, take facts: Facts, fingerprint: Fingerprint) -> Question {
+  Question { conflict, id: ids.for_text(fingerprint, facts.cells()), facts }
 }
-
-pub fn Facts.cells(self) -> List<Text> { [@problem, @key, @column, @original, @ours, @theirs] }
 
 // The facts show only the first few edits, and in the original's order, so the id has its own list.
-fn deletion_id(original: Fingerprint, facts: Facts, editor: Side, edits: [Edit]) -> Text {
-  var dispute: List<List<Text>> = edits.map(change => [change.place, change.before, change.after])
-  dispute.sort()
-  dispute.push([facts.problem, facts.key, facts.column, editor.name])
-  id_of(original, dispute)
-}
+fn deletion_question(
+  conflict: Conflict,
+  take facts: Facts,
+  editor: Side,
+  edits: [Edit],
+  fingerprint: Fingerprint,
+) -> Question {
+  id = ids.for_deletion(
+    fingerprint,
+    [facts.problem, facts.key, facts.column, editor.name],
+    edits.map(change => [change.place, change.before, change.after]),
+  )
 
-fn id_of(original: Fingerprint, dispute: [List<Text>]) -> Text {
-  var hash = sha256.Sha256.new()
-  hash.add(original)
-  for row in dispute { add_row(edit hash, row) }
-  "{id_prefix}{codec.hex(hash.digest()[..id_bytes])}"
-}
-
-// True if the text has the form of an id.
-pub fn is_id(text: Str) -> Bool {
-  digits = text.strip_prefix(id_prefix) else return false
-  digits.size == 2 * id_bytes and digits.bytes.all(digit => hex_digits.has(digit))
-}
-
-// Returns the position of the first text that has the form of an id.
-pub fn find_id(bytes: [u8]) -> Size? {
-  var from = 0
-  loop {
-    at = from + try bytes[from..].find_bytes(id_prefix)
-    from = at + id_prefix.size
-    if bytes.skip(from, hex_digits) - from == 2 * id_bytes { return at }
-  }
+  Question { conflict, id, facts }
 }
 
 fn cell_facts(grid: Grid, row: Row, column: Column) -> Facts {
