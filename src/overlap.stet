@@ -1,6 +1,8 @@
 // Counts what a column of the original and a column of a copy have in common, in the rows that both
 // tables have. Every column may be compared with every other, so each text is first given a number,
 // and those are compared many at a time.
+//
+// `before` is always the position of a column in the original, and `after` of one in the copy.
 import ./sheet { Sheet }
 
 type Code = u32
@@ -29,15 +31,15 @@ type Column { cells: List<Code>, counts: List<(Code, u32)> }
 pub fn Overlap.new(original: Sheet, edited: Sheet, rows: [SharedRow]) -> Overlap {
   var codes = Map<Str, Code>()
   codes[""] = empty_text
-  var before = List.filled(original.names.size, List.filled(rows.size, no_text))
-  var after = List.filled(edited.names.size, List.filled(rows.size, no_text))
+  var original_codes = List.filled(original.names.size, List.filled(rows.size, no_text))
+  var edited_codes = List.filled(edited.names.size, List.filled(rows.size, no_text))
   for at, (original_at, edited_at) in rows {
     for column, text in original.rows[original_at] {
-      before[column][at] = codes.get_or_insert(text, Code(codes.size + 1))
+      original_codes[column][at] = codes.get_or_insert(text, Code(codes.size + 1))
     }
 
     for column, text in edited.rows[edited_at] {
-      after[column][at] = codes.get_or_insert(text, Code(codes.size + 1))
+      edited_codes[column][at] = codes.get_or_insert(text, Code(codes.size + 1))
     }
   }
 
@@ -49,8 +51,8 @@ pub fn Overlap.new(original: Sheet, edited: Sheet, rows: [SharedRow]) -> Overlap
     tally: List.filled(codes.size + 1, u32(0)),
   }
 
-  for cells in take before { overlap.originals.push(forms_of(cells, reformattings)) }
-  for cells in take after { overlap.copies.push(counted(cells, edit overlap.tally)) }
+  for cells in take original_codes { overlap.originals.push(forms_of(cells, reformattings)) }
+  for cells in take edited_codes { overlap.copies.push(counted(cells, edit overlap.tally)) }
   overlap
 }
 

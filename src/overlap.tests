@@ -20,13 +20,13 @@ fn random_sheet(edit rng: random.Rng, height: Size, is_resaved: Bool) -> Sheet {
 }
 
 // Tries every cell of the copy's column against every cell of the original's.
-fn slow_equal_pairs(edited: Sheet, before: [Str], after: [Str]) -> Int {
+fn slow_equal_pairs(edited: Sheet, old_cells: [Str], cells: [Str]) -> Int {
   var pairs = 0
-  for at, text in after {
-    pairs += if edited.counts_as(text, before[at]) {
-      before.count(cell => cell == before[at])
+  for at, text in cells {
+    pairs += if edited.counts_as(text, old_cells[at]) {
+      old_cells.count(cell => cell == old_cells[at])
     } else {
-      before.count(cell => edited.counts_as(text, cell))
+      old_cells.count(cell => edited.counts_as(text, cell))
     }
   }
 

@@ -3,6 +3,8 @@
 // A rename that's missed looks like a deleted column and a new one, and the other person's edits
 // to it become a conflict. A rename that's imagined sends those edits to the wrong column. So
 // wherever the contents leave a doubt, these rules find no rename.
+//
+// `before` is always the position of a column in the original, and `after` of one in the copy.
 import ./keyed { Table }
 import ./sheet { Sheet }
 import ./lists
@@ -163,7 +165,7 @@ pub fn original_names(original: Table, edited: Table, not_renamed: [Text]) -> Li
     .filter(pairing => outweighs_heading(pairing, original, edited))
   var names = copy edited.sheet.names
   names[edited.key_column] = original.key_name()
-  for pairing in without_namesakes(pairings, original.sheet.names, edited.sheet.names) {
+  for pairing in without_namesakes(pairings, original.sheet, edited.sheet) {
     invariant names.size == edited.sheet.names.size
       and names[edited.key_column] == original.key_name()
 
@@ -261,18 +263,22 @@ fn outweighs_heading(pairing: Pairing, original: Table, edited: Table) -> Bool {
 // A name that both tables have means the same column, unless both of the columns with that name
 // are paired with others, as when two headings were swapped. Dropping one pairing can leave the
 // next with such a namesake, so this repeats.
-fn without_namesakes(take pairings: List<Pairing>, before: [Text], after: [Text]) -> List<Pairing> {
+fn without_namesakes(
+  take pairings: List<Pairing>,
+  original: Sheet,
+  edited: Sheet,
+) -> List<Pairing> {
   claim every pairing in result { (old pairings).has(pairing) }
 
-  in_original = Set.of(before)
-  in_copy = Set.of(after)
+  in_original = Set.of(original.names)
+  in_copy = Set.of(edited.names)
   loop {
     count = pairings.size
-    old_names = Set.of(pairings.map(pairing => copy before[pairing.before]))
-    new_names = Set.of(pairings.map(pairing => copy after[pairing.after]))
+    old_names = Set.of(pairings.map(pairing => copy original.names[pairing.before]))
+    new_names = Set.of(pairings.map(pairing => copy edited.names[pairing.after]))
     pairings.retain(pairing => {
-      old_name = before[pairing.before]
-      new_name = after[pairing.after]
+      old_name = original.names[pairing.before]
+      new_name = edited.names[pairing.after]
       (new_names.has(old_name) or not in_copy.has(old_name))
         and (old_names.has(new_name) or not in_original.has(new_name))
     })

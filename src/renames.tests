@@ -14,8 +14,8 @@ fn column(name: Str, letters: Str) -> Text {
   text
 }
 
-fn is_renamed(before: Str, after: Str) -> Bool {
-  names(column("old", before), column("new", after)) == "sku,old"
+fn is_renamed(old_cells: Str, new_cells: Str) -> Bool {
+  names(column("old", old_cells), column("new", new_cells)) == "sku,old"
 }
 
 test is_renamed {
@@ -115,20 +115,22 @@ fn are_well_apart(one: [Text], other: [Text]) -> Bool {
 test "however the headings are changed, no column is taken for another's rename" (seed: u64) {
   var rng = random.new(seed)
   columns = related_columns(edit rng)
-  before: List<Text> = ["w", "x", "y", "z"]
-  var pool = before + ["p", "q"]
+  old_names: List<Text> = ["w", "x", "y", "z"]
+  var pool = old_names + ["p", "q"]
   rng.shuffle(edit pool)
-  after = pool[..4]
-  found = original_names(with_headings(before, columns), with_headings(after, columns), [])[1..]
+  new_names = pool[..4]
+  found =
+    original_names(with_headings(old_names, columns), with_headings(new_names, columns), [])[1..]
 
   // A column that's in doubt may go by its heading. Otherwise it's matched with its own contents.
   for c, name in found {
-    expect name == after[c] or before.find(name) is some(source) and columns[source] == columns[c]
+    expect name == new_names[c]
+      or old_names.find(name) is some(source) and columns[source] == columns[c]
   }
 
   // There's no doubt if any two columns differ in three rows.
   if columns.all(one => columns.count(other => are_well_apart(one, other)) == columns.size - 1) {
-    expect found == before
+    expect found == old_names
   }
 }
 
@@ -172,11 +174,11 @@ test "a column is recognized even if rounding has made its cells alike" {
 test "reformatting doesn't change what chance explains" {
   var patterns = List<Text>()
   for n in 0..32 { patterns.push(n.to_radix(2, 5)) }
-  before = each("00000", "00001", "00011")
-  for after in patterns {
-    original = column("old", before).replace(",0", ",true").replace(",1", ",false")
-    resaved = column("new", after).replace(",0", ",TRUE").replace(",1", ",FALSE")
-    expect (resaved_names(original, resaved) == "sku,old") == is_renamed(before, after)
+  old_cells = each("00000", "00001", "00011")
+  for new_cells in patterns {
+    original = column("old", old_cells).replace(",0", ",true").replace(",1", ",false")
+    resaved = column("new", new_cells).replace(",0", ",TRUE").replace(",1", ",FALSE")
+    expect (resaved_names(original, resaved) == "sku,old") == is_renamed(old_cells, new_cells)
   }
 }
 
