@@ -9,11 +9,19 @@ type Code = u32
 
 const no_text: Code = 0  // No cell has this code.
 const empty_text: Code = 1
+
+// Two columns are compared a block of rows at a time, and given up on once they differ too often.
+// Unrelated columns soon pass a low limit, so the first block is short. Each is then twice as long
+// as the last, since vector code needs long runs, but never so long as to run far past the limit.
+const first_block_rows = 4
 const max_block_rows = 256
 
 // A row's position in the original and in the copy.
 pub type SharedRow = (Size, Size)
 
+// The methods that count equal pairs take `edit self` only to borrow `tally` as scratch space, and
+// leave it as they found it. It has a count for each different text in the two tables, so making a
+// new one for every column would cost more than the counting does.
 pub type Overlap {
   pub readonly row_count: Size,
   originals: List<Forms>,
@@ -23,6 +31,10 @@ pub type Overlap {
 
 // The codes of an original's column, followed by those of any reformattings. A copy's cell that has
 // any of its row's codes counts as having the original's text.
+//
+// Apart from `no_text`, no two forms have the same code in one row, because a text's reformattings
+// differ from it and from each other. So a copy's cell matches at most one form, and the counts
+// below can add up each form's matches without counting a row twice.
 type Forms = List<List<Code>>
 
 // A copy's column, with the number of times that each of its codes occurs.
@@ -105,17 +117,18 @@ pub simd fn Overlap.has_close_original(self, after: Size, limit: Int) -> Bool {
   @originals.any(forms => count_differing(forms, cells, limit) is not none)
 }
 
-// The first blocks are short, since unrelated columns soon pass a low limit.
+// Each row differs unless it matches one of the forms, and it can't match two.
 inline fn count_differing(forms: Forms, cells: [Code], limit: Int) -> Int? {
-  var differing = 0, start: Size = 0
+  var differing = 0, start: Size = 0, block_rows: Size = first_block_rows
   while start < cells.size and differing <= limit {
-    end = min(start + min(start + 4, max_block_rows), cells.size)
+    end = min(start + block_rows, cells.size)
     differing += end - start
     for form in forms {
       differing -= count_equal(form[start..end], cells[start..end])
     }
 
     start = end
+    block_rows = min(2 * block_rows, max_block_rows)
   }
 
   if differing > limit { none } else { differing }
@@ -135,7 +148,7 @@ pub simd fn Overlap.shares_text(self, before: Size, after: Size) -> Bool {
   for form in @originals[before] {
     codes = form[..cells.size]
     for at, code in cells {
-      if (code == codes[at]) & (code != empty_text) { return true }
+      if code == codes[at] and code != empty_text { return true }
     }
   }
 
@@ -149,28 +162,36 @@ pub simd fn Overlap.shares_text(self, before: Size, after: Size) -> Bool {
 // other cell may have been reformatted too, as when TRUE is in a row that had false.
 pub fn Overlap.equal_pairs(edit self, before: Size, afters: [Size]) -> List<Int> {
   forms = @originals[before]
+
+  // For each row, this is how many of the original's cells have exactly that row's text.
   add_to_tally(edit @tally, forms[0])
-  same_as_own = forms[0].map(code => @tally[code])
+  exact_matches = forms[0].map(code => @tally[code])
+
+  // First, each of the copy's cells is paired with every cell that it could stand for.
   for form in forms[1..] { add_to_tally(edit @tally, form) }
-
-  // The tally has all the cells that a code could stand for. That's too many wherever it agrees
-  // with its own row, and so is known to stand for that row's text.
   var pairs = afters.map(after => tallied(@copies[after].counts, @tally))
-  for form in forms {
-    excess = List.filled_by(form.size, at => if form[at] == no_text {
-      u32(0)
-    } else {
-      @tally[form[at]] - same_as_own[at]
-    })
 
-    if excess.all(count => count == 0) { continue }
+  // That's too many for a cell that agrees with its own row, since it's known to stand for that
+  // row's text, and so pairs only with the exact matches.
+  for form in forms {
+    overcounts = overcounts_of(form, exact_matches, @tally)
+    if overcounts.all(count => count == 0) { continue }
     for at, after in afters {
-      pairs[at] -= sum_where_equal(excess, form, @copies[after].cells)
+      pairs[at] -= sum_where_equal(overcounts, form, @copies[after].cells)
     }
   }
 
   clear_tally(edit @tally, forms)
   pairs
+}
+
+// Returns how many pairs too many the tally gives for each row, if the copy has this form there.
+fn overcounts_of(form: [Code], exact_matches: [u32], tally: [u32]) -> List<u32> {
+  List.filled_by(form.size, at => if form[at] == no_text {
+    u32(0)
+  } else {
+    tally[form[at]] - exact_matches[at]
+  })
 }
 
 // No column of the copy has more equal pairs than this with the original's column.

@@ -8,7 +8,8 @@ pub table Mark | character: Ascii {
   comma        | ','
 }
 
-// Returns each other text that a spreadsheet with this decimal mark may save for a cell.
+// Returns each other text that a spreadsheet with this decimal mark may save for a cell. No two
+// are the same, which overlap.stet relies on.
 pub fn reformattings(original: Str, mark: Mark) -> List<Text> {
   var found = List<Text>()
   if parse_number(original, mark) is some(number) {

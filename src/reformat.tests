@@ -36,6 +36,14 @@ test "a reformatting goes all the way, and in one direction" {
   expect not is_reformatting("true", "TRUE", :point)
 }
 
+test "a text's reformattings differ from it, and from each other" (number: u64, mark: Mark) {
+  ending = each("", "000000000000", ".0", ",50")
+  for text in ["{each("", "0", "+", "-0")}{number}{ending}", "true", "TRUE", "False"] {
+    forms = [copy text] + reformattings(text, mark)
+    expect Set.of(forms).size == forms.size
+  }
+}
+
 test "the mark can be a comma" {
   expect reformattings("01,20", :comma) == ["1,2"]
   expect reformattings("4006381333931", :comma) == ["4,00638E+12"]

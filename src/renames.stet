@@ -91,7 +91,7 @@ fn holds_keys(original: Table, edited: Sheet, column: Size, reformatted: Map<Tex
 data Pairing { before: Size, after: Size, likeness: Int }
 
 // Pairs the original's column with each of the copy's `afters` that's like it. They have to share
-// some text, agree in half of the rows, and beat chance.
+// some text, agree in half of the rows, and beat chance. Counting edits only the overlap's tally.
 fn alike(edit overlap: Overlap, before: Size, afters: [Size]) -> List<Pairing> {
   claim every pairing in result { afters.has(pairing.after) }
 
