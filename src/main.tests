@@ -6,10 +6,10 @@ import server/scenarios {
   CommandResult, check_all_or_nothing, check_concurrent, read_file, run_command, write_file,
 }
 
-const original = "sku,name,price\na,Pen,1\nb,Ink,2\nc,Pad,3\n"
+const products = "sku,name,price\na,Pen,1\nb,Ink,2\nc,Pad,3\n"
 const command = "original.csv ours.csv theirs.csv -k sku -o merged.csv -c conflicts.csv"
 
-fn with_copies(ours: Str, theirs: Str, scene: fn()) {
+fn with_tables(original: Str, ours: Str, theirs: Str, scene: fn()) {
   scenarios.run(main, autostart: false, () => {
     write_file("original.csv", original)
     write_file("ours.csv", ours)
@@ -24,15 +24,15 @@ fn refused(message: Str) -> CommandResult {
 
 test "the merged table is written in the original's style" with scenarios {
   ours = "\u{feff}price;sku;name\r\n3;c;Pad\r\n1,50;a;Pen\r\n2;b;Ink\r\n"
-  with_copies(ours, "sku,name,price\na,=Pen,1\nc,Pad,3\nd,Cap,4", () => {
+  with_tables(products, ours, "sku,name,price\na,=Pen,1\nc,Pad,3\nd,Cap,4", () => {
     expect run_command(command).exit_code == 0
     expect read_file("merged.csv") == "sku,name,price\na,=Pen,\"1,50\"\nc,Pad,3\nd,Cap,4\n"
   })
 }
 
 test "the separator can be given, for a header that has two" with scenarios {
-  with_copies("sku;price, net\na;2,50\n", "sku;price, net\na;1,50\n", () => {
-    write_file("original.csv", "sku;price, net\na;1,50\n")
+  net_price = "sku;price, net\na;1,50\n"
+  with_tables(net_price, "sku;price, net\na;2,50\n", net_price, () => {
     expect run_command(command)
       == refused(`original.csv: there's no column "sku". It has "sku;price", " net"`)
     expect run_command("{command} --separator semicolon").exit_code == 0
@@ -41,7 +41,7 @@ test "the separator can be given, for a header that has two" with scenarios {
 }
 
 test "a table that can't be merged is refused, and nothing is written" with scenarios {
-  with_copies(original, "sku,name\na,Pen\na,Ink\n", () => {
+  with_tables(products, products, "sku,name\na,Pen\na,Ink\n", () => {
     expect run_command(command) == refused(`theirs.csv: line 3: the key "a" is on line 2 too`)
     write_file("ours.csv", "sku,name\na\n")
     expect run_command(command)
@@ -55,14 +55,14 @@ test "a table that can't be merged is refused, and nothing is written" with scen
 test "an input is never overwritten" with scenarios {
   input = each("original.csv", "ours.csv", "theirs.csv")
   output = each("merged.csv", "conflicts.csv")
-  with_copies(original, original, () => {
+  with_tables(products, products, products, () => {
     expect run_command(command.replace(output, "./{input}"))
       == refused("./{input}: writing it would overwrite {input}")
   })
 }
 
 test "the key column can be renamed too" with scenarios {
-  with_copies(original.replace("sku", "code"), original.replace("Ink", "Nib"), () => {
+  with_tables(products, products.replace("sku", "code"), products.replace("Ink", "Nib"), () => {
     expect run_command(command).exit_code == 0
     expect read_file("merged.csv") == "code,name,price\na,Pen,1\nb,Nib,2\nc,Pad,3\n"
     expect run_command("{command} --not-renamed sku")
@@ -74,7 +74,7 @@ test "the key column can be renamed too" with scenarios {
 }
 
 test "a rename can be ruled out" with scenarios {
-  with_copies(original.replace("price", "rank"), original.replace("2", "9"), () => {
+  with_tables(products, products.replace("price", "rank"), products.replace("2", "9"), () => {
     expect run_command("{command} --not-renamed price").exit_code == 1
     expect read_file("merged.csv") == "sku,name,price,rank\na,Pen,1,1\nb,Ink,9,2\nc,Pad,3,3\n"
     expect run_command("{command} --not-renamed rank")
@@ -100,7 +100,7 @@ fn fill_in(options: Str, reply: Str) {
 }
 
 test "filling in the conflict file finishes the merge" with scenarios {
-  with_copies(our_edits, their_edits, () => {
+  with_tables(products, our_edits, their_edits, () => {
     expect run_command(command).exit_code == 1
     expect read_file("merged.csv") == "sku,name,price\na,Biro,1\nb,Ink,7\nc,Pad,3\n"
 
@@ -118,14 +118,14 @@ test "filling in the conflict file finishes the merge" with scenarios {
 }
 
 test "with no conflicts, the conflict file is just a header" with scenarios {
-  with_copies(our_edits, original, () => {
+  with_tables(products, our_edits, products, () => {
     for _ in 0..2 { expect run_command(command).exit_code == 0 }
     expect conflicts_text() == "id,conflict,key,column,original,ours,theirs,options,choice,custom\n"
   })
 }
 
 test "answers are kept when a copy brings a new conflict" with scenarios {
-  with_copies(our_edits, their_edits, () => {
+  with_tables(products, our_edits, their_edits, () => {
     _ = run_command(command)
     fill_in("keep/delete", "delete,")
     write_file("ours.csv", our_edits.replace("Pen", "Quill"))
@@ -136,21 +136,18 @@ test "answers are kept when a copy brings a new conflict" with scenarios {
 }
 
 test "an answer doesn't delete a change that was made after it" with scenarios {
-  with_copies(our_edits, their_edits, () => {
+  with_tables(products, our_edits, their_edits, () => {
     _ = run_command(command)
     fill_in("keep/delete", "delete,")
     before = (conflicts_text(), read_file("merged.csv"))
     write_file("theirs.csv", their_edits.replace("Ink", "Nib"))
-    expect run_command(command) == refused(
-      "conflicts.csv: line 3: this answer is for a conflict that has changed or gone. "
-        + "Delete the line, and run this again"
-    )
+    expect run_command(command) == stale_answer(line: 3)
     expect (conflicts_text(), read_file("merged.csv")) == before
   })
 }
 
 test "answers that repeat a column's name are refused" with scenarios {
-  with_copies(original.replace("price", "x"), original.replace("price", "y"), () => {
+  with_tables(products, products.replace("price", "x"), products.replace("price", "y"), () => {
     _ = run_command(command)
     fill_in("original/custom", "custom,name")
     expect run_command(command)
@@ -159,19 +156,19 @@ test "answers that repeat a column's name are refused" with scenarios {
 }
 
 test "the conflict file doesn't replace another file, and isn't replaced" with scenarios {
-  with_copies(our_edits, their_edits, () => {
+  with_tables(products, our_edits, their_edits, () => {
     expect run_command(command.replace("merged.csv", "./conflicts.csv"))
       == refused("./conflicts.csv: writing it would overwrite conflicts.csv")
-    write_file("conflicts.csv", original)
+    write_file("conflicts.csv", products)
     expect run_command(command)
       == refused(`conflicts.csv: it isn't a conflict file, since it has no column "id"`)
-    expect conflicts_text() == original
+    expect conflicts_text() == products
   })
 }
 
 test "a table with the conflict file's headings isn't replaced by one" with scenarios {
   survey = "id,name,choice,custom\n1,Ann,,\n2,Bob,,\n"
-  with_copies(our_edits, their_edits, () => {
+  with_tables(products, our_edits, their_edits, () => {
     write_file("conflicts.csv", survey)
     ended = run_command(command)
     expect conflicts_text() == survey
@@ -182,7 +179,7 @@ test "a table with the conflict file's headings isn't replaced by one" with scen
 }
 
 test "a conflict file from another run isn't replaced by the merged table" with scenarios {
-  with_copies(our_edits, their_edits, () => {
+  with_tables(products, our_edits, their_edits, () => {
     _ = run_command(command)
     fill_in("keep/delete", "delete,")
     filled = conflicts_text()
@@ -194,8 +191,7 @@ test "a conflict file from another run isn't replaced by the merged table" with 
 
 test "a table with the conflict file's headings can be merged again" with scenarios {
   survey = "id,choice,custom\nid-1,tea,\nid-2,custom,milk\n"
-  with_copies(survey, survey, () => {
-    write_file("original.csv", survey)
+  with_tables(survey, survey, survey, () => {
     for _ in 0..2 {
       expect run_command(command.replace("sku", "id")).exit_code == 0
     }
@@ -203,7 +199,7 @@ test "a table with the conflict file's headings can be merged again" with scenar
 }
 
 test "an answer that's saved during a run is kept, up to the run's last look" with scenarios {
-  with_copies(our_edits, their_edits, () => {
+  with_tables(products, our_edits, their_edits, () => {
     _ = run_command(command)
     write_file("ours.csv", our_edits.replace("Pen", "Quill"))
     var lost = List<Int>(), last_noticed = 0
@@ -232,7 +228,7 @@ test "an answer that's saved during a run is kept, up to the run's last look" wi
 }
 
 test "whatever fails, the merged table is the old one or the new one" with scenarios {
-  with_copies(our_edits, their_edits, () => {
+  with_tables(products, our_edits, their_edits, () => {
     _ = run_command(command)
     fill_in("keep/delete", "delete,")
     fill_in("original/custom", "ours,")
@@ -242,14 +238,14 @@ test "whatever fails, the merged table is the old one or the new one" with scena
 
 test "two runs at once act as if one ran after the other" with scenarios {
   // A run stops on purpose if the conflict file changes under it, since that may be an answer.
-  with_copies(our_edits, their_edits, () => {
+  with_tables(products, our_edits, their_edits, () => {
     check_concurrent(command, command, busy: ["conflicts.csv: it has changed since it was read"])
   })
 }
 
 test "the summary says what each side did, and what's left to do" with scenarios {
   ours = "sku,name,\"net\ncost\",note\nc,Pad,3,\na,Pen,1,x\nd,Cap,4,\n"
-  with_copies(ours, "sku,price\na,1\nb,9\nc,3\n", () => {
+  with_tables(products, ours, "sku,price\na,1\nb,9\nc,3\n", () => {
     expect run_command(command).stderr.lines() == [
       `ours (ours.csv) changed 1 row, added 1 and deleted 1`,
       "ours (ours.csv) renamed the column \"price\" to \"net\u{fffd}cost\"",
@@ -261,13 +257,6 @@ test "the summary says what each side did, and what's left to do" with scenarios
     ]
     fill_in("keep/delete", "keep,")
     expect run_command(command).stderr.ends_with("\nmerged.csv is finished.\n")
-  })
-}
-
-fn with_tables(first: Str, ours: Str, theirs: Str, scene: fn()) {
-  with_copies(ours, theirs, () => {
-    write_file("original.csv", first)
-    scene()
   })
 }
 
@@ -291,14 +280,14 @@ test "only a resaved copy's reformatting is left out of the summary's rows" with
 }
 
 test "--resaved has to name a copy" with scenarios {
-  with_copies(original, original, () => {
+  with_tables(products, products, products, () => {
     ended = run_command("{command} --resaved {each("original", "both", "theirs.csv", "Ours")}")
     expect ended.exit_code == 2 and ended.stderr.contains("--resaved")
     expect read_file("merged.csv") is none and read_file("conflicts.csv") is none
   })
 }
 
-const products = """
+const catalog = """
   sku,name,price,ean,active
   001,Pen,1.20,4006381333931,true
   002,Ink,4.00,5000000000001,false
@@ -307,7 +296,7 @@ const products = """
 
   """
 
-const edited_products = """
+const edited_catalog = """
   sku,name,price,ean,active
   001,Pen,1.25,4006381333931,true
   002,Ink,4.00,5000000000001,false
@@ -315,7 +304,7 @@ const edited_products = """
 
   """
 
-const resaved_products = """
+const resaved_catalog = """
   sku,name,price,ean,active
   4,Clip,0.5,12345678905,TRUE
   2,Ink,4,5E+12,FALSE
@@ -325,7 +314,7 @@ const resaved_products = """
   """
 
 test "only the real edits of a resaved copy are merged" with scenarios {
-  with_tables(products, edited_products, resaved_products, () => {
+  with_tables(catalog, edited_catalog, resaved_catalog, () => {
     ended = run_command("{command} --resaved theirs")
     expect ended.exit_code == 0
       and ended.stderr.lines() == [
@@ -334,7 +323,7 @@ test "only the real edits of a resaved copy are merged" with scenarios {
         "theirs (theirs.csv) had 15 cells reformatted",
         "merged.csv is finished.",
       ]
-    expect read_file("merged.csv") == edited_products.replace("2.50", "2.6")
+    expect read_file("merged.csv") == edited_catalog.replace("2.50", "2.6")
   })
 }
 
@@ -403,7 +392,7 @@ test "lost digits are warned of, and the merge is still finished" with scenarios
 }
 
 test "without --resaved, reformatting is an edit, and one line suggests the option" with scenarios {
-  with_tables(products, edited_products, resaved_products, () => {
+  with_tables(catalog, edited_catalog, resaved_catalog, () => {
     ended = run_command(command)
     expect ended.exit_code == 1
     expect ended.stderr.lines().filter(line => line.contains("--resaved")) == [
@@ -484,7 +473,7 @@ test "the list is written while a conflict is open, and shows what answers did" 
     () => {
       // The first conflict had this id before ids covered the original.
       write_file("conflicts.csv", answers.replace("e489b94e2baa207a", "1b1ba69e48b89fa8"))
-      expect run_command(listing) == refused(stale_answer) and read_file("changes.csv") is none
+      expect run_command(listing) == stale_answer(line: 2) and read_file("changes.csv") is none
 
       write_file("conflicts.csv", answers)
       ended = run_command(listing)
@@ -512,7 +501,7 @@ test "an earlier list is replaced, even if nothing differs now" with scenarios {
 }
 
 test "asking for the list changes nothing else" with scenarios {
-  with_copies(our_edits, their_edits, () => {
+  with_tables(products, our_edits, their_edits, () => {
     without = (run_command(command), read_file("merged.csv"), conflicts_text())
     expect read_file("changes.csv") is none
     for output in ["merged.csv", "conflicts.csv"] { write_file(output, "") }
@@ -522,7 +511,7 @@ test "asking for the list changes nothing else" with scenarios {
 
 test "the list doesn't replace a table or an answer, and then nothing is written" with scenarios {
   other = each("original.csv", "ours.csv", "theirs.csv", "merged.csv", "conflicts.csv")
-  with_copies(our_edits, their_edits, () => {
+  with_tables(products, our_edits, their_edits, () => {
     _ = run_command(command)
     fill_in("keep/delete", "delete,")
     before = (read_file(other), read_file("merged.csv"))
@@ -533,7 +522,7 @@ test "the list doesn't replace a table or an answer, and then nothing is written
 }
 
 test "a conflict file from another run isn't replaced by the list" with scenarios {
-  with_copies(our_edits, their_edits, () => {
+  with_tables(products, our_edits, their_edits, () => {
     _ = run_command(command)
     fill_in("keep/delete", "delete,")
     filled = conflicts_text()
@@ -544,7 +533,7 @@ test "a conflict file from another run isn't replaced by the list" with scenario
 }
 
 test "the list can't share a file with another output, even one that's new" with scenarios {
-  with_copies(our_edits, their_edits, () => {
+  with_tables(products, our_edits, their_edits, () => {
     expect run_command("{command} --changes ./conflicts.csv")
       == refused("./conflicts.csv: writing it would overwrite conflicts.csv")
     expect conflicts_text().starts_with("id,") and read_file("merged.csv") is none
@@ -554,7 +543,7 @@ test "the list can't share a file with another output, even one that's new" with
 }
 
 test "a refused run leaves the list, and a list that can't be saved stops the run" with scenarios {
-  with_copies(our_edits, their_edits, () => {
+  with_tables(products, our_edits, their_edits, () => {
     expect run_command("{command} --changes gone/changes.csv").exit_code == 2
     expect read_file("merged.csv") is none
 
@@ -566,7 +555,7 @@ test "a refused run leaves the list, and a list that can't be saved stops the ru
 }
 
 test "whatever fails, a new merged table isn't left beside the old list" with scenarios {
-  with_copies(our_edits, their_edits, () => {
+  with_tables(products, our_edits, their_edits, () => {
     _ = run_command(listing)
     before = (read_file("merged.csv"), read_file("changes.csv"))
     fill_in("keep/delete", "delete,")
@@ -581,7 +570,7 @@ test "whatever fails, a new merged table isn't left beside the old list" with sc
 }
 
 test "two runs that list their changes act as if one ran after the other" with scenarios {
-  with_copies(our_edits, their_edits, () => {
+  with_tables(products, our_edits, their_edits, () => {
     check_concurrent(listing, listing, busy: ["conflicts.csv: it has changed since it was read"])
   })
 }
@@ -674,36 +663,35 @@ test "emptying a column with no name is an ordinary edit, which is listed" with 
   })
 }
 
-const stale_answer =
-  "conflicts.csv: line 2: this answer is for a conflict that has changed or gone. "
-    + "Delete the line, and run this again"
-
-// Ours deletes the product, and theirs changes its stock.
-fn write_stock_tables(product: Str) {
-  write_file("original.csv", "sku,name,stock\n1,{product},0\n2,Saw,3\n")
-  write_file("ours.csv", "sku,name,stock\n2,Saw,3\n")
-  write_file("theirs.csv", "sku,name,stock\n1,{product},5\n2,Saw,3\n")
+fn stale_answer(line: Int) -> CommandResult {
+  refused(
+    "conflicts.csv: line {line}: this answer is for a conflict that has changed or gone. "
+      + "Delete the line, and run this again"
+  )
 }
 
+const only_saws = "sku,name,stock\n2,Saw,3\n"
+
+fn stock_of(product: Str, count: Int) -> Text { "sku,name,stock\n1,{product},{count}\n2,Saw,3\n" }
+
 test "an answer doesn't delete another table's product" with scenarios {
-  with_copies("", "", () => {
-    write_stock_tables("Pen")
+  with_tables(stock_of("Pen", 0), only_saws, stock_of("Pen", 5), () => {
     _ = run_command(command)
     fill_in("keep/delete", "delete,")
     expect run_command(command).exit_code == 0
 
-    write_stock_tables("Drill")
+    write_file("original.csv", stock_of("Drill", 0))
+    write_file("theirs.csv", stock_of("Drill", 5))
     write_file("merged.csv", "the earlier table")
-    expect run_command(command) == refused(stale_answer)
+    expect run_command(command) == stale_answer(line: 2)
     expect read_file("merged.csv") == "the earlier table"
   })
 }
 
 test "an answer from before ids covered the original is refused" with scenarios {
-  with_copies("", "", () => {
-    write_stock_tables("Drill")
+  with_tables(stock_of("Drill", 0), only_saws, stock_of("Drill", 5), () => {
     write_file("conflicts.csv", "id,choice,custom\nid-ff51c3bcf76c6166,delete,\n")
-    expect run_command(listing) == refused(stale_answer)
+    expect run_command(listing) == stale_answer(line: 2)
     expect read_file("merged.csv") is none and read_file("changes.csv") is none
   })
 }
