@@ -1,15 +1,19 @@
-// These tests run the real main on a simulated machine.
+// These tests run the real main on a simulated machine. The helpers come first, and the
+// main_*.tests files share them.
 import csv
 import random
-import sim
-import server/scenarios {
-  CommandResult, check_all_or_nothing, check_concurrent, read_file, run_command, write_file,
-}
+import server/scenarios { CommandResult, read_file, run_command, write_file }
 
-const products = "sku,name,price\na,Pen,1\nb,Ink,2\nc,Pad,3\n"
-const command = "original.csv ours.csv theirs.csv -k sku -o merged.csv -c conflicts.csv"
+pub const command = "original.csv ours.csv theirs.csv -k sku -o merged.csv -c conflicts.csv"
+pub const listing = "{command} --changes changes.csv"
+pub const list_header = "change|key|column|original|merged|by"
+pub const products = "sku,name,price\na,Pen,1\nb,Ink,2\nc,Pad,3\n"
 
-fn with_tables(original: Str, ours: Str, theirs: Str, scene: fn()) {
+// These have a conflict over a's price, and one over the row b.
+pub const our_edits = "sku,name,price\nc,Pad,3\na,Pen,5\n"
+pub const their_edits = "sku,name,price\na,Biro,6\nb,Ink,7\nc,Pad,3\n"
+
+pub fn with_tables(original: Str, ours: Str, theirs: Str, scene: fn()) {
   scenarios.run(main, autostart: false, () => {
     write_file("original.csv", original)
     write_file("ours.csv", ours)
@@ -18,8 +22,34 @@ fn with_tables(original: Str, ours: Str, theirs: Str, scene: fn()) {
   })
 }
 
-fn refused(message: Str) -> CommandResult {
+pub fn refused(message: Str) -> CommandResult {
   CommandResult { exit_code: 2, stderr: "tablemerge: {message}\n" }
+}
+
+pub fn stale_answer(line: Int) -> CommandResult {
+  refused(
+    "conflicts.csv: line {line}: this answer is for a conflict that has changed or gone. "
+      + "Delete the line, and run this again"
+  )
+}
+
+pub fn conflicts_text() -> Text {
+  read_file("conflicts.csv") else panic("there's a conflict file")
+}
+
+// Types a choice and a custom text on the line that offers these options.
+pub fn fill_in(options: Str, reply: Str) {
+  lines = conflicts_text().lines().map(line => {
+    if line.contains(options) { "{line.trim_suffix(",")}{reply}\n" } else { "{line}\n" }
+  })
+
+  write_file("conflicts.csv", lines.join(""))
+}
+
+// The list's lines, however they're quoted.
+pub fn listed_lines(separator: csv.Separator = ',') -> List<Text> {
+  list = read_file("changes.csv") else panic("there's a list")
+  csv.rows(list, separator).map(line => line.join("|"))
 }
 
 test "the merged table is written in the original's style" with scenarios {
@@ -52,15 +82,6 @@ test "a table that can't be merged is refused, and nothing is written" with scen
   })
 }
 
-test "an input is never overwritten" with scenarios {
-  input = each("original.csv", "ours.csv", "theirs.csv")
-  output = each("merged.csv", "conflicts.csv")
-  with_tables(products, products, products, () => {
-    expect run_command(command.replace(output, "./{input}"))
-      == refused("./{input}: writing it would overwrite {input}")
-  })
-}
-
 test "the key column can be renamed too" with scenarios {
   with_tables(products, products.replace("sku", "code"), products.replace("Ink", "Nib"), () => {
     expect run_command(command).exit_code == 0
@@ -80,23 +101,6 @@ test "a rename can be ruled out" with scenarios {
     expect run_command("{command} --not-renamed rank")
       == refused(`original.csv: there's no column "rank", which --not-renamed names`)
   })
-}
-
-// These have a conflict over a's price, and one over the row b.
-const our_edits = "sku,name,price\nc,Pad,3\na,Pen,5\n"
-const their_edits = "sku,name,price\na,Biro,6\nb,Ink,7\nc,Pad,3\n"
-
-fn conflicts_text() -> Text {
-  read_file("conflicts.csv") else panic("there's a conflict file")
-}
-
-// Types a choice and a custom text on the line that offers these options.
-fn fill_in(options: Str, reply: Str) {
-  lines = conflicts_text().lines().map(line => {
-    if line.contains(options) { "{line.trim_suffix(",")}{reply}\n" } else { "{line}\n" }
-  })
-
-  write_file("conflicts.csv", lines.join(""))
 }
 
 test "filling in the conflict file finishes the merge" with scenarios {
@@ -152,94 +156,6 @@ test "answers that repeat a column's name are refused" with scenarios {
     fill_in("original/custom", "custom,name")
     expect run_command(command)
       == refused(`conflicts.csv: these answers leave two columns named "name"`)
-  })
-}
-
-test "the conflict file doesn't replace another file, and isn't replaced" with scenarios {
-  with_tables(products, our_edits, their_edits, () => {
-    expect run_command(command.replace("merged.csv", "./conflicts.csv"))
-      == refused("./conflicts.csv: writing it would overwrite conflicts.csv")
-    write_file("conflicts.csv", products)
-    expect run_command(command)
-      == refused(`conflicts.csv: it isn't a conflict file, since it has no column "id"`)
-    expect conflicts_text() == products
-  })
-}
-
-test "a table with the conflict file's headings isn't replaced by one" with scenarios {
-  survey = "id,name,choice,custom\n1,Ann,,\n2,Bob,,\n"
-  with_tables(products, our_edits, their_edits, () => {
-    write_file("conflicts.csv", survey)
-    ended = run_command(command)
-    expect conflicts_text() == survey
-    expect ended == refused(
-      `conflicts.csv: line 2: "1" isn't a conflict's id. Name another file, or delete the line`
-    )
-  })
-}
-
-test "a conflict file from another run isn't replaced by the merged table" with scenarios {
-  with_tables(products, our_edits, their_edits, () => {
-    _ = run_command(command)
-    fill_in("keep/delete", "delete,")
-    filled = conflicts_text()
-    expect run_command("original.csv ours.csv theirs.csv -k sku -o conflicts.csv -c other.csv")
-      == refused("conflicts.csv: it's a conflict file, and writing it would lose any answers in it")
-    expect conflicts_text() == filled and read_file("other.csv") is none
-  })
-}
-
-test "a table with the conflict file's headings can be merged again" with scenarios {
-  survey = "id,choice,custom\nid-1,tea,\nid-2,custom,milk\n"
-  with_tables(survey, survey, survey, () => {
-    for _ in 0..2 {
-      expect run_command(command.replace("sku", "id")).exit_code == 0
-    }
-  })
-}
-
-test "an answer that's saved during a run is kept, up to the run's last look" with scenarios {
-  with_tables(products, our_edits, their_edits, () => {
-    _ = run_command(command)
-    write_file("ours.csv", our_edits.replace("Pen", "Quill"))
-    var lost = List<Int>(), last_noticed = 0
-    unanswered = conflicts_text()
-    for operation in 1..=100 {
-      write_file("conflicts.csv", unanswered)
-      (ended, saved) = sim.pause_at_file_operation(
-        operation,
-        1m,
-        () => run_command(command),
-        _ => fill_in("keep/delete", "delete,"),
-      )
-
-      if operation == 100 { expect saved is none }  // So no operation was left out.
-      if ended == refused("conflicts.csv: it has changed since it was read") {
-        last_noticed = operation
-      }
-
-      if saved is not none and not conflicts_text().contains(",delete,") { lost.push(operation) }
-    }
-
-    // An editor takes no lock, and no system call renames a file only if it's unchanged. These five
-    // operations come between the last comparison and the rename.
-    expect lost.map(operation => operation - last_noticed) == [1, 2, 3, 4, 5]
-  })
-}
-
-test "whatever fails, the merged table is the old one or the new one" with scenarios {
-  with_tables(products, our_edits, their_edits, () => {
-    _ = run_command(command)
-    fill_in("keep/delete", "delete,")
-    fill_in("original/custom", "ours,")
-    check_all_or_nothing(command)
-  })
-}
-
-test "two runs at once act as if one ran after the other" with scenarios {
-  // A run stops on purpose if the conflict file changes under it, since that may be an answer.
-  with_tables(products, our_edits, their_edits, () => {
-    check_concurrent(command, command, busy: ["conflicts.csv: it has changed since it was read"])
   })
 }
 
@@ -404,15 +320,6 @@ test "without --resaved, reformatting is an edit, and one line suggests the opti
   })
 }
 
-const listing = "{command} --changes changes.csv"
-const list_header = "change|key|column|original|merged|by"
-
-// The list's lines, however they're quoted.
-fn listed_lines(separator: csv.Separator = ',') -> List<Text> {
-  list = read_file("changes.csv") else panic("there's a list")
-  csv.rows(list, separator).map(line => line.join("|"))
-}
-
 test "the list has each difference and who made it, in the original's order" with scenarios {
   with_tables(
     "sku,name,price\nB2,Ink,4.00\nA1,Pen,1.20\nD4,Clip,0.50\nC3,Pad,2.50\nG7,Glue,1.10\n",
@@ -509,72 +416,6 @@ test "asking for the list changes nothing else" with scenarios {
   })
 }
 
-test "the list doesn't replace a table or an answer, and then nothing is written" with scenarios {
-  other = each("original.csv", "ours.csv", "theirs.csv", "merged.csv", "conflicts.csv")
-  with_tables(products, our_edits, their_edits, () => {
-    _ = run_command(command)
-    fill_in("keep/delete", "delete,")
-    before = (read_file(other), read_file("merged.csv"))
-    expect run_command("{command} --changes ./{other}")
-      == refused("./{other}: writing it would overwrite {other}")
-    expect (read_file(other), read_file("merged.csv")) == before
-  })
-}
-
-test "a conflict file from another run isn't replaced by the list" with scenarios {
-  with_tables(products, our_edits, their_edits, () => {
-    _ = run_command(command)
-    fill_in("keep/delete", "delete,")
-    filled = conflicts_text()
-    expect run_command("{command.replace("conflicts.csv", "other.csv")} --changes conflicts.csv")
-      == refused("conflicts.csv: it's a conflict file, and writing it would lose any answers in it")
-    expect conflicts_text() == filled and read_file("other.csv") is none
-  })
-}
-
-test "the list can't share a file with another output, even one that's new" with scenarios {
-  with_tables(products, our_edits, their_edits, () => {
-    expect run_command("{command} --changes ./conflicts.csv")
-      == refused("./conflicts.csv: writing it would overwrite conflicts.csv")
-    expect conflicts_text().starts_with("id,") and read_file("merged.csv") is none
-    expect run_command("{command} --changes ./merged.csv")
-      == refused("merged.csv: writing it would overwrite ./merged.csv")
-  })
-}
-
-test "a refused run leaves the list, and a list that can't be saved stops the run" with scenarios {
-  with_tables(products, our_edits, their_edits, () => {
-    expect run_command("{command} --changes gone/changes.csv").exit_code == 2
-    expect read_file("merged.csv") is none
-
-    write_file("changes.csv", "the earlier list")
-    fill_in("keep/delete", "maybe,")
-    expect run_command(listing).exit_code == 2
-    expect read_file("changes.csv") == "the earlier list"
-  })
-}
-
-test "whatever fails, a new merged table isn't left beside the old list" with scenarios {
-  with_tables(products, our_edits, their_edits, () => {
-    _ = run_command(listing)
-    before = (read_file("merged.csv"), read_file("changes.csv"))
-    fill_in("keep/delete", "delete,")
-    ended = simulate(() => run_command(listing))
-    if read_file("changes.csv") == before.1 {
-      expect read_file("merged.csv") == before.0 and ended.exit_code != 1
-    } else {
-      expect listed_lines()
-        == [list_header, "changed|a|name|Pen|Biro|theirs", "deleted|b||||answer"]
-    }
-  })
-}
-
-test "two runs that list their changes act as if one ran after the other" with scenarios {
-  with_tables(products, our_edits, their_edits, () => {
-    check_concurrent(listing, listing, busy: ["conflicts.csv: it has changed since it was read"])
-  })
-}
-
 const stationery = "sku,name\nA1,Pen\nB2,Ink\nC3,Pad\n"
 
 fn expect_header_refused(file: Str, ended: CommandResult) {
@@ -661,13 +502,6 @@ test "emptying a column with no name is an ordinary edit, which is listed" with 
     expect read_file("merged.csv") == "sku,price,\nA,1,\nB,2,new\n"
     expect listed_lines() == [list_header, "changed|A||recalled||ours", "changed|B|||new|theirs"]
   })
-}
-
-fn stale_answer(line: Int) -> CommandResult {
-  refused(
-    "conflicts.csv: line {line}: this answer is for a conflict that has changed or gone. "
-      + "Delete the line, and run this again"
-  )
 }
 
 const only_saws = "sku,name,stock\n2,Saw,3\n"
@@ -794,15 +628,5 @@ test "a sorted header is refused, even if another column passes for the key" wit
     ended = run_command(command)
     expect_header_refused("ours.csv", ended)
     expect ended.stderr.contains("ours.csv: line 2 looks like a header")
-  })
-}
-
-test "a list that names a table stops even a first run from writing anything" with scenarios {
-  pens = "sku,name\nA1,Pen\n"
-  with_tables(pens, "sku,name\nA1,Biro\n", pens, () => {
-    expect run_command("{command} --changes ./theirs.csv")
-      == refused("./theirs.csv: writing it would overwrite theirs.csv")
-    expect read_file("theirs.csv") == pens
-    expect read_file("merged.csv") is none and read_file("conflicts.csv") is none
   })
 }
