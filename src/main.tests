@@ -1,5 +1,5 @@
-// These tests run the real main on a simulated machine. The helpers come first, and the
-// main_*.tests files share them.
+// These tests run the real main on a simulated machine. The ones here are about reading the tables
+// and matching their columns. The main_*.tests files have the rest, and share the pub helpers.
 import csv
 import random
 import server/scenarios { CommandResult, read_file, run_command, write_file }
@@ -52,6 +52,29 @@ pub fn listed_lines(separator: csv.Separator = ',') -> List<Text> {
   csv.rows(list, separator).map(line => line.join("|"))
 }
 
+const stationery = "sku,name\nA1,Pen\nB2,Ink\nC3,Pad\n"
+const recalls = "sku,price,\nA,1,recalled\nB,2,\n"
+
+fn expect_header_refused(file: Str, ended: CommandResult) {
+  expect ended.exit_code == 2 and ended.stderr.starts_with("tablemerge: {file}: ")
+  expect ended.stderr.ends_with(", but the header must be the first line\n")
+  expect ["merged.csv", "conflicts.csv", "changes.csv"].all(output => read_file(output) is none)
+}
+
+// The keys, headings and cells come from a few letters, so a key may be a heading too, and any
+// column may hold most of the keys.
+fn confusing_lines(edit rng: random.Rng) -> List<Text> {
+  var lines: List<Text> = ["sku,a,b"], columns = List<List<Text>>()
+  for _ in 0..3 {
+    var letters: List<Text> = ["a", "b", "c", "d", "e", "f"]
+    rng.shuffle(edit letters)
+    columns.push(letters)
+  }
+
+  for r in 0..=rng.below(5) { lines.push(columns.map(cells => copy cells[r]).join(",")) }
+  lines
+}
+
 test "the merged table is written in the original's style" with scenarios {
   ours = "\u{feff}price;sku;name\r\n3;c;Pad\r\n1,50;a;Pen\r\n2;b;Ink\r\n"
   with_tables(products, ours, "sku,name,price\na,=Pen,1\nc,Pad,3\nd,Cap,4", () => {
@@ -82,27 +105,6 @@ test "a table that can't be merged is refused, and nothing is written" with scen
   })
 }
 
-test "the key column can be renamed too" with scenarios {
-  with_tables(products, products.replace("sku", "code"), products.replace("Ink", "Nib"), () => {
-    expect run_command(command).exit_code == 0
-    expect read_file("merged.csv") == "code,name,price\na,Pen,1\nb,Nib,2\nc,Pad,3\n"
-    expect run_command("{command} --not-renamed sku")
-      == refused(`ours.csv: there's no column "sku". It has "code", "name", "price"`)
-    write_file("ours.csv", "code,again\na,a\nb,b\n")
-    expect run_command(command)
-      == refused(`ours.csv: there's no column "sku". It has "code", "again"`)
-  })
-}
-
-test "a rename can be ruled out" with scenarios {
-  with_tables(products, products.replace("price", "rank"), products.replace("2", "9"), () => {
-    expect run_command("{command} --not-renamed price").exit_code == 1
-    expect read_file("merged.csv") == "sku,name,price,rank\na,Pen,1,1\nb,Ink,9,2\nc,Pad,3,3\n"
-    expect run_command("{command} --not-renamed rank")
-      == refused(`original.csv: there's no column "rank", which --not-renamed names`)
-  })
-}
-
 test "the summary says what each side did, and what's left to do" with scenarios {
   ours = "sku,name,\"net\ncost\",note\nc,Pad,3,\na,Pen,1,x\nd,Cap,4,\n"
   with_tables(products, ours, "sku,price\na,1\nb,9\nc,3\n", () => {
@@ -120,108 +122,76 @@ test "the summary says what each side did, and what's left to do" with scenarios
   })
 }
 
-test "the list has each difference and who made it, in the original's order" with scenarios {
-  with_tables(
-    "sku,name,price\nB2,Ink,4.00\nA1,Pen,1.20\nD4,Clip,0.50\nC3,Pad,2.50\nG7,Glue,1.10\n",
-    "sku,name,price\nA1,Pen,1.25\nB2,Ink,4.00\nC3,Notepad,2.50\nF6,Ruler,0.90\n",
-    "sku,name,price\nF6,Ruler,0.90\nE5,Eraser,0.80\nD4,Clip,0.50\nC3,Notepad,2.50\n"
-      + "B2,\"Ink, black\",4.00\nA1,Pen,1.20\n",
-    () => {
-      ended = run_command(listing)
-      expect ended.exit_code == 0 and ended.stderr.ends_with("merged.csv is finished.\n")
-      expect listed_lines() == [
-        list_header,
-        "changed|B2|name|Ink|Ink, black|theirs",
-        "changed|A1|price|1.20|1.25|ours",
-        "deleted|D4||||ours",
-        "changed|C3|name|Pad|Notepad|both",
-        "deleted|G7||||both",
-        "added|E5||||theirs",
-        "added|F6||||both",
-      ]
-    },
-  )
+test "the key column can be renamed too" with scenarios {
+  with_tables(products, products.replace("sku", "code"), products.replace("Ink", "Nib"), () => {
+    expect run_command(command).exit_code == 0
+    expect read_file("merged.csv") == "code,name,price\na,Pen,1\nb,Nib,2\nc,Pad,3\n"
+    expect run_command("{command} --not-renamed sku")
+      == refused(`ours.csv: there's no column "sku". It has "code", "name", "price"`)
+    write_file("ours.csv", "code,again\na,a\nb,b\n")
+    expect run_command(command)
+      == refused(`ours.csv: there's no column "sku". It has "code", "again"`)
+  })
 }
 
-test "the list has the merged headings, and none of a resaved copy's reformatting" with scenarios {
-  with_tables(
-    "sku;name;price;shelf\n01;Pen;1,20;a\n02;Ink;4,00;b\n03;Pad;2,50;c\n04;Clip;0,50;d\n"
-      + "05;Tape;3,10;e\n",
-    "sku;name;unit price;note\n01;Pen;1,20;\n02;Ink;4,00;\n03;Pad;2,50;\n04;Clip;0,50;=new\n"
-      + "05;Tape;3,10;\n",
-    "sku;name;price;shelf\n1;Pen;1,2;a\n2;Ink;4,15;b\n3;Pad;2,5;c\n4;Clip;0,5;d\n5;;3,1;e\n",
-    () => {
-      expect run_command("{listing} --resaved theirs").exit_code == 0
-      expect listed_lines(';') == [
-        list_header,
-        "changed|02|unit price|4,00|4,15|theirs",
-        "changed|04|note||'=new|ours",
-        "changed|05|name|Tape||theirs",
-      ]
-    },
-  )
+test "an edit follows its column when two headings are swapped" with scenarios {
+  prices = "sku,net,gross\nA1,10,12\nB2,20,24\nC3,30,36\n"
+  ours = "sku,gross,net\nC3,30,36\nA1,10,12\nB2,20,24\n"
+  with_tables(prices, ours, prices.replace("20", "21"), () => {
+    ended = run_command(command)
+    expect ended.exit_code == 0
+    expect ended.stderr.contains(`ours (ours.csv) renamed the column "net" to "gross"`)
+    expect read_file("merged.csv") == "sku,gross,net\nA1,10,12\nB2,21,24\nC3,30,36\n"
+  })
 }
 
-test "the list is written while a conflict is open, and shows what answers did" with scenarios {
-  answers = """
-    id,choice,custom
-    id-e489b94e2baa207a,theirs,
-    id-10d45e21d524a17f,,
-    id-89908228496601ed,delete,
-    id-80d7817fbeb3108e,keep,
-    id-63307b124511efa3,original,
-
-    """
-
-  with_tables(
-    "sku,name,price\nA1,Pen,1.20\nB2,Ink,4.00\nC3,Pad,2.50\nD4,Clip,0.50\nE5,Tape,3.10\n",
-    "sku,name,price\nA1,Pen,1.25\nB2,Ink,4.10\nE5,Tape,3.15\n",
-    "sku,name,price\nA1,Pen,1.30\nB2,Ink,4.20\nC3,Pad,2.75\nD4,Clip,0.55\nE5,Tape,3.20\n",
-    () => {
-      // The first conflict had this id before ids covered the original.
-      write_file("conflicts.csv", answers.replace("e489b94e2baa207a", "1b1ba69e48b89fa8"))
-      expect run_command(listing) == stale_answer(line: 2) and read_file("changes.csv") is none
-
-      write_file("conflicts.csv", answers)
-      ended = run_command(listing)
-      expect ended.exit_code == 1 and ended.stderr.contains("has 1 open conflict.")
-      expect listed_lines() == [
-        list_header,
-        "changed|A1|price|1.20|1.30|answer",
-        "deleted|C3||||answer",
-        "changed|D4|price|0.50|0.55|theirs",
-      ]
-    },
-  )
+test "a rename can be ruled out" with scenarios {
+  with_tables(products, products.replace("price", "rank"), products.replace("2", "9"), () => {
+    expect run_command("{command} --not-renamed price").exit_code == 1
+    expect read_file("merged.csv") == "sku,name,price,rank\na,Pen,1,1\nb,Ink,9,2\nc,Pad,3,3\n"
+    expect run_command("{command} --not-renamed rank")
+      == refused(`original.csv: there's no column "rank", which --not-renamed names`)
+  })
 }
 
-test "an earlier list is replaced, even if nothing differs now" with scenarios {
-  pens = "sku,name,price\nA1,Pen,1.20\nB2,Ink,4.00\n"
-  with_tables(pens, "price,sku,name\n4.00,B2,Ink\n1.20,A1,Pen\n", pens, () => {
-    write_file(
-      "changes.csv",
-      "change,key,column,original,merged,by\nchanged,A1,price,1.20,1.25,ours\n",
-    )
+test "a column that's ruled out as renamed counts as deleted" with scenarios {
+  sizes = "sku;price;size, w, h\nA1;1;s\nB2;2;m\nC3;3;l\n"
+  with_tables(sizes, sizes.replace("price", "rank"), sizes.replace(";2", ";9"), () => {
+    ended = run_command("{command} --not-renamed price --separator semicolon")
+    expect ended.exit_code == 1
+    expect ended.stderr.contains(`ours (ours.csv) deleted the column "price"`)
+    expect read_file("merged.csv") == "sku;price;size, w, h;rank\nA1;1;s;1\nB2;9;m;2\nC3;3;l;3\n"
+  })
+}
+
+test "a row that's kept has its text in a column with no name" with scenarios {
+  theirs = recalls.replace("1", "5")
+  with_tables(recalls, "sku,price,\nB,2,\n", theirs, () => {
+    ended = run_command(command)
+    expect ended.exit_code == 1 and ended.stderr.contains("has 1 open conflict.")
+    expect read_file("merged.csv") == theirs and not ended.stderr.contains("deleted the column")
+    fill_in("keep/delete", "keep,")
+    expect run_command(command).exit_code == 0 and read_file("merged.csv") == theirs
+  })
+}
+
+test "emptying a column with no name is an ordinary edit, which is listed" with scenarios {
+  with_tables(recalls, recalls.replace("recalled", ""), recalls.replace("2,", "2,new"), () => {
     expect run_command(listing).exit_code == 0
-    expect listed_lines() == [list_header]
+    expect read_file("merged.csv") == "sku,price,\nA,1,\nB,2,new\n"
+    expect listed_lines() == [list_header, "changed|A||recalled||ours", "changed|B|||new|theirs"]
   })
 }
 
-test "asking for the list changes nothing else" with scenarios {
-  with_tables(products, our_edits, their_edits, () => {
-    without = (run_command(command), read_file("merged.csv"), conflicts_text())
-    expect read_file("changes.csv") is none
-    for output in ["merged.csv", "conflicts.csv"] { write_file(output, "") }
-    expect (run_command(listing), read_file("merged.csv"), conflicts_text()) == without
+test "a column with no name can be given one, beside a blank column" with scenarios {
+  notes = "sku,price,\nA1,1,new\nB2,2,sale\nC3,3,recalled\n"
+  ours = "sku,price,note,\nA1,1,new,\nB2,2,sale,\nC3,3,recalled,\n"
+  with_tables(notes, ours, notes.replace("sale", ""), () => {
+    ended = run_command(command)
+    expect ended.exit_code == 0
+    expect ended.stderr.contains(`ours (ours.csv) renamed the column "" to "note"`)
+    expect read_file("merged.csv") == "sku,price,note\nA1,1,new\nB2,2,\nC3,3,recalled\n"
   })
-}
-
-const stationery = "sku,name\nA1,Pen\nB2,Ink\nC3,Pad\n"
-
-fn expect_header_refused(file: Str, ended: CommandResult) {
-  expect ended.exit_code == 2 and ended.stderr.starts_with("tablemerge: {file}: ")
-  expect ended.stderr.ends_with(", but the header must be the first line\n")
-  expect ["merged.csv", "conflicts.csv", "changes.csv"].all(output => read_file(output) is none)
 }
 
 test "a copy whose first line isn't its header is refused, and nothing is written" with scenarios {
@@ -246,6 +216,15 @@ test "a resaved copy with no header is refused, though its keys were reformatted
   })
 }
 
+test "a sorted header is refused, even if another column passes for the key" with scenarios {
+  letters = "sku,a,b\na,d,c\n"
+  with_tables(letters, "a,d,c\nsku,a,b\n", letters, () => {
+    ended = run_command(command)
+    expect_header_refused("ours.csv", ended)
+    expect ended.stderr.contains("ours.csv: line 2 looks like a header")
+  })
+}
+
 test "a product of the original may have the key column's name as its key" with scenarios {
   samples = "sku,name\nA1,Pen\nsku,Sample\nB2,Ink\n"
   ours = "code,name\nA1,Pen\nB2,Ink\nsku,Sample\n"
@@ -253,20 +232,6 @@ test "a product of the original may have the key column's name as its key" with 
     expect run_command(command).exit_code == 0
     expect read_file("merged.csv") == "code,name\nA1,Pen\nsku,Free sample\nB2,Ink\n"
   })
-}
-
-// The keys, headings and cells come from a few letters, so a key may be a heading too, and any
-// column may hold most of the keys.
-fn confusing_lines(edit rng: random.Rng) -> List<Text> {
-  var lines: List<Text> = ["sku,a,b"], columns = List<List<Text>>()
-  for _ in 0..3 {
-    var letters: List<Text> = ["a", "b", "c", "d", "e", "f"]
-    rng.shuffle(edit letters)
-    columns.push(letters)
-  }
-
-  for r in 0..=rng.below(5) { lines.push(columns.map(cells => copy cells[r]).join(",")) }
-  lines
 }
 
 test "a copy that was sorted, header and all, has no edits or is refused" (
@@ -280,67 +245,5 @@ test "a copy that was sorted, header and all, has no edits or is refused" (
     ended = run_command(if is_resaved { "{command} --resaved theirs" } else { command })
     expect (ended.exit_code, read_file("merged.csv"))
       == if lines[0] == "sku,a,b" { (0, first) } else { (2, none) }
-  })
-}
-
-const recalls = "sku,price,\nA,1,recalled\nB,2,\n"
-
-test "a row that's kept has its text in a column with no name" with scenarios {
-  theirs = recalls.replace("1", "5")
-  with_tables(recalls, "sku,price,\nB,2,\n", theirs, () => {
-    ended = run_command(command)
-    expect ended.exit_code == 1 and ended.stderr.contains("has 1 open conflict.")
-    expect read_file("merged.csv") == theirs and not ended.stderr.contains("deleted the column")
-    fill_in("keep/delete", "keep,")
-    expect run_command(command).exit_code == 0 and read_file("merged.csv") == theirs
-  })
-}
-
-test "emptying a column with no name is an ordinary edit, which is listed" with scenarios {
-  with_tables(recalls, recalls.replace("recalled", ""), recalls.replace("2,", "2,new"), () => {
-    expect run_command(listing).exit_code == 0
-    expect read_file("merged.csv") == "sku,price,\nA,1,\nB,2,new\n"
-    expect listed_lines() == [list_header, "changed|A||recalled||ours", "changed|B|||new|theirs"]
-  })
-}
-
-test "an edit follows its column when two headings are swapped" with scenarios {
-  prices = "sku,net,gross\nA1,10,12\nB2,20,24\nC3,30,36\n"
-  ours = "sku,gross,net\nC3,30,36\nA1,10,12\nB2,20,24\n"
-  with_tables(prices, ours, prices.replace("20", "21"), () => {
-    ended = run_command(command)
-    expect ended.exit_code == 0
-    expect ended.stderr.contains(`ours (ours.csv) renamed the column "net" to "gross"`)
-    expect read_file("merged.csv") == "sku,gross,net\nA1,10,12\nB2,21,24\nC3,30,36\n"
-  })
-}
-
-test "a column that's ruled out as renamed counts as deleted" with scenarios {
-  sizes = "sku;price;size, w, h\nA1;1;s\nB2;2;m\nC3;3;l\n"
-  with_tables(sizes, sizes.replace("price", "rank"), sizes.replace(";2", ";9"), () => {
-    ended = run_command("{command} --not-renamed price --separator semicolon")
-    expect ended.exit_code == 1
-    expect ended.stderr.contains(`ours (ours.csv) deleted the column "price"`)
-    expect read_file("merged.csv") == "sku;price;size, w, h;rank\nA1;1;s;1\nB2;9;m;2\nC3;3;l;3\n"
-  })
-}
-
-test "a column with no name can be given one, beside a blank column" with scenarios {
-  notes = "sku,price,\nA1,1,new\nB2,2,sale\nC3,3,recalled\n"
-  ours = "sku,price,note,\nA1,1,new,\nB2,2,sale,\nC3,3,recalled,\n"
-  with_tables(notes, ours, notes.replace("sale", ""), () => {
-    ended = run_command(command)
-    expect ended.exit_code == 0
-    expect ended.stderr.contains(`ours (ours.csv) renamed the column "" to "note"`)
-    expect read_file("merged.csv") == "sku,price,note\nA1,1,new\nB2,2,\nC3,3,recalled\n"
-  })
-}
-
-test "a sorted header is refused, even if another column passes for the key" with scenarios {
-  letters = "sku,a,b\na,d,c\n"
-  with_tables(letters, "a,d,c\nsku,a,b\n", letters, () => {
-    ended = run_command(command)
-    expect_header_refused("ours.csv", ended)
-    expect ended.stderr.contains("ours.csv: line 2 looks like a header")
   })
 }
